@@ -1,0 +1,82 @@
+// What a microphone makes of a voice. The grades, the meters and the synthesizer all use these
+// same figures.
+import ./geometry { Point }
+
+pub type Percent = Int where 0 <= it <= 100
+pub type Degrees = Int where 0 <= it <= 180
+pub type Centimeters = Int where 1 <= it <= 10_000
+
+// `reach` is how many centimeters away a voice can be and still be at full level.
+pub table Delivery | reach: Int | direction: Str {
+  whisper          | 44         | "whispering"
+  murmur           | 56         | ""
+  call             | 80         | "calling out"
+}
+
+// `axis` is the way that it points.
+pub data Microphone { nose: Point, axis: Point }
+
+// `facing` runs from -1, which is left, through 0, which is toward the camera, to 1.
+pub data Mouth { at: Point, facing: F64 }
+
+// Where a microphone is, from a speaker. `off_axis` is how far it points away from their mouth, and
+// `off_face` is how far they're turned away from it.
+pub data Placement { distance: Centimeters, off_axis: Degrees, off_face: Degrees }
+
+pub fn placement(microphone: Microphone, mouth: Mouth) -> Placement {
+  to_mouth = mouth.at - microphone.nose
+  distance = max(to_mouth.length(), 1.0)
+  toward_microphone = (-mouth.facing * to_mouth.x / distance).clamp(-1.0, 1.0)
+  Placement {
+    distance: distance.round().to_int_clamped(1, 10_000),
+    off_axis: microphone.axis.degrees_from(to_mouth).round().to_int_clamped(0, 180),
+    off_face: toward_microphone.acos().to_degrees().round().to_int_clamped(0, 180),
+  }
+}
+
+// How much of a voice's level arrives. Beyond its reach, that halves as the distance doubles.
+pub fn Placement.level(self, delivery: Delivery) -> Percent {
+  claim (result == 100) == (@distance <= delivery.reach)
+  claim if @distance >= 2 * delivery.reach { result <= 50 }
+
+  min(100, 100 * delivery.reach / @distance)
+}
+
+// How much of a voice's treble arrives. A microphone is dull to its sides, and so is a voice behind
+// its speaker's head.
+pub fn Placement.brightness(self) -> Percent {
+  claim if @off_axis <= 15 and @off_face <= 100 { result == 100 }
+  claim if @off_axis >= 90 { result <= 20 }
+
+  aim = 100 - (@off_axis - 15).clamp(0, 75) * 80 / 75
+  face = 100 - (@off_face - 100).clamp(0, 60) / 2
+  aim * face / 100
+}
+
+// How much of a voice can still be made out over the noise of handling the pole.
+pub fn steadiness(rumble: Percent) -> Percent { 100 - rumble * 3 / 4 }
+
+// How well a voice is caught, all told.
+pub fn Placement.clarity(self, delivery: Delivery, rumble: Percent) -> Percent {
+  claim result <= @level(delivery) and result <= @brightness() and result <= steadiness(rumble)
+  claim if @distance <= delivery.reach and @brightness() == 100 and rumble == 0 { result == 100 }
+
+  share(share(@level(delivery), @brightness()), steadiness(rumble))
+}
+
+fn share(whole: Percent, part: Percent) -> Percent { whole * part / 100 }
+
+// A player is never marked down for coming closer, aiming better or holding steadier.
+pub proof fn better_work_never_sounds_worse(
+  better: Placement,
+  worse: Placement,
+  delivery: Delivery,
+  less_rumble: Percent,
+  more_rumble: Percent,
+) {
+  require better.distance <= worse.distance and less_rumble <= more_rumble
+  require better.off_axis <= worse.off_axis and better.off_face <= worse.off_face
+  claim better.level(delivery) >= worse.level(delivery)
+  claim better.brightness() >= worse.brightness()
+  claim better.clarity(delivery, less_rumble) >= worse.clarity(delivery, more_rumble)
+}
