@@ -13,6 +13,8 @@ pub fn point(x: F64, y: F64) -> Point { Point { x, y } }
 
 pub fn Point.length(self) -> F64 { (@x * @x + @y * @y).sqrt() }
 
+pub fn Point.limited_to(self, length: F64) -> Point { self * (length / max(@length(), length)) }
+
 // The angle between two directions, from 0 to 180 degrees.
 pub fn Point.degrees_from(self, other: Point) -> F64 {
   across = @x * other.y - @y * other.x
