@@ -1,0 +1,55 @@
+// Everything that's planned for a scene: who says what, and how the actors, the camera and the lamp
+// move.
+import ./actor { Actor }
+import ./clock { seconds_at, tick_at }
+import ./geometry { Frame, Point }
+import ./hearing { Delivery, Placement, placement }
+import ./pose { Pose }
+import ./speech { Speech, Syllable, speak }
+import ./track { Track }
+
+pub type Role = first | second
+
+// It's spoken from the tick `start` up to the tick `end`.
+pub data Line { role: Role, text: Text, delivery: Delivery, speech: Speech, start: Size, end: Size }
+  where start < end
+
+pub fn line(role: Role, seconds: F64, text: Str, delivery: Delivery = :murmur) -> Line {
+  speech = speak(text, seconds)
+  Line { role, text, delivery, speech, start: tick_at(seconds), end: tick_at(speech.end) }
+}
+
+pub fn Line.is_spoken_at(self, tick: Int) -> Bool { @start <= tick < @end }
+
+pub data Scene {
+  cast: [Actor; 2],
+  lines: List<Line>,
+  camera: Track<Frame>,
+  lamp: Track<Point>,
+  ticks: Size,
+}
+
+pub fn Scene.actor(self, role: Role) -> read Actor { @cast[Int(role)] }
+
+pub fn Scene.frame_at(self, tick: Int) -> Frame {
+  now = @camera.at(seconds_at(tick))
+  now.from + (now.to - now.from) * now.progress()
+}
+
+pub fn Scene.lamp_at(self, tick: Int) -> Point {
+  now = @lamp.at(seconds_at(tick))
+  now.from + (now.to - now.from) * now.progress()
+}
+
+// Where the microphone is from an actor, as they stand at that tick.
+pub fn Scene.placement(self, role: Role, tick: Int, pose: Pose) -> Placement {
+  placement(pose.microphone(), @actor(role).mouth(seconds_at(tick)))
+}
+
+// The line that's being spoken, or else the next one. After the last, it's none.
+pub fn Scene.cue_at(self, tick: Int) -> Size? { @lines.find_where(line => tick < line.end) }
+
+pub fn Scene.syllable_at(self, role: Role, tick: Int) -> Syllable? {
+  spoken = try @lines.first_where(line => line.role == role and line.is_spoken_at(tick))
+  spoken.speech.syllable_at(seconds_at(tick))
+}
