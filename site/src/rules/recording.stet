@@ -1,0 +1,98 @@
+// The record of a take, with a sample for each tick. Playback, the grades and the verdict are all
+// read from it.
+import ./hearing { Percent, Placement }
+import ./pose { Pose }
+import ./scene { Role, Scene }
+import ./shadow
+import ./shot { Intruder }
+
+// The boom at one tick, and what the microphone and the camera made of it.
+pub data Sample {
+  pose: Pose,
+  rumble: Percent,
+  first: Placement,
+  second: Placement,
+  intruder: Intruder?,
+}
+
+pub fn Sample.placement(self, role: Role) -> Placement {
+  match role {
+    :first => @first
+    :second => @second
+  }
+}
+
+pub fn sample(scene: Scene, tick: Int, pose: Pose, rumble: Percent) -> Sample {
+  claim is_faithful(scene, tick, result)
+
+  pole = pose.silhouette()
+  Sample {
+    pose,
+    rumble,
+    first: scene.placement(:first, tick, pose),
+    second: scene.placement(:second, tick, pose),
+    intruder: shot.intruder(scene.frame_at(tick), pole, shadow.cast(scene.lamp_at(tick), pole)),
+  }
+}
+
+// The camera can see the pole or its shadow at this tick.
+pub spec fn is_in_shot(scene: Scene, tick: Int, pose: Pose) -> Bool {
+  shot.is_seen(scene.frame_at(tick), pose.silhouette())
+    or shot.is_seen(scene.frame_at(tick), shadow.cast(scene.lamp_at(tick), pose.silhouette()))
+}
+
+// The sample says only what follows from where the boom really was.
+spec fn is_faithful(scene: Scene, tick: Int, it: Sample) -> Bool {
+  (it.intruder is not none) == is_in_shot(scene, tick, it.pose)
+    and it.placement(:first) == scene.placement(:first, tick, it.pose)
+    and it.placement(:second) == scene.placement(:second, tick, it.pose)
+}
+
+pub type Take { pub readonly scene: Scene, pub readonly samples: List<Sample> }
+  claim @samples.size <= @scene.ticks
+  claim every tick in 0..@samples.size { is_faithful(@scene, tick, @samples[tick]) }
+
+pub fn Take.new(take scene: Scene) -> Take { Take { scene, samples: [] } }
+
+pub fn Take.is_complete(self) -> Bool { @samples.size == @scene.ticks }
+
+// Adds the next tick, unless the scene is over.
+pub fn Take.record(edit self, pose: Pose, rumble: Percent) {
+  claim @samples.size == min(old @samples.size + 1, @scene.ticks)
+  claim every tick in 0..old @samples.size { identical(@samples[tick], old @samples[tick]) }
+
+  if @is_complete() { return }
+  @samples.push(sample(@scene, @samples.size, pose, rumble))
+}
+
+pub fn Take.is_spoiled(self) -> Bool {
+  claim result == any tick in 0..@samples.size { is_in_shot(@scene, tick, @samples[tick].pose) }
+
+  @samples.any(it => it.intruder is not none)
+}
+
+// A stretch of the take, from `start` up to `end`, that has the same intruder in the picture.
+pub data Dip { intruder: Intruder, start: Size, end: Size }
+
+pub fn Take.dips(self) -> List<Dip> {
+  // Every tick in a dip is spoiled, and no spoiled tick is left out.
+  claim every dip in result {
+    dip.start < dip.end <= @samples.size
+      and every tick in dip.start..dip.end { @samples[tick].intruder == dip.intruder }
+  }
+
+  claim result.sum(dip => dip.end - dip.start) == @samples.count(it => it.intruder is not none)
+  claim every i in 1..result.size { result[i - 1].end <= result[i].start }
+
+  var dips = List<Dip>()
+  for tick, it in @samples {
+    intruder = it.intruder else continue
+    if dips.last() is some(last) and last.end == tick and last.intruder == intruder {
+      dips[dips.size - 1].end += 1
+    } else {
+      dips.push(Dip { intruder, start: tick, end: tick + 1 })
+    }
+  }
+
+  dips
+}
