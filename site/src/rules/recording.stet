@@ -2,7 +2,7 @@
 // read from it.
 import ./hearing { Percent, Placement }
 import ./pose { Pose }
-import ./scene { Role, Scene }
+import ./scene { Line, Role, Scene }
 import ./shadow
 import ./shot { Intruder }
 
@@ -20,6 +20,10 @@ pub fn Sample.placement(self, role: Role) -> Placement {
     :first => @first
     :second => @second
   }
+}
+
+pub fn Sample.clarity(self, line: Line) -> Percent {
+  @placement(line.role).clarity(line.delivery, @rumble)
 }
 
 pub fn sample(scene: Scene, tick: Int, pose: Pose, rumble: Percent) -> Sample {

@@ -1,0 +1,118 @@
+// Grades each line of a take by how clearly it was caught, and gives the verdict on the whole.
+import ./clock { tick_at }
+import ./hearing { Percent, steadiness }
+import ./recording { Sample, Take }
+import ./scene { Line }
+import ./speech { Word }
+
+pub table Grade | label: Str {
+  lost          | "Lost"
+  muddy         | "Muddy"
+  clear         | "Clear"
+  crisp         | "Crisp"
+}
+
+pub table Grade.of(score: Percent) -> Grade {
+  85..=100 => :crisp
+  68..=84  => :clear
+  45..=67  => :muddy
+  else     => :lost
+}
+
+// What hurt a line most.
+pub table Fault | label: Str {
+  distance      | "too far away"
+  aim           | "off mic"
+  rumble        | "pole rumble"
+  cut           | "cut before its end"
+}
+
+pub data Mark { score: Percent, grade: Grade, fault: Fault? }
+
+// The samples from `start` up to `end`, as far as the take got.
+fn recorded(samples: [Sample], start: Size, end: Size) -> [Sample] {
+  samples[min(start, samples.size)..min(max(start, end), samples.size)]
+}
+
+// The average clarity over some ticks of a line. Those that weren't recorded count as silence.
+fn score(samples: [Sample], line: Line, start: Size, end: Size) -> Percent {
+  require start < end
+
+  recorded(samples, start, end).sum(it => it.clarity(line)) / (end - start)
+}
+
+pub fn mark(samples: [Sample], line: Line) -> Mark {
+  spec heard = recorded(samples, line.start, line.end)
+  claim result.score == heard.sum(it => it.clarity(line)) / (line.end - line.start)
+  claim result.grade == Grade.of(result.score)
+
+  // A line that was never recorded earns nothing, and one that was caught well all the way
+  // through is never marked down.
+  claim if samples.size <= line.start { result.grade == :lost }
+  claim if samples.size >= line.end and every it in heard { it.clarity(line) >= 85 } {
+    result.grade == :crisp
+  }
+
+  average = score(samples, line, line.start, line.end)
+  grade = Grade.of(average)
+  Mark {
+    score: average,
+    grade,
+    fault: if grade == :crisp { none } else { worst_fault(samples, line) },
+  }
+}
+
+fn worst_fault(samples: [Sample], line: Line) -> Fault {
+  if samples.size < line.end { return :cut }
+  heard = recorded(samples, line.start, line.end)
+  level = heard.sum(it => it.placement(line.role).level(line.delivery))
+  brightness = heard.sum(it => it.placement(line.role).brightness())
+  quiet = heard.sum(it => steadiness(it.rumble))
+  if quiet < min(level, brightness) { return :rumble }
+  if brightness < level { :aim } else { :distance }
+}
+
+// How well one word came through, for showing where a line went wrong.
+pub fn word_grade(samples: [Sample], line: Line, word: Word) -> Grade {
+  start = tick_at(word.start)
+  Grade.of(score(samples, line, start, max(start + 1, tick_at(word.end))))
+}
+
+pub type Stars = Int where 0 <= it <= 3
+pub type Verdict = spoiled | cut_short | clean(stars: Stars)
+
+// `marks` has one for each line of the scene, in the script's order.
+pub data Report { marks: List<Mark>, verdict: Verdict }
+
+pub fn report(it: Take) -> Report {
+  // Every scripted line gets exactly one grade, which is its own, however the take went.
+  claim result.marks.size == it.scene.lines.size
+  claim every i, line in it.scene.lines { result.marks[i] == mark(it.samples, line) }
+
+  // A take is spoiled if the pole or its shadow was in the frame, and by nothing else.
+  claim (result.verdict == :spoiled) == any tick in 0..it.samples.size {
+    recording.is_in_shot(it.scene, tick, it.samples[tick].pose)
+  }
+
+  // Stars go only to a whole take, and no line of it is worse than they say.
+  claim if result.verdict is :clean(stars) {
+    it.is_complete() and every each in result.marks { Int(each.grade) >= stars }
+  }
+
+  marks = it.scene.lines.map(line => mark(it.samples, line))
+  if it.is_spoiled() { return Report { marks, verdict: :spoiled } }
+  if not it.is_complete() { return Report { marks, verdict: :cut_short } }
+  stars = stars_for(marks)
+  Report { marks, verdict: :clean(stars) }
+}
+
+// A take is as good as its worst line: three stars for crisp, down to none for lost.
+fn stars_for(marks: [Mark]) -> Stars {
+  claim every each in marks { Int(each.grade) >= result }
+  claim result == 3 or any each in marks { Int(each.grade) == result }
+
+  marks.map(each => Int(each.grade)).min() else 3
+}
+
+// The average of the lines' scores.
+pub fn Report.score(self) -> Percent { @marks.sum(each => each.score) / max(1, @marks.size) }

@@ -1,0 +1,66 @@
+import ../scenes/terrace
+import ./geometry { point }
+import ./hearing { Placement }
+import ./pose { Pose }
+import ./scene
+
+const on_mic = Placement { distance: 40, off_axis: 0, off_face: 90 }
+const far = Placement { ..on_mic, distance: 112 }
+const sideways = Placement { ..on_mic, off_axis: 90 }
+
+// The first actor is heard from `first`, and the second not at all well.
+fn samples(count: Size, first: Placement, rumble: Percent = 0) -> List<Sample> {
+  pose = Pose { mount: point(0.0, 0.0) }
+  List.filled(count, Sample { pose, rumble, first, second: sideways, intruder: none })
+}
+
+// This is spoken from tick 10 up to tick 30.
+fn short_line() -> Line {
+  Line { ..scene.line(:first, 0.0, "Oh."), start: 10, end: 30 }
+}
+
+test "a line is graded on its own ticks and its own speaker" {
+  heard = samples(10, sideways) + samples(20, on_mic) + samples(10, sideways)
+  expect mark(heard, short_line()) == Mark { score: 100, grade: :crisp, fault: none }
+  expect mark(heard, Line { ..short_line(), role: :second }).score == 20
+}
+
+test "a mark names what hurt the line most" {
+  expect mark(samples(30, far), short_line()) == Mark { score: 50, grade: :muddy, fault: :distance }
+  expect mark(samples(30, sideways), short_line()) == Mark { score: 20, grade: :lost, fault: :aim }
+  expect mark(samples(30, on_mic, rumble: 40), short_line())
+    == Mark { score: 70, grade: :clear, fault: :rumble }
+  expect mark(samples(20, on_mic), short_line()) == Mark { score: 50, grade: :muddy, fault: :cut }
+}
+
+test "the grades change at 45, 68 and 85" {
+  expect [Grade.of(44), Grade.of(45), Grade.of(67)] == [:lost, :muddy, :muddy]
+  expect [Grade.of(68), Grade.of(84), Grade.of(85)] == [:clear, :clear, :crisp]
+}
+
+test "each word is graded on its own" {
+  line = scene.line(:first, 0.0, "No. Yes.")
+  heard = samples(30, sideways) + samples(60, on_mic)
+  expect line.speech.words.map(word => word_grade(heard, line, word)) == [:lost, :crisp]
+}
+
+fn parked_take(x: F64, y: F64, ticks: Int) -> Take {
+  var it = Take(terrace.scene())
+  for _ in 0..ticks { it.record(Pose { mount: point(x, y) }, 0) }
+  it
+}
+
+test "a take that's cut at once still grades every line, and isn't spoiled" {
+  result = report(parked_take(300.0, 60.0, 0))
+  expect result.marks == List.filled(8, Mark { score: 0, grade: :lost, fault: :cut })
+  expect result.verdict == :cut_short
+}
+
+test "hopeless sound doesn't spoil a take" {
+  expect report(parked_take(160.0, 30.0, 2100)).verdict == :clean(0)
+}
+
+test "a spoiled take's lines are graded like any other's" {
+  result = report(parked_take(310.0, 135.0, 2100))
+  expect result.verdict == :spoiled and result.marks[0].grade != :lost
+}
