@@ -6,6 +6,7 @@
 .trench_coat { --skin: #f0c3a2; --hair: #b07a32; --top: #3d5a6c; --trim: #2b404e; --legs: #33302f; }
 .sundress { --skin: #dba47c; --hair: #2a1a1c; --top: #f2bf3c; --trim: #fff6e0; --lips: #b22c3c; }
 .sailor { --skin: #7b4c32; --hair: #161012; --top: #1e3a66; --trim: #eef2f6; --legs: #e4e0d4; --lips: #46201c; }
+.crew { --skin: #e2ae88; --hair: #4a2f22; --top: #d9772b; --trim: #a8561a; --legs: #39465e; --shoes: #e8e2d6; }
 
 .gown, .sundress { --sleeves: var(--skin); --sleeve-width: 5.6px; }
 .gown, .sundress, .red_coat { --legs: var(--skin); --leg-width: 7.5px; }

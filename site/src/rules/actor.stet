@@ -18,7 +18,7 @@ pub data Stance {
 
 pub Stance is vector
 
-pub type Costume = gown | tuxedo | red_coat | trench_coat | sundress | sailor
+pub type Costume = gown | tuxedo | red_coat | trench_coat | sundress | sailor | crew
 
 // `pitch` is in hertz, and `throat` scales the resonances of the voice.
 pub data Actor {

@@ -6,6 +6,12 @@ pub const stage_width = 640.0
 pub const stage_height = 360.0
 pub const floor_y = 330.0
 
+// The painted wall and the floor in front of it, which are all that the camera may see.
+pub const set_left = 136.0
+pub const set_right = 592.0
+pub const set_top = 46.0
+pub const set_bottom = 346.0
+
 pub data Point { x: F64 = 0.0, y: F64 = 0.0 }
 pub Point is vector
 

@@ -11,7 +11,7 @@ pub data Pose { mount: Point, flex: F64 = 0.0, tilt: F64 = 0.0 }
 
 // Where the operator's front hand is. They lean after the microphone a little.
 pub fn Pose.grip(self) -> Point {
-  point(58.0 + @mount.x * 0.05, (52.0 + (@mount.y - @flex) * 0.58).clamp(112.0, 230.0))
+  point(58.0 + @mount.x * 0.05, (52.0 + (@mount.y - @flex) * 0.58).clamp(114.0, 220.0))
 }
 
 // A point on the pole, from 0 at the grip to 1 at the tip. The butt is a little below 0.

@@ -1,4 +1,5 @@
 import ../rules/clock { seconds_at }
+import ../rules/geometry
 import ../rules/scene { Role }
 import ../rules/track { Move }
 
@@ -31,6 +32,15 @@ test "the camera keeps both faces in view, and the lamp out of it" (title: Title
     }
 
     expect lamp.x - 20.0 > frame.right() or lamp.y + 20.0 < frame.top
+  }
+}
+
+test "the camera never sees past the edges of the set" (title: Title) {
+  scene = title.scene()
+  for tick in 0..scene.ticks by 10 {
+    frame = scene.frame_at(tick)
+    expect geometry.set_left <= frame.left() and frame.right() <= geometry.set_right
+    expect geometry.set_top <= frame.top and frame.bottom() <= geometry.set_bottom
   }
 }
 
