@@ -1,0 +1,122 @@
+// The work on one scene: rehearsing it, shooting takes and playing the last one back.
+import ./boom { Boom, Controls }
+import ./clock { ticks_a_second }
+import ./recording { Sample, Take }
+import ./scene { Scene }
+
+// The slate counts down to a take, and `wrap` is the moment after "Cut!".
+pub type Phase = ready | rehearsal | slate | rolling | wrap | playback
+
+pub const slate_ticks = 3 * ticks_a_second
+const rehearsal_lead_ticks = ticks_a_second
+const wrap_ticks = 80
+
+// While the crew waits, the actors go on breathing in a loop that's this long.
+const waiting_ticks = 3600 * ticks_a_second
+
+pub type Session {
+  pub readonly phase: Phase = :ready,
+
+  // The scene's clock, which is negative before "Action!".
+  pub readonly tick: Int = -waiting_ticks,
+  pub readonly recording: Take,
+  pub readonly take_number: Int = 0,
+  pub readonly is_paused: Bool = false,
+  boom: Boom,
+  wrap_left: Int = 0,
+}
+  claim if @phase == :slate { @recording.samples.is_empty() and @tick < 0 }
+  claim if @phase == :rolling { @tick == @recording.samples.size - 1 }
+  claim if @phase is :rolling | :wrap | :playback { 0 <= @tick < @recording.samples.size }
+  claim @recording.scene.ticks > 0
+
+pub fn Session.new(take scene: Scene, controls: Controls) -> Session {
+  require scene.ticks > 0
+
+  Session { recording: Take(scene), boom: Boom(controls) }
+}
+
+pub fn Session.is_shooting(self) -> Bool { @phase is :slate | :rolling }
+pub fn Session.has_finished_take(self) -> Bool { @phase is :wrap | :playback }
+
+// What's to be seen and heard now. In playback that's just what was recorded at this tick.
+pub fn Session.sample(self) -> Sample {
+  claim if @phase == :playback { identical(result, @recording.samples[@tick]) }
+
+  match @phase {
+    :rolling | :wrap | :playback => @recording.samples[@tick]
+    :ready | :rehearsal | :slate =>
+      recording.sample(@recording.scene, @tick, @boom.pose(), @boom.rumble())
+  }
+}
+
+pub fn Session.rehearse(edit self) {
+  if @is_shooting() { return }
+  @phase = :rehearsal
+  @tick = -rehearsal_lead_ticks
+}
+
+pub fn Session.roll(edit self) {
+  if @is_shooting() { return }
+  @recording = Take(@recording.scene)
+  @phase = :slate
+  @tick = -slate_ticks
+  @take_number += 1
+}
+
+// Stops whatever the actors are doing. A take that never got past the slate doesn't count.
+pub fn Session.cut(edit self) {
+  match @phase {
+    :rolling => {
+      @phase = :wrap
+      @wrap_left = wrap_ticks
+    }
+    :slate | :rehearsal => {
+      if @phase == :slate { @take_number -= 1 }
+      @phase = :ready
+      @tick = -waiting_ticks
+    }
+    :ready | :wrap | :playback => {}
+  }
+}
+
+pub fn Session.advance(edit self, controls: Controls) {
+  // Nothing that's done in a rehearsal, before "Action!" or after "Cut!" gets into a take.
+  claim if not (old @phase == :rolling or @phase == :rolling) {
+    identical(@recording, old @recording)
+  }
+
+  @boom.advance(controls)
+  match @phase {
+    :ready => @tick = if @tick < -1 { @tick + 1 } else { -waiting_ticks }
+    :rehearsal => if @tick + 1 < @recording.scene.ticks { @tick += 1 } else { @cut() }
+    :slate if @tick < -1 => @tick += 1
+    :rolling if @recording.is_complete() => @cut()
+    :slate | :rolling => {
+      @recording.record(@boom.pose(), @boom.rumble())
+      @phase = :rolling
+      @tick += 1
+    }
+    :wrap if @wrap_left > 0 => @wrap_left -= 1
+    :wrap => {
+      @phase = :playback
+      @tick = 0
+      @is_paused = false
+    }
+    :playback if @is_paused => {}
+    :playback => if @is_at_end() { @is_paused = true } else { @tick += 1 }
+  }
+}
+
+fn Session.is_at_end(self) -> Bool { @tick + 1 >= @recording.samples.size }
+
+// Playing from the end starts again.
+pub fn Session.play_or_pause(edit self) {
+  if @phase != :playback { return }
+  if @is_paused and @is_at_end() { @tick = 0 }
+  @is_paused = not @is_paused
+}
+
+pub fn Session.seek(edit self, tick: Int) {
+  if @phase == :playback { @tick = tick.clamp(0, @recording.samples.size - 1) }
+}

@@ -1,0 +1,76 @@
+import ../scenes/terrace
+import ./geometry { point }
+import ./grading
+
+fn short_session() -> Session { Session(Scene { ..terrace.scene(), ticks: 100 }, Controls()) }
+
+fn Session.run(edit self, ticks: Int, controls: Controls = Controls()) {
+  for _ in 0..ticks { @advance(controls) }
+}
+
+fn in_the_frame() -> Controls {
+  var controls = Controls()
+  controls.aim_at(point(345.0, 200.0))
+  controls
+}
+
+test "a take runs from the slate to playback, and records each tick once" {
+  var session = short_session()
+  session.roll()
+  session.run(179)
+  expect session.phase == :slate
+  session.run(100)
+  expect session.phase == :rolling and session.recording.is_complete()
+  session.run(82)
+  expect (session.phase, session.tick, session.is_paused) == (:playback, 0, false)
+  session.run(500)
+  expect (session.tick, session.is_paused) == (99, true)
+  session.play_or_pause()
+  expect (session.tick, session.is_paused) == (0, false)
+}
+
+test "a dip in rehearsal or under the slate doesn't spoil the take" {
+  var session = short_session()
+  session.rehearse()
+  session.run(150, controls: in_the_frame())
+  expect session.sample().intruder == :pole
+  session.roll()
+  session.run(20, controls: in_the_frame())
+  session.run(270)
+  expect session.phase == :wrap and not session.recording.is_spoiled()
+}
+
+test "rolling twice is one take, and one that's cut at the slate doesn't count" {
+  var session = short_session()
+  session.roll()
+  session.run(200)
+  session.roll()
+  session.rehearse()
+  expect (session.phase, session.take_number) == (:rolling, 1)
+  session.cut()
+  session.roll()
+  session.cut()
+  expect (session.phase, session.take_number) == (:ready, 1)
+}
+
+type Step = rehearse | roll | cut | pause | seek(Int) | wait(ticks: u8, dips: Bool)
+
+test "whatever the player does, there's something to show and a grade for each line" (
+  steps: List<Step>,
+) {
+  var session = short_session()
+  for step in steps {
+    match step {
+      :rehearse => session.rehearse()
+      :roll => session.roll()
+      :cut => session.cut()
+      :pause => session.play_or_pause()
+      :seek(tick) => session.seek(tick)
+      :wait(ticks, dips) =>
+        session.run(ticks, controls: if dips { in_the_frame() } else { Controls() })
+    }
+
+    expect session.sample().pose.mount.x.is_finite()
+    expect grading.report(session.recording).marks.size == 8
+  }
+}
