@@ -1,28 +1,17 @@
-import ./picture/world { World }
-import ./rules/boom { Boom, Controls }
-import ./rules/geometry { point, stage_height, stage_width }
-import ./scenes/program { Title }
-
-var scene = Title.terrace.scene()
-var tick = 0
-var controls = Controls()
-var boom = Boom(Controls())
-
-task play {
-  loop {
-    _ = await Window.next_frame()
-    @tick = (@tick + 1) % @scene.ticks
-    @boom.advance(@controls)
-  }
-}
+// A game about holding a microphone boom over a love scene.
+import ./views/stage { Stage }
+import ./views/toolbar { Toolbar }
 
 view Page() {
-  <svg
-    viewBox="0 0 {stage_width} {stage_height}"
-    role="img"
-    aria-label="The stage"
-    on.pointermove={@controls.aim_at(point(event.x, event.y) * (stage_width / event.width))}
-  >
-    <World title={:terrace} scene={@scene} tick={@tick} pose={@boom.pose()} is_rolling={false}/>
-  </svg>
+  <div class="page dark">
+    <header>
+      <h1>"Just Out of Shot"</h1>
+    </header>
+    <main>
+      <section class="floor">
+        <Toolbar/>
+        <Stage/>
+      </section>
+    </main>
+  </div>
 }

@@ -1,16 +1,44 @@
-import test_tabs { css, open_tab, wait }
+import test_tabs { css, wait }
 
-test "both actors are drawn, and they move" with test_tabs {
-  tab = open_tab("/")
-  expect tab.count(css(".figure:not(.crew)")) == 2
-  before = tab.attribute(css(".tuxedo .head"), "transform")
-  wait(3s)
-  expect tab.attribute(css(".tuxedo .head"), "transform") != before
+import ./helpers { open_game }
+
+with test_tabs
+
+test "the slate counts down to a take, which runs until it's cut" {
+  tab = open_game()
+  expect tab.is_disabled("Cut")
+  tab.click("Roll take 1")
+  wait(1500ms)
+  expect tab.texts(css(".board > *")) == ["The Terrace", "Take 1", "2"]
+  expect tab.is_disabled("Rehearse") and tab.is_disabled("Roll take 1")
+  wait(2s)
+  expect tab.is_visible("Action!") and tab.is_visible("Rolling. Catch every line.")
+  tab.click("Cut")
+  expect tab.is_visible("Cut!") and tab.is_enabled("Roll take 2")
 }
 
-test "the microphone follows the pointer" with test_tabs {
-  tab = open_tab("/")
-  tab.point_at(css("svg"), 400.0, 100.0)
-  wait(6s)
-  expect (tab.attribute(css(".microphone"), "transform") else "").starts_with("translate(400 100)")
+test "a dip raises the alarm, and the take stays spoiled after it" {
+  tab = open_game()
+  tab.click("Roll take 1")
+  wait(3s)
+  expect tab.texts(css(".viewfinder text")) == ["Camera frame"]
+  tab.key_down("down")
+  wait(1200ms)
+  tab.key_up("down")
+  expect tab.texts(css(".viewfinder text")) == ["Boom in shot"]
+  tab.key_down("up")
+  wait(2s)
+  expect tab.texts(css(".viewfinder text")) == ["Camera frame"]
+  expect tab.has_text(css(".toolbar"), "this take is spoiled")
+}
+
+test "a take waits while its tab is hidden" {
+  tab = open_game()
+  tab.click("Roll take 1")
+  wait(5s)
+  tab.hide()
+  wait(2m)
+  tab.show()
+  wait(1s)
+  expect tab.is_visible("Rolling. Catch every line.")
 }

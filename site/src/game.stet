@@ -1,0 +1,50 @@
+// The page's state, and the loop that moves it on.
+import ./hands
+import ./rules/boom { Controls }
+import ./rules/clock { tick_seconds }
+import ./rules/session { Session }
+import ./scenes/program { Title }
+
+pub var title = Title.terrace
+pub live scene = @title.scene()
+
+pub var session = Session(Title.terrace.scene(), Controls())
+pub live phase = @session.phase
+pub live tick = @session.tick
+pub live is_shooting = @session.is_shooting()
+pub live sample = @session.sample()
+
+pub fn rehearse() {
+  @session.rehearse()
+  Window.focus("stage")
+}
+
+pub fn roll() {
+  @session.roll()
+  Window.focus("stage")
+}
+
+pub fn cut() {
+  @session.cut()
+  Window.focus("stage")
+}
+
+// A hidden tab gets no frames. The scene waits for the player, so a long gap counts as this.
+const longest_gap = 0.25
+
+task run {
+  var last_frame = await Window.next_frame()
+
+  // Starting halfway through a tick keeps a 60 Hz screen at one tick a frame, despite its jitter.
+  var owed = tick_seconds / 2.0
+  loop {
+    now = await Window.next_frame()
+    owed += min((now - last_frame) / 1000.0, longest_gap)
+    last_frame = now
+    while owed >= tick_seconds {
+      owed -= tick_seconds
+      hands.advance()
+      @session.advance(hands.controls)
+    }
+  }
+}

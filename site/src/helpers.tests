@@ -1,0 +1,27 @@
+import test_tabs { BrowserTab, css, open_blank_tab }
+
+// The game catches up on the ticks between frames, so a few frames a second make a test quicker.
+pub fn open_game(frames_a_second: Int = 5) -> BrowserTab {
+  tab = open_blank_tab()
+  tab.set_frame_rate(frames_a_second)
+  tab.visit("/")
+  tab
+}
+
+// Points at a place on the stage, in its own centimeters.
+pub fn point(tab: BrowserTab, x: F64, y: F64) {
+  scale = tab.bounding_box(css("#stage")).width / 640.0
+  tab.point_at(css("#stage"), x * scale, y * scale)
+}
+
+// The numbers in an attribute such as "translate(1 2) rotate(3)".
+pub fn numbers(tab: BrowserTab, selector: Str, attribute: Str) -> List<F64> {
+  text = tab.attribute(css(selector), attribute) else panic("{selector} has no {attribute}")
+  text.replace("(", " ").replace(")", " ").split(' ').list().filter_map(word => word.to_float())
+}
+
+// Where the microphone is drawn, and how many degrees it points to the right, all rounded.
+pub fn microphone(tab: BrowserTab) -> (Int, Int, Int) {
+  drawn = numbers(tab, ".microphone", "transform").map(it => it.round().to_int_clamped())
+  (drawn[0], drawn[1], -drawn[2])
+}

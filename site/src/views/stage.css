@@ -1,0 +1,59 @@
+.stage {
+  position: relative;
+  container-type: inline-size;
+  overflow: hidden;
+  border-radius: var(--radius);
+  background: #000;
+  box-shadow: 0 0 0 1px var(--border);
+  cursor: crosshair;
+  touch-action: none;
+  user-select: none;
+  -webkit-user-select: none;
+}
+
+.stage:focus-visible { outline: 1px solid var(--primary); outline-offset: 1px; }
+.stage > * { pointer-events: none; }
+.picture { display: block; width: 100%; aspect-ratio: 16 / 9; }
+
+.shout {
+  position: absolute;
+  inset: auto 0 9% 14%;
+  margin: 0;
+  text-align: center;
+  font: italic 700 7cqw var(--font-heading);
+  color: #fff;
+  text-shadow: 0 0.3cqw 1.5cqw #000;
+  animation: shout 0.2s ease-out;
+}
+
+.slate { position: absolute; left: 45%; bottom: 5%; width: 24%; rotate: -3deg; color: #fff; }
+
+.stick, .board::before {
+  height: 2.6cqw;
+  border-radius: 0.3cqw;
+  background: repeating-linear-gradient(120deg, #f4f1ea 0 2.4cqw, #16151b 2.4cqw 4.8cqw);
+}
+
+.stick { transform-origin: 0 100%; animation: clap 3s linear both; }
+
+.board {
+  display: grid;
+  grid-template-columns: 1fr auto;
+  align-items: center;
+  border-radius: 0.4cqw;
+  background: #16151b;
+  box-shadow: 0 0.6cqw 2cqw #000a;
+  font: 600 1.7cqw var(--font-sans);
+}
+
+.board::before { content: ""; grid-column: 1 / -1; margin-top: 0.2cqw; }
+.board span { padding: 0.8cqw 1.2cqw; grid-column: 1; }
+.board span + span { border-top: 1px solid #fff5; }
+.board strong { grid-area: 2 / 2 / 4; padding: 0 1.8cqw; font-size: 5.5cqw; border-left: 1px solid #fff5; }
+
+@keyframes clap { 0%, 94% { rotate: -16deg; } 98%, 100% { rotate: 0deg; } }
+@keyframes shout { from { scale: 1.5; opacity: 0; } }
+
+@media (prefers-reduced-motion: reduce) {
+  .shout, .stick { animation: none; }
+}
