@@ -17,7 +17,15 @@
   --panel: #1a1822;
 }
 
-body { background: #0f0e14; }
+/* Anything that belongs to an actor or shows a grade takes its color from --tint. */
+.first { --tint: var(--first); }
+.second { --tint: var(--second); }
+.crisp { --tint: var(--crisp); }
+.clear { --tint: var(--clear); }
+.muddy { --tint: var(--muddy); }
+.lost { --tint: var(--lost); }
+
+html, body { background: #0f0e14; }
 
 /* The stage is as large as it can be while the whole page fits the window. */
 .page {

@@ -1,4 +1,5 @@
 // A game about holding a microphone boom over a love scene.
+import ./views/meters { Meters }
 import ./views/stage { Stage }
 import ./views/toolbar { Toolbar }
 
@@ -11,6 +12,7 @@ view Page() {
       <section class="floor">
         <Toolbar/>
         <Stage/>
+        <Meters/>
       </section>
     </main>
   </div>

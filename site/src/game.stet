@@ -14,6 +14,10 @@ pub live tick = @session.tick
 pub live is_shooting = @session.is_shooting()
 pub live sample = @session.sample()
 
+// The line that's being spoken, or else the next one.
+pub live cue_index = @scene.cue_at(@tick)
+pub live cue = @cue_index.map(index => @scene.lines[index])
+
 pub fn rehearse() {
   @session.rehearse()
   Window.focus("stage")

@@ -4,6 +4,7 @@ import ../hands
 import ../picture/world { World }
 import ../rules/clock { ticks_a_second }
 import ../rules/geometry { stage_height, stage_width }
+import ./guides { Guides }
 import ./viewfinder { Viewfinder }
 
 pub view Stage() {
@@ -31,6 +32,7 @@ pub view Stage() {
         is_rolling={game.is_shooting}
       />
       <Viewfinder/>
+      <Guides/>
     </svg>
     match game.phase {
       :slate => <Slate/>

@@ -1,0 +1,72 @@
+// What's drawn over the stage to help the player. The camera sees none of it.
+import ../game
+import ../hands
+import ../picture/shapes { xy }
+import ../rules/clock { seconds_at, ticks_a_second }
+import ../rules/geometry { floor_y, point }
+import ../rules/grading { Grade }
+import ../rules/hearing { Delivery }
+import ../rules/marks
+import ../rules/scene { Line, Role }
+
+pub view Guides() {
+  for role in Role.all {
+    <g class={role.name}>
+      if game.phase is :ready | :rehearsal { <Marks role={role}/> }
+      if game.phase == :rehearsal { <Destination role={role}/> }
+    </g>
+  }
+  <Pickup/>
+  if game.cue is some(line) and game.tick > line.start - 3 * ticks_a_second / 2 {
+    <Speaker line={line}/>
+  }
+  <circle class="aim" cx={hands.controls.aim.x} cy={hands.controls.aim.y} r="3"/>
+}
+
+view Marks(role: Role) {
+  for index, x in marks.marks_of(game.scene.actor(role)) key index {
+    <g class="mark" transform="translate({x} {floor_y + 6.0})">
+      <path d="M-9-2H9M0-2V4"/>
+      <text y="17" text-anchor="middle">"{game.scene.actor(role).name} {index + 1}"</text>
+    </g>
+  }
+}
+
+// A ghost of the actor's head, where it's going to be.
+view Destination(role: Role) {
+  (actor, time) = (game.scene.actor(role), seconds_at(game.tick))
+  stance = marks.destination(actor, time) else return
+  head = actor.spine(stance).head
+
+  <g class="destination">
+    <path d="M{xy(actor.spine(actor.stance(time)).head)}L{xy(head)}"/>
+    <path d="M{xy(head + point(0.0, 13.0))}V{floor_y}"/>
+    <circle cx={head.x} cy={head.y} r="13"/>
+  </g>
+}
+
+// The cone in which a murmur is caught in full.
+view Pickup() {
+  microphone = game.sample.pose.microphone()
+  reach = F64(Delivery.murmur.reach)
+  (left, right) = (microphone.axis.rotated(15.0) * reach, microphone.axis.rotated(-15.0) * reach)
+
+  <path
+    class="pickup"
+    d="M{xy(microphone.nose)}l{xy(left)}a{reach} {reach} 0 0 0 {xy(right - left)}Z"
+  />
+}
+
+// A ring round whoever speaks next, which closes in until they do, and then shows how they sound.
+view Speaker(line: Line) {
+  actor = game.scene.actor(line.role)
+  head = actor.spine(actor.stance(seconds_at(game.tick))).head
+
+  if game.tick < line.start {
+    radius = 19.0 + F64(line.start - game.tick) / 5.0
+    <circle class="cue {line.role.name}" cx={head.x} cy={head.y} r={radius}/>
+  } else {
+    grade = Grade.of(game.sample.clarity(line))
+    <circle class="voice {grade.name}" cx={head.x} cy={head.y} r="19"/>
+  }
+}
