@@ -43,6 +43,8 @@ h1 { margin: 0; font: italic 700 1.9rem / 1.2 var(--font-heading); color: #f7e7c
 main { display: grid; grid-template-columns: minmax(0, 1fr) var(--script-width); gap: 1rem; }
 .floor { display: grid; grid-template-columns: minmax(0, 1fr); gap: 0.6rem; align-content: start; }
 
+aside { display: grid; gap: 0.5rem; align-content: start; padding: 0.7rem 0.4rem; border-radius: var(--radius); background: var(--panel); }
+
 @media (max-width: 900px) {
   .page { padding: 0.6rem; }
   main { grid-template-columns: minmax(0, 1fr); }

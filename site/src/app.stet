@@ -1,5 +1,8 @@
 // A game about holding a microphone boom over a love scene.
+import ./game
 import ./views/meters { Meters }
+import ./views/script { Script }
+import ./views/verdict { VerdictCard }
 import ./views/stage { Stage }
 import ./views/toolbar { Toolbar }
 
@@ -14,6 +17,10 @@ view Page() {
         <Stage/>
         <Meters/>
       </section>
+      <aside>
+        if game.report is some(report) { <VerdictCard report={report}/> }
+        <Script/>
+      </aside>
     </main>
   </div>
 }

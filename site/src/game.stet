@@ -2,6 +2,7 @@
 import ./hands
 import ./rules/boom { Controls }
 import ./rules/clock { tick_seconds }
+import ./rules/grading { Mark }
 import ./rules/session { Session }
 import ./scenes/program { Title }
 
@@ -17,6 +18,21 @@ pub live sample = @session.sample()
 // The line that's being spoken, or else the next one.
 pub live cue_index = @scene.cue_at(@tick)
 pub live cue = @cue_index.map(index => @scene.lines[index])
+
+pub live report = if @session.has_finished_take() {
+  some(grading.report(@session.recording))
+} else {
+  none
+}
+
+// The marks that are known so far, from the first line on.
+pub live marks: List<Mark> = if @report is some(report) {
+  report.marks
+} else if @phase == :rolling {
+  grading.marks_so_far(@session.recording)
+} else {
+  []
+}
 
 pub fn rehearse() {
   @session.rehearse()

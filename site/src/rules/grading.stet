@@ -62,6 +62,11 @@ pub fn mark(samples: [Sample], line: Line) -> Mark {
   }
 }
 
+// The marks of the lines that are over, in a take that's still rolling.
+pub fn marks_so_far(it: Take) -> List<Mark> {
+  it.scene.lines.filter(line => line.end <= it.samples.size).map(line => mark(it.samples, line))
+}
+
 fn worst_fault(samples: [Sample], line: Line) -> Fault {
   if samples.size < line.end { return :cut }
   heard = recorded(samples, line.start, line.end)

@@ -1,0 +1,47 @@
+import test_tabs { css, wait }
+
+import ../helpers { open_game }
+
+with test_tabs
+
+test "each line is graded once it has been spoken, and not in a rehearsal" {
+  tab = open_game()
+  tab.click("Rehearse")
+  wait(8s)
+  expect tab.count(css(".grade")) == 0
+  expect tab.texts(css("li[aria-current=true] p")) == ["Let them ask. I came out to see the moon."]
+  tab.click("Roll take 1")
+  wait(6s)
+  expect tab.count(css(".grade")) == 0
+  wait(2s)
+  expect tab.count(css(".grade")) == 1
+}
+
+test "a boom that's left where it starts spoils nothing, and loses the far lines" {
+  tab = open_game()
+  tab.click("Roll take 1")
+  wait(40s)
+  expect tab.texts(css(".verdict h2")) == ["Clean, but a line is lost"]
+  expect tab.name_of(css(".verdict .stars")) == "0 of 3 stars"
+  for row in 1..=8 { expect tab.count(css("li:nth-child({row}) .grade")) == 1 }
+
+  // For his third line, Anton's mouth is at about (339, 177). That's 103 cm from the nose, for a
+  // level of 54. It's 58 degrees off aim and 118 off his face, for a tone of 50. So the score
+  // is 27.
+  expect tab.texts(css("li:nth-child(3) :is(.fault, .grade)")) == ["off mic", "Lost 27"]
+  expect tab.count(css("li:nth-child(3) .word.lost")) == 7
+
+  scores = tab.texts(css(".grade")).map(text => (text.cut(' ').1 else "").to_int() else -999)
+  expect tab.texts(css(".score")) == ["Take 1 · sound {scores.sum() / 8} out of 100"]
+}
+
+test "a take that's cut early still has one grade for each line, and the next starts afresh" {
+  tab = open_game()
+  tab.click("Roll take 1")
+  wait(8s)
+  tab.click("Cut")
+  expect tab.texts(css(".verdict h2")) == ["Cut short"] and tab.count(css(".grade")) == 8
+  expect tab.count(css(".fault", text: "cut before its end")) == 7
+  tab.click("Roll take 2")
+  expect tab.count(css(".verdict")) == 0 and tab.count(css(".grade")) == 0
+}

@@ -1,0 +1,42 @@
+// What the director made of the take.
+import icons { Icon }
+
+import ../game
+import ../rules/grading { Report, Stars, Verdict }
+
+table headline(verdict: Verdict) -> Str {
+  :spoiled   => "Spoiled"
+  :cut_short => "Cut short"
+  :clean(0)  => "Clean, but a line is lost"
+  :clean(1)  => "Usable"
+  :clean(2)  => "Print it"
+  :clean(_)  => "Perfect"
+}
+
+table remark(verdict: Verdict) -> Str {
+  :spoiled   => "“Very moving. Who played the microphone?”"
+  :cut_short => "“Who said cut? I say cut.”"
+  :clean(0)  => "“Lovely picture. What were they saying?”"
+  :clean(1)  => "“We can fix it in the mix.”"
+  :clean(2)  => "“Good. One more, for safety?”"
+  :clean(_)  => "“I could hear their hearts beating.”"
+}
+
+pub view VerdictCard(report: Report) {
+  <div class="verdict" class.spoiled={report.verdict == :spoiled} role="status">
+    <div class="headline">
+      <h2>{headline(report.verdict)}</h2>
+      if report.verdict is :clean(stars) { <StarRow stars={stars}/> }
+    </div>
+    <p class="remark">{remark(report.verdict)}</p>
+    <p class="score">"Take {game.session.take_number} · sound {report.score()} out of 100"</p>
+  </div>
+}
+
+pub view StarRow(stars: Stars) {
+  <span class="stars" role="img" aria-label="{stars} of 3 stars">
+    for star in 1..=3 {
+      <span class.earned={star <= stars}><Icon name={icons.star}/></span>
+    }
+  </span>
+}
