@@ -4,6 +4,7 @@ import ./views/meters { Meters }
 import ./views/script { Script }
 import ./views/verdict { VerdictCard }
 import ./views/stage { Stage }
+import ./views/timeline { Dips, Timeline }
 import ./views/toolbar { Toolbar }
 
 view Page() {
@@ -16,9 +17,11 @@ view Page() {
         <Toolbar/>
         <Stage/>
         <Meters/>
+        <Timeline/>
       </section>
       <aside>
         if game.report is some(report) { <VerdictCard report={report}/> }
+        if game.report is not none { <Dips/> }
         <Script/>
       </aside>
     </main>

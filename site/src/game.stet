@@ -3,6 +3,7 @@ import ./hands
 import ./rules/boom { Controls }
 import ./rules/clock { tick_seconds }
 import ./rules/grading { Mark }
+import ./rules/recording { Dip }
 import ./rules/session { Session }
 import ./scenes/program { Title }
 
@@ -13,6 +14,8 @@ pub var session = Session(Title.terrace.scene(), Controls())
 pub live phase = @session.phase
 pub live tick = @session.tick
 pub live is_shooting = @session.is_shooting()
+pub live is_playing_back = @phase == :playback and not @session.is_paused
+pub live has_recording = @phase is :rolling | :wrap | :playback
 pub live sample = @session.sample()
 
 // The line that's being spoken, or else the next one.
@@ -24,6 +27,8 @@ pub live report = if @session.has_finished_take() {
 } else {
   none
 }
+
+pub live dips: List<Dip> = if @has_recording { @session.recording.dips() } else { [] }
 
 // The marks that are known so far, from the first line on.
 pub live marks: List<Mark> = if @report is some(report) {
@@ -47,6 +52,14 @@ pub fn roll() {
 pub fn cut() {
   @session.cut()
   Window.focus("stage")
+}
+
+pub fn play_or_pause() { @session.play_or_pause() }
+pub fn seek(to: Int) { @session.seek(to) }
+
+pub fn play_from(start: Int) {
+  @session.seek(start)
+  if @session.is_paused { @session.play_or_pause() }
 }
 
 // A hidden tab gets no frames. The scene waits for the player, so a long gap counts as this.

@@ -15,6 +15,23 @@
 .stage > * { pointer-events: none; }
 .picture { display: block; width: 100%; aspect-ratio: 16 / 9; }
 
+.playback { cursor: pointer; }
+.vignette { position: absolute; inset: 0; background: radial-gradient(closest-corner, #ffd9a012 55%, #12081c70); }
+
+.alarm-tag {
+  position: absolute;
+  right: 2%;
+  bottom: 2%;
+  margin: 0;
+  padding: 0.1em 0.6em;
+  border-radius: 0.2em;
+  background: #c81e2c;
+  color: #fff;
+  font: 700 max(0.7rem, 1.7cqw) var(--font-sans);
+  letter-spacing: 0.06em;
+  text-transform: uppercase;
+}
+
 .shout {
   position: absolute;
   inset: auto 0 9% 14%;

@@ -3,27 +3,44 @@ import ../game
 import ../hands
 import ../picture/world { World }
 import ../rules/clock { ticks_a_second }
-import ../rules/geometry { stage_height, stage_width }
+import ../rules/geometry { Frame, stage_width }
+import ./caption { Caption }
 import ./guides { Guides }
-import ./viewfinder { Viewfinder }
+import ./viewfinder { Viewfinder, alarm }
+
+const whole_stage = Frame { center_x: stage_width / 2.0, top: 0.0, width: stage_width }
 
 pub view Stage() {
+  live is_playback = game.phase == :playback
+  live seen = if @is_playback { game.scene.frame_at(game.tick) } else { whole_stage }
+
   <div
     id="stage"
     class="stage"
+    class.playback={@is_playback}
     tabindex="0"
     role="application"
     aria-label="The stage. The arrow keys swing the boom, and Space flips the microphone."
     on.keydown={press_key(event)}
     on.keyup={hands.release(event.key)}
     on.blur={hands.release_all()}
-    on.pointerdown={hands.press(event)}
+    on.pointerdown={
+      if not @is_playback { hands.press(event) } else if event.button == 0 { game.play_or_pause() }
+    }
     on.pointermove={hands.move(event)}
     on.pointerup={hands.lift(event)}
     on.pointercancel={hands.lift(event)}
-    on.wheel.prevent={hands.turn_wheel(event)}
+    on.wheel={
+      if @is_playback { return }
+      event.prevent_default()
+      hands.turn_wheel(event)
+    }
   >
-    <svg class="picture" viewBox="0 0 {stage_width} {stage_height}" aria-hidden="true">
+    <svg
+      class="picture"
+      viewBox="{@seen.left()} {@seen.top} {@seen.width} {@seen.height()}"
+      aria-hidden="true"
+    >
       <World
         title={game.title}
         scene={game.scene}
@@ -31,15 +48,19 @@ pub view Stage() {
         pose={game.sample.pose}
         is_rolling={game.is_shooting}
       />
-      <Viewfinder/>
-      <Guides/>
+      if not @is_playback {
+        <Viewfinder/>
+        <Guides/>
+      }
     </svg>
     match game.phase {
       :slate => <Slate/>
+      :playback => <Projection/>
       :wrap => <p class="shout">"Cut!"</p>
       :rolling if game.tick < 45 => <p class="shout">"Action!"</p>
       else => {}
     }
+    if game.phase is :rehearsal | :rolling | :playback { <Caption/> }
   </div>
 }
 
@@ -47,11 +68,17 @@ fn press_key(event: KeyEvent) {
   if event.ctrl or event.alt or event.meta { return }
   match event.key {
     "ArrowUp" | "ArrowDown" | "ArrowLeft" | "ArrowRight" => hands.hold(event.key)
-    " " => if not event.repeat { hands.flip() }
+    " " if event.repeat => {}
+    " " => if game.phase == :playback { game.play_or_pause() } else { hands.flip() }
     else => return
   }
 
   event.prevent_default()
+}
+
+view Projection() {
+  <div class="vignette"></div>
+  if game.sample.intruder is some(intruder) { <p class="alarm-tag">{alarm(intruder)}</p> }
 }
 
 view Slate() {

@@ -1,0 +1,85 @@
+import test_tabs { BrowserTab, css, wait }
+
+import ../helpers { microphone, numbers, open_game }
+
+with test_tabs
+
+// The boom comes down 70 cm in the take's third second, and goes back up in its fifth.
+fn shoot_with_dip() -> BrowserTab {
+  tab = open_game(frames_a_second: 10)
+  tab.click("Roll take 1")
+  wait(5s)
+  for key in ["down", "up"] {
+    tab.key_down(key)
+    wait(1s)
+    tab.key_up(key)
+    wait(1s)
+  }
+
+  wait(3s)
+  tab.click("Cut")
+  wait(1500ms)
+  tab
+}
+
+test "playback is through the camera, with the boom where it was" {
+  tab = shoot_with_dip()
+  tab.click("Pause")
+  tab.type("Playback position", "230")
+  expect numbers(tab, ".picture", "viewBox") == [210.0, 138.0, 270.0, 151.875]
+  expect tab.count(css(".viewfinder, .pickup")) == 0
+  (x, y, _) = microphone(tab)
+  expect x == 300 and 136 <= y <= 142
+  expect tab.texts(css(".alarm-tag")) == ["Boom in shot"]
+
+  // The controls don't reach into the past.
+  tab.focus(css("#stage"))
+  tab.key_down("right")
+  wait(1s)
+  expect microphone(tab).0 == 300
+
+  // By eight seconds the camera has pushed in, and the boom is back out of its way.
+  tab.type("Playback position", "500")
+  expect numbers(tab, ".picture", "viewBox") == [255.0, 140.0, 220.0, 123.75]
+  expect tab.count(css(".alarm-tag")) == 0 and microphone(tab).1 == 70
+}
+
+test "a dip is listed and marked on the tape, and its button plays it" {
+  // The windshield's lowest point is 17 below the mount, so it meets the frame after 51 cm. That
+  // takes 0.73 s and a lag of 0.35, and it leaves 0.27 s and the same lag into the lift.
+  tab = shoot_with_dip()
+  expect tab.texts(css(".verdict h2")) == ["Spoiled"] and tab.count(css(".stars")) == 0
+  expect numbers(tab, ".dip", "x")[0].is_near(60.0 * 3.08, 8.0)
+  expect numbers(tab, ".dip", "width")[0].is_near(60.0 * 1.54, 8.0)
+
+  wait(20s)
+  tab.click("Boom in shot at 0:03, 1.5 s")
+  expect tab.count(css(".alarm-tag")) == 0
+  wait(1s)
+  expect tab.count(css(".alarm-tag")) == 1
+}
+
+test "playback stops where the take was cut, and Space plays it again" {
+  tab = shoot_with_dip()
+  wait(20s)
+  expect tab.texts(css(".timecode")) is ["0:08 / 0:35"] | ["0:09 / 0:35"] and tab.is_visible("Play")
+  tab.press("space")
+  wait(2500ms)
+  expect tab.texts(css(".timecode")) == ["0:02 / 0:35"]
+  expect tab.texts(css(".caption")) == ["There you are. They are all asking for you."]
+}
+
+test "the tape and the subtitles show how much of a line was caught" {
+  tab = open_game()
+  tab.click("Roll take 1")
+  wait(16s)
+  tab.click("Cut")
+  wait(2s)
+  tab.type("Playback position", "620")
+  expect tab.count(css(".caption .lost")) == 7
+
+  // The third line's first syllable is unstressed, and its middle is at tick 605. Its clarity is
+  // about 27, so its bar is about 27 percent of 62 high.
+  expect tab.count(css(".said.first[d^='M605 -62V62']")) == 1
+  expect tab.count(css(".caught.lost:is([d^='M605 -17V17'], [d^='M605 -18V18'])")) == 1
+}

@@ -1,0 +1,17 @@
+.timeline { display: flex; align-items: center; gap: 0.75rem; }
+.timecode { color: var(--muted-foreground); font-variant-numeric: tabular-nums; white-space: nowrap; }
+
+.tape { position: relative; flex: 1; min-width: 0; border-radius: 6px; background: var(--panel); }
+.tape:has(:focus-visible) { outline: 2px solid var(--primary); }
+.tape svg { display: block; width: 100%; height: 3rem; }
+
+/* The slider lies unseen over the tape, whose playhead stands in for its thumb. */
+.tape input { position: absolute; inset: 0 -8px; width: calc(100% + 16px); max-width: none; height: 100%; margin: 0; opacity: 0; cursor: pointer; }
+
+.said, .caught { stroke: var(--tint); stroke-width: 7px; }
+.said { opacity: 0.3; }
+.dip { fill: #ff404066; stroke: #ff404099; vector-effect: non-scaling-stroke; }
+.playhead { stroke: #fff; stroke-width: 2px; vector-effect: non-scaling-stroke; }
+
+.dips { display: flex; flex-wrap: wrap; gap: 0.3rem; max-height: 4.2rem; padding: 0 0.6rem; overflow-y: auto; }
+.dips button { color: var(--lost); }

@@ -1,0 +1,97 @@
+// The scene from end to end, with a bar for each syllable. A faint bar is what was said, and the
+// bright one inside it is how much of that was caught.
+import icons { Icon }
+
+import ../game
+import ../rules/clock { seconds_at, tick_at, timecode }
+import ../rules/hearing { Percent }
+import ../rules/recording { Dip }
+import ../rules/scene { Line }
+import ../rules/speech { Syllable }
+import ./viewfinder { alarm }
+
+pub view Timeline() {
+  live is_playback = game.phase == :playback
+  live position = max(0, game.tick)
+
+  <div class="timeline">
+    <button
+      class="icon"
+      aria-label={if game.is_playing_back { "Pause" } else { "Play" }}
+      disabled={not @is_playback}
+      on.click={game.play_or_pause()}
+    >
+      <Icon name={if game.is_playing_back { icons.pause } else { icons.play }}/>
+    </button>
+    <div class="tape">
+      <svg viewBox="0 -100 {game.scene.ticks} 200" preserveAspectRatio="none" aria-hidden="true">
+        for dip in game.dips key dip.start {
+          <rect class="dip" x={dip.start} y="-100" width={dip.end - dip.start} height="200"/>
+        }
+        for index, line in game.scene.lines key index { <Waveform index={index} line={line}/> }
+        <path class="playhead" d="M{@position}-100v200"/>
+      </svg>
+      if @is_playback {
+        <input
+          type="range"
+          aria-label="Playback position"
+          aria-valuetext={timecode(@position)}
+          min="0"
+          max={game.scene.ticks}
+          step="10"
+          value={@position}
+          on.input={game.seek(value)}
+        />
+      }
+    </div>
+    <span class="timecode">"{timecode(@position)} / {timecode(game.scene.ticks)}"</span>
+  </div>
+}
+
+view Waveform(index: Size, line: Line) {
+  live said = line.speech.syllables.map(syllable => bar(syllable, 100)).join("")
+  live grade = game.marks.get(index)?.grade
+
+  <path class="said {line.role.name}" d={@said}/>
+  if game.has_recording {
+    <path class="caught {@grade?.name else line.role.name}" d={caught_bars(line)}/>
+  }
+}
+
+fn caught_bars(line: Line) -> Text {
+  samples = game.session.recording.samples
+  line.speech.syllables
+    .filter_map(it => samples.get(middle(it)).map(sample => bar(it, sample.clarity(line))))
+    .join("")
+}
+
+fn middle(syllable: Syllable) -> Size { tick_at(syllable.start + syllable.length / 2.0) }
+
+fn bar(syllable: Syllable, clarity: Percent) -> Text {
+  height = (F64(clarity) * syllable.force * 0.8).round()
+  "M{middle(syllable)} {-height}V{height}"
+}
+
+// Playback jumps to this many ticks before a dip, so that it can be seen coming.
+const run_up = 45
+
+// Every dip of the take, each of which plays it back.
+pub view Dips() {
+  if game.dips.is_empty() { return }
+  <div class="dips" role="group" aria-label="Dips into the frame">
+    for dip in game.dips key dip.start {
+      <button
+        class="small"
+        disabled={game.phase != :playback}
+        on.click={game.play_from(dip.start - run_up)}
+      >
+        {describe(dip)}
+      </button>
+    }
+  </div>
+}
+
+fn describe(dip: Dip) -> Text {
+  length = max(0.1, seconds_at(dip.end - dip.start))
+  "{alarm(dip.intruder)} at {timecode(dip.start)}, {length.to_fixed(1)} s"
+}
