@@ -1,5 +1,8 @@
 // A game about holding a microphone boom over a love scene.
+import icons { Icon }
+
 import ./game
+import ./headphones
 import ./views/meters { Meters }
 import ./views/script { Script }
 import ./views/verdict { VerdictCard }
@@ -11,6 +14,7 @@ view Page() {
   <div class="page dark">
     <header>
       <h1>"Just Out of Shot"</h1>
+      <SoundSwitch/>
     </header>
     <main>
       <section class="floor">
@@ -26,4 +30,15 @@ view Page() {
       </aside>
     </main>
   </div>
+}
+
+view SoundSwitch() {
+  if headphones.is_unavailable {
+    <p class="no-sound" role="status">"This browser can't make the sound, so go by the meters."</p>
+  } else {
+    <button class="ghost" on.click={headphones.toggle_mute()}>
+      <Icon name={if headphones.is_muted { icons.volume_x } else { icons.headphones }}/>
+      if headphones.is_muted { "Sound is off" } else { "Sound is on" }
+    </button>
+  }
 }

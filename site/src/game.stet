@@ -1,5 +1,6 @@
 // The page's state, and the loop that moves it on.
 import ./hands
+import ./headphones
 import ./rules/boom { Controls }
 import ./rules/clock { tick_seconds }
 import ./rules/grading { Mark }
@@ -41,25 +42,35 @@ pub live marks: List<Mark> = if @report is some(report) {
 
 pub fn rehearse() {
   @session.rehearse()
-  Window.focus("stage")
+  take_the_floor()
 }
 
 pub fn roll() {
   @session.roll()
-  Window.focus("stage")
+  take_the_floor()
 }
 
 pub fn cut() {
   @session.cut()
-  Window.focus("stage")
+  take_the_floor()
 }
 
-pub fn play_or_pause() { @session.play_or_pause() }
+// The keys go to the stage, and the sound starts while the browser still counts this as a press.
+fn take_the_floor() {
+  Window.focus("stage")
+  headphones.plug_in()
+}
+
+pub fn play_or_pause() {
+  @session.play_or_pause()
+  headphones.plug_in()
+}
+
 pub fn seek(to: Int) { @session.seek(to) }
 
 pub fn play_from(start: Int) {
   @session.seek(start)
-  if @session.is_paused { @session.play_or_pause() }
+  if @session.is_paused { play_or_pause() }
 }
 
 // A hidden tab gets no frames. The scene waits for the player, so a long gap counts as this.

@@ -51,7 +51,8 @@
   background: repeating-linear-gradient(120deg, #f4f1ea 0 2.4cqw, #16151b 2.4cqw 4.8cqw);
 }
 
-.stick { transform-origin: 0 100%; animation: clap 3s linear both; }
+.stick { transform-origin: 0 100%; rotate: -14deg; }
+.stick.shut { rotate: 0deg; }
 
 .board {
   display: grid;
@@ -68,9 +69,8 @@
 .board span + span { border-top: 1px solid #fff5; }
 .board strong { grid-area: 2 / 2 / 4; padding: 0 1.8cqw; font-size: 5.5cqw; border-left: 1px solid #fff5; }
 
-@keyframes clap { 0%, 94% { rotate: -16deg; } 98%, 100% { rotate: 0deg; } }
 @keyframes shout { from { scale: 1.5; opacity: 0; } }
 
 @media (prefers-reduced-motion: reduce) {
-  .shout, .stick { animation: none; }
+  .shout { animation: none; }
 }

@@ -2,8 +2,9 @@
 import ../game
 import ../hands
 import ../picture/world { World }
-import ../rules/clock { ticks_a_second }
+import ../rules/clock { seconds_at, ticks_a_second }
 import ../rules/geometry { Frame, stage_width }
+import ../sound/mixer { clap_lead }
 import ./caption { Caption }
 import ./guides { Guides }
 import ./viewfinder { Viewfinder, alarm }
@@ -83,7 +84,7 @@ view Projection() {
 
 view Slate() {
   <div class="slate">
-    <div class="stick"></div>
+    <div class="stick" class.shut={seconds_at(game.tick) >= -clap_lead}></div>
     <div class="board">
       <span>{game.title.label}</span>
       <span>"Take {game.session.take_number}"</span>

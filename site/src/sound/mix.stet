@@ -1,0 +1,57 @@
+// What the page tells the synthesizer at each frame.
+import ../rules/hearing { Delivery, Percent }
+import ../rules/recording { Sample }
+import ../rules/scene { Role, Scene }
+import ../rules/session { Session }
+
+// How one actor reaches the microphone.
+pub data Channel { level: Percent = 0, brightness: Percent = 0 }
+
+pub data Mix {
+  tick: Int = 0,
+  first: Channel = Channel {},
+  second: Channel = Channel {},
+  rumble: Percent = 0,
+  is_audible: Bool = false,
+  has_slate: Bool = false,
+}
+
+pub fn mix_of(session: Session) -> Mix {
+  // Playback has the sound that was caught at that tick, whatever the boom is doing now.
+  claim if session.phase == :playback {
+    result.tick == session.tick
+      and is_heard_in(result, session.recording.scene, session.recording.samples[session.tick])
+  }
+
+  (scene, tick, sample) = (session.recording.scene, session.tick, session.sample())
+  Mix {
+    tick,
+    first: channel(sample, :first, delivery_at(scene, :first, tick)),
+    second: channel(sample, :second, delivery_at(scene, :second, tick)),
+    rumble: sample.rumble,
+    is_audible: match session.phase {
+      :ready | :wrap => false
+      :rehearsal | :slate | :rolling => true
+      :playback => not session.is_paused
+    },
+    has_slate: session.phase == :slate,
+  }
+}
+
+spec fn is_heard_in(mix: Mix, scene: Scene, sample: Sample) -> Bool {
+  mix.rumble == sample.rumble
+    and mix.first.level == sample.first.level(delivery_at(scene, :first, mix.tick))
+    and mix.second.level == sample.second.level(delivery_at(scene, :second, mix.tick))
+    and mix.first.brightness == sample.first.brightness()
+    and mix.second.brightness == sample.second.brightness()
+}
+
+// How an actor says the line that they're on, or else their next one.
+fn delivery_at(scene: Scene, role: Role, tick: Int) -> Delivery {
+  scene.lines.first_where(line => line.role == role and tick < line.end)?.delivery else :murmur
+}
+
+fn channel(sample: Sample, role: Role, delivery: Delivery) -> Channel {
+  placement = sample.placement(role)
+  Channel { level: placement.level(delivery), brightness: placement.brightness() }
+}

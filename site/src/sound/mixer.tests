@@ -1,0 +1,120 @@
+import ../rules/boom { Controls }
+import ../rules/geometry { point }
+import ../rules/session { Session }
+import ../scenes/terrace
+import ./listening { loudness, rate, strength }
+import ./mix { mix_of }
+
+fn Mixer.play_tick(edit self) -> List<F64> {
+  var block = List.filled(400, F32(0.0))
+  @fill(edit block)
+  block.map(sample => F64(sample))
+}
+
+// Shoots the terrace's first four seconds, with the boom moved from `from` to `to` at the first
+// line.
+fn shoot(from: Controls, to: Controls) -> Session {
+  var session = Session(terrace.scene(), from)
+  session.roll()
+  while session.tick < 240 {
+    session.advance(if session.tick < 96 { from } else { to })
+  }
+
+  session.cut()
+  while session.phase != :playback { session.advance(Controls()) }
+  session
+}
+
+// Anton's first line, as playback has it. The boom is left in a far corner meanwhile.
+fn playback(take session: Session) -> List<F64> {
+  var mixer = Mixer(terrace.scene(), rate), samples = List<F64>()
+  session.seek(96)
+  for _ in 0..90 {
+    mixer.follow(mix_of(session))
+    samples.extend(mixer.play_tick())
+    session.advance(held(610.0, 30.0, 6))
+  }
+
+  samples
+}
+
+fn held(x: F64, y: F64, notches: i8) -> Controls {
+  var controls = Controls()
+  controls.aim_at(point(x, y))
+  controls.twist_by(notches + 2)
+  controls
+}
+
+fn heard_from(controls: Controls) -> List<F64> { playback(shoot(controls, controls)) }
+
+test "a voice that's twice as far away is about half as loud" {
+  // Anton's mouth is at about (278, 176), and the nose hangs 19 below the mount.
+  ratio = loudness(heard_from(held(278.0, 37.0, 0))) / loudness(heard_from(held(278.0, 97.0, 0)))
+  expect 0.45 < ratio < 0.6
+}
+
+fn treble_share(samples: [F64]) -> F64 {
+  strength(samples, 2000, 6000) / strength(samples, 200, 600)
+}
+
+test "a voice grows dull as the microphone turns away" {
+  // Anton walks to the right, so turning left is away from him all through the line.
+  shares = [0, -3, -6].map(notches => treble_share(heard_from(held(278.0, 105.0, i8(notches)))))
+  expect shares[0] > 1.5 * shares[1] and shares[1] > 3.0 * shares[2]
+}
+
+test "a hurried move adds a rumble" {
+  steady = held(278.0, 100.0, 0)
+  hurried = playback(shoot(held(560.0, 100.0, 0), steady))
+  expect strength(hurried, 30, 80) > 20.0 * strength(heard_from(steady), 30, 80)
+}
+
+test "a whisper has to be caught from closer than a murmur" {
+  var session = Session(terrace.scene(), Controls())
+  session.rehearse()
+  while session.tick < 1800 { session.advance(Controls()) }
+  expect mix_of(session).second.level == 4400 / session.sample().second.distance
+}
+
+// The ticks before "Action!" at which a loud sound begins.
+fn knocks(take session: Session) -> List<Int> {
+  var mixer = Mixer(terrace.scene(), rate), ticks = List<Int>(), was_loud = false
+  while session.tick < 0 {
+    mixer.follow(mix_of(session))
+    is_loud = loudness(mixer.play_tick()) > 0.02
+    if is_loud and not was_loud { ticks.push(session.tick) }
+    was_loud = is_loud
+    session.advance(Controls())
+  }
+
+  ticks
+}
+
+test "the slate pips and claps before a take, but not before a rehearsal" {
+  var session = Session(terrace.scene(), Controls())
+  session.rehearse()
+  expect knocks(session) == []
+  session.roll()
+  expect knocks(session) == [-180, -120, -60, -9]
+}
+
+test "the sound stops when playback is paused, or when the frames stop coming" {
+  var session = shoot(Controls(), Controls()), mixer = Mixer(terrace.scene(), rate)
+  session.seek(100)
+  mixer.follow(mix_of(session))
+  for _ in 0..4 { _ = mixer.play_tick() }
+  expect loudness(mixer.play_tick()) > 0.02
+  for _ in 0..25 { _ = mixer.play_tick() }
+  expect loudness(mixer.play_tick()) < 0.0001
+
+  session.play_or_pause()
+  expect not mix_of(session).is_audible
+}
+
+test "no mix makes the sound clip or blow up" (mixes: List<Mix>, is_low_rate: Bool) {
+  var mixer = Mixer(terrace.scene(), if is_low_rate { 8000.0 } else { 96_000.0 })
+  for mix in mixes {
+    mixer.follow(Mix { ..mix, tick: mix.tick % 2100 })
+    expect mixer.play_tick().all(sample => sample.abs() <= 0.81)
+  }
+}
