@@ -1,8 +1,10 @@
 // A game about holding a microphone boom over a love scene.
 import icons { Icon }
+import widgets/tabs
 
 import ./game
 import ./headphones
+import ./views/call_sheet { CallSheet }
 import ./views/meters { Meters }
 import ./views/script { Script }
 import ./views/verdict { VerdictCard }
@@ -14,20 +16,23 @@ view Page() {
   <div class="page dark">
     <header>
       <h1>"Just Out of Shot"</h1>
+      <CallSheet/>
       <SoundSwitch/>
     </header>
     <main>
-      <section class="floor">
-        <Toolbar/>
-        <Stage/>
-        <Meters/>
-        <Timeline/>
-      </section>
-      <aside>
-        if game.report is some(report) { <VerdictCard report={report}/> }
-        if game.report is not none { <Dips/> }
-        <Script/>
-      </aside>
+      <tabs.Panel id="scenes" class="scene">
+        <section class="floor">
+          <Toolbar/>
+          <Stage/>
+          <Meters/>
+          <Timeline/>
+        </section>
+        <aside>
+          if game.report is some(report) { <VerdictCard report={report}/> }
+          if game.report is not none { <Dips/> }
+          <Script/>
+        </aside>
+      </tabs.Panel>
     </main>
   </div>
 }

@@ -42,3 +42,15 @@ test "a take waits while its tab is hidden" {
   wait(1s)
   expect tab.is_visible("Rolling. Catch every line.")
 }
+
+test "another scene has its own script and takes, and can't be chosen during a take" {
+  tab = open_game()
+  tab.click("Roll take 1")
+  wait(4s)
+  expect tab.is_disabled(css("[role=tab]", showing: "The Last Train"))
+  tab.click("Cut")
+  tab.click(css("[role=tab]", showing: "The Last Train"))
+  expect tab.count(css(".verdict, .grade")) == 0 and tab.is_enabled("Roll take 1")
+  expect tab.texts(css(".script p")).first() == "My train leaves in four minutes."
+  expect tab.count(css(".red_coat")) == 1 and tab.count(css(".gown")) == 0
+}

@@ -40,6 +40,12 @@ pub live marks: List<Mark> = if @report is some(report) {
   []
 }
 
+pub fn choose(next: Title) {
+  if next == @title or @is_shooting { return }
+  @title = next
+  @session = Session(@scene, hands.controls)
+}
+
 pub fn rehearse() {
   @session.rehearse()
   take_the_floor()

@@ -100,6 +100,7 @@ fn eyes_at(time: F64, stance: Stance) -> F64 {
 pub fn Body.silhouette(self) -> List<Stroke> {
   var strokes: List<Stroke> = [
     Stroke { from: @spine.head, to: @spine.head + point(0.0, 1.0), radius: 13.0 },
+    Stroke { from: @spine.head, to: @spine.shoulder, radius: 4.5 },
     Stroke { from: @spine.shoulder + point(0.0, 8.0), to: @spine.hip, radius: 13.0 },
   ]
 

@@ -1,5 +1,6 @@
 // Everything that's really on the sound stage at one tick. The player and the camera both look at
 // this same drawing, so playback can't hide a dip.
+import ../rules/clock { seconds_at }
 import ../rules/geometry { set_bottom, set_left, set_right, set_top }
 import ../rules/pose { Pose }
 import ../rules/scene { Role, Scene }
@@ -8,6 +9,7 @@ import ../scenes/program { Title }
 import ./body { body_of }
 import ./figure { Figure }
 import ./rig { Rig }
+import ./sets/station { Station }
 import ./sets/terrace { Terrace }
 import ./shapes { Strokes }
 import ./studio { Lamp, Studio }
@@ -23,6 +25,7 @@ pub view World(title: Title, scene: Scene, tick: Int, pose: Pose, is_rolling: Bo
   <g clip-path="url(#set)">
     match title {
       :terrace => <Terrace/>
+      :station => <Station time={seconds_at(tick)}/>
     }
     <g stroke="#120c2c" opacity="0.13">
       <Strokes strokes={shadow.cast(@lamp, @bodies.flat_map(body => body.silhouette()))}/>
