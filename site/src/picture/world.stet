@@ -9,6 +9,7 @@ import ../scenes/program { Title }
 import ./body { body_of }
 import ./figure { Figure }
 import ./rig { Rig }
+import ./sets/ferry { Ferry }
 import ./sets/station { Station }
 import ./sets/terrace { Terrace }
 import ./shapes { Strokes }
@@ -25,6 +26,7 @@ pub view World(title: Title, scene: Scene, tick: Int, pose: Pose, is_rolling: Bo
   <g clip-path="url(#set)">
     match title {
       :terrace => <Terrace/>
+      :ferry => <Ferry time={seconds_at(tick)}/>
       :station => <Station time={seconds_at(tick)}/>
     }
     <g stroke="#120c2c" opacity="0.13">
