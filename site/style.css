@@ -40,6 +40,8 @@ html, body { background: #0f0e14; }
 .page > header { display: flex; flex-wrap: wrap; align-items: center; gap: 0.5rem 1.5rem; margin-bottom: 0.5rem; }
 h1 { margin: 0; font: italic 700 1.9rem / 1.2 var(--font-heading); color: #f7e7c1; }
 
+[role="tab"] .stars { font-size: 0.72rem; }
+
 .scene { display: grid; padding: 0; grid-template-columns: minmax(0, 1fr) var(--script-width); gap: 1rem; }
 .floor { display: grid; grid-template-columns: minmax(0, 1fr); gap: 0.6rem; align-content: start; }
 

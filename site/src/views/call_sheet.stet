@@ -2,7 +2,9 @@
 import widgets/tabs
 
 import ../game
+import ../progress
 import ../scenes/program { Title }
+import ./verdict { StarRow }
 
 pub view CallSheet() {
   // A take in progress can't be walked out on by accident.
@@ -17,6 +19,9 @@ pub view CallSheet() {
     disabled={@locked}
     on.select={game.choose(value)}
   >
-    view label(title) { {title.label} }
+    view label(title) {
+      {title.label}
+      <StarRow stars={progress.best_of(title)?.stars else 0}/>
+    }
   </tabs.Tabs>
 }

@@ -48,7 +48,7 @@ test "a dip is listed and marked on the tape, and its button plays it" {
   // The windshield's lowest point is 17 below the mount, so it meets the frame after 51 cm. That
   // takes 0.73 s and a lag of 0.35, and it leaves 0.27 s and the same lag into the lift.
   tab = shoot_with_dip()
-  expect tab.texts(css(".verdict h2")) == ["Spoiled"] and tab.count(css(".stars")) == 0
+  expect tab.texts(css(".verdict h2")) == ["Spoiled"] and tab.count(css(".verdict .stars")) == 0
   expect numbers(tab, ".dip", "x")[0].is_near(60.0 * 3.08, 8.0)
   expect numbers(tab, ".dip", "width")[0].is_near(60.0 * 1.54, 8.0)
 

@@ -32,7 +32,8 @@ test "a boom that's left where it starts spoils nothing, and loses the far lines
   expect tab.count(css("li:nth-child(3) .word.lost")) == 7
 
   scores = tab.texts(css(".grade")).map(text => (text.cut(' ').1 else "").to_int() else -999)
-  expect tab.texts(css(".score")) == ["Take 1 · sound {scores.sum() / 8} out of 100"]
+  average = scores.sum() / 8
+  expect tab.texts(css(".score")) == ["Take 1 · sound {average} out of 100 · best {average}"]
 }
 
 test "a take that's cut early still has one grade for each line, and the next starts afresh" {

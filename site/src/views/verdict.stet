@@ -2,6 +2,7 @@
 import icons { Icon }
 
 import ../game
+import ../progress
 import ../rules/grading { Report, Stars, Verdict }
 
 table headline(verdict: Verdict) -> Str {
@@ -29,7 +30,10 @@ pub view VerdictCard(report: Report) {
       if report.verdict is :clean(stars) { <StarRow stars={stars}/> }
     </div>
     <p class="remark">{remark(report.verdict)}</p>
-    <p class="score">"Take {game.session.take_number} · sound {report.score()} out of 100"</p>
+    <p class="score">
+      "Take {game.session.take_number} · sound {report.score()} out of 100"
+      if progress.best_of(game.title) is some(best) { " · best {best.score}" }
+    </p>
   </div>
 }
 
