@@ -1,6 +1,6 @@
 @import "stet/look";
 
-@palette { color: #f2b544 }
+@palette { color: #f2b544; gray: cool }
 
 :root {
   --font-heading: "Iowan Old Style", "Palatino Linotype", Palatino, Georgia, "Liberation Serif", serif;
@@ -31,23 +31,59 @@ html, body { background: #0f0e14; }
 .page {
   --script-width: 20rem;
   box-sizing: border-box;
-  width: min(100%, max(58rem, (100dvh - 15.5rem) * 16 / 9 + var(--script-width) + 3.5rem));
+  width: min(100%, max(62rem, (100dvh - 16.5rem) * 16 / 9 + var(--script-width) + 3.5rem));
   margin: 0 auto;
   padding: 0.75rem 1.25rem;
   background: none;
 }
 
-.page > header { display: flex; flex-wrap: wrap; align-items: center; gap: 0.5rem 1.5rem; margin-bottom: 0.5rem; }
+.page > header {
+  display: flex;
+  flex-wrap: wrap;
+  align-items: center;
+  gap: 0.25rem 1.5rem;
+  margin-bottom: 0.6rem;
+}
+
 h1 { margin: 0; font: italic 700 1.9rem / 1.2 var(--font-heading); color: #f7e7c1; }
-
 [role="tab"] .stars { font-size: 0.72rem; }
+.switches { display: flex; align-items: center; margin-left: auto; }
 
-.scene { display: grid; padding: 0; grid-template-columns: minmax(0, 1fr) var(--script-width); gap: 1rem; }
+.scene {
+  display: grid;
+  grid-template-columns: minmax(0, 1fr) var(--script-width);
+  gap: 1rem;
+  padding: 0;
+}
+
 .floor { display: grid; grid-template-columns: minmax(0, 1fr); gap: 0.6rem; align-content: start; }
 
-aside { display: grid; gap: 0.5rem; align-content: start; padding: 0.7rem 0.4rem; border-radius: var(--radius); background: var(--panel); }
+aside {
+  display: grid;
+  grid-template-columns: minmax(0, 1fr);
+  gap: 0.5rem;
+  align-content: start;
+  padding: 0.7rem 0.4rem;
+  border-radius: var(--radius);
+  background: var(--panel);
+}
+
+/* Beside the stage, a long report scrolls, so that the page keeps its height. */
+@media (min-width: 901px) {
+  aside { contain: size; grid-auto-rows: max-content; overflow-y: auto; }
+}
+
+@media (max-width: 1150px) {
+  .switches > button > span { display: none; }
+}
 
 @media (max-width: 900px) {
-  .page { padding: 0.6rem; }
+  .page { width: min(100%, max(36rem, (100dvh - 4rem) * 16 / 9)); padding: 0.6rem; }
   .scene { grid-template-columns: minmax(0, 1fr); }
+  [role="tablist"] { order: 1; width: 100%; }
+}
+
+@media (max-width: 620px) {
+  h1 { font-size: 1.6rem; }
+  [role="tab"] { flex-direction: column; gap: 0.1rem; font-size: 0.9rem; }
 }

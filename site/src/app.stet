@@ -2,22 +2,25 @@
 import icons { Icon }
 import widgets/tabs
 
+import ./commands
 import ./game
 import ./headphones
 import ./views/call_sheet { CallSheet }
+import ./views/grip { Grip }
+import ./views/help { Help }
 import ./views/meters { Meters }
 import ./views/script { Script }
-import ./views/verdict { VerdictCard }
 import ./views/stage { Stage }
 import ./views/timeline { Dips, Timeline }
 import ./views/toolbar { Toolbar }
+import ./views/verdict { VerdictCard }
 
 view Page() {
-  <div class="page dark">
+  <div class="page dark" on.keydown={commands.press(event)}>
     <header>
       <h1>"Just Out of Shot"</h1>
       <CallSheet/>
-      <SoundSwitch/>
+      <div class="switches"><SoundSwitch/><Help/></div>
     </header>
     <main>
       <tabs.Panel id="scenes" class="scene">
@@ -26,10 +29,13 @@ view Page() {
           <Stage/>
           <Meters/>
           <Timeline/>
+          <Grip/>
         </section>
         <aside>
-          if game.report is some(report) { <VerdictCard report={report}/> }
-          if game.report is not none { <Dips/> }
+          if game.report is some(report) {
+            <VerdictCard report={report}/>
+            <Dips/>
+          }
           <Script/>
         </aside>
       </tabs.Panel>
@@ -38,12 +44,14 @@ view Page() {
 }
 
 view SoundSwitch() {
+  live label = if headphones.is_muted { "Sound is off" } else { "Sound is on" }
+
   if headphones.is_unavailable {
-    <p class="no-sound" role="status">"This browser can't make the sound, so go by the meters."</p>
+    <p class="muted" role="status">"This browser can't make the sound, so go by the meters."</p>
   } else {
-    <button class="ghost" on.click={headphones.toggle_mute()}>
+    <button class="ghost" aria-label={@label} on.click={headphones.toggle_mute()}>
       <Icon name={if headphones.is_muted { icons.volume_x } else { icons.headphones }}/>
-      if headphones.is_muted { "Sound is off" } else { "Sound is on" }
+      <span>{@label}</span>
     </button>
   }
 }

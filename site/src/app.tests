@@ -54,3 +54,29 @@ test "another scene has its own script and takes, and can't be chosen during a t
   expect tab.texts(css(".script p")).first() == "My train leaves in four minutes."
   expect tab.count(css(".red_coat")) == 1 and tab.count(css(".gown")) == 0
 }
+
+test "the first screen says what to do, until the player starts" {
+  tab = open_game()
+  tab.press("escape")
+  expect tab.has_text(css(".welcome"), "Start with a rehearsal.")
+    and tab.texts(css(".primary")) == ["Rehearse"]
+  tab.click("Rehearse")
+  wait(37s)
+  expect tab.count(css(".welcome")) == 0 and tab.texts(css(".primary")) == ["Roll take 1"]
+  expect tab.is_disabled("Cut") and tab.count(css(".verdict")) == 0
+}
+
+test "the page fits a phone, and a laptop without scrolling" {
+  tab = open_game()
+  tab.click("Roll take 1")
+  wait(4s)
+  tab.click("Cut")
+  expect tab.bounding_box(css(".page")).height <= 800.0
+  tab.resize(360, 740)
+  expect not tab.overflows_horizontally(css("html"))
+}
+
+test "random use breaks nothing" {
+  set_time_limit(120s)
+  open_game().run_random_steps(40)
+}

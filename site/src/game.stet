@@ -11,6 +11,9 @@ import ./scenes/program { Title }
 pub var title = Title.terrace
 pub live scene = @title.scene()
 
+// Whether the player has rehearsed or rolled since the page opened.
+pub var has_begun = false
+
 pub var session = Session(Title.terrace.scene(), Controls())
 pub live phase = @session.phase
 pub live tick = @session.tick
@@ -58,11 +61,12 @@ pub fn roll() {
 
 pub fn cut() {
   @session.cut()
-  take_the_floor()
+  Window.focus("stage")
 }
 
 // The keys go to the stage, and the sound starts while the browser still counts this as a press.
 fn take_the_floor() {
+  @has_begun = true
   Window.focus("stage")
   headphones.plug_in()
 }

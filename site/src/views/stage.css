@@ -32,6 +32,24 @@
   text-transform: uppercase;
 }
 
+.welcome {
+  position: absolute;
+  inset: auto 0 0;
+  padding: 6cqw 14cqw 2.4cqw;
+  background: linear-gradient(transparent, #0b0912e6 38%);
+  color: #e9e4ee;
+  font-size: max(0.7rem, 1.85cqw);
+  line-height: 1.35;
+  text-align: center;
+}
+
+.welcome strong { display: block; color: #f7e7c1; font: italic 700 1.8em / 1.4 var(--font-heading); }
+
+@container (max-width: 480px) {
+  .welcome { padding-inline: 3cqw; }
+  .welcome strong { font-size: 1.35em; }
+}
+
 .shout {
   position: absolute;
   inset: auto 0 9% 14%;

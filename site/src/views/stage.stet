@@ -55,6 +55,7 @@ pub view Stage() {
       }
     </svg>
     match game.phase {
+      :ready if not game.has_begun => <Welcome/>
       :slate => <Slate/>
       :playback => <Projection/>
       :wrap => <p class="shout">"Cut!"</p>
@@ -75,6 +76,13 @@ fn press_key(event: KeyEvent) {
   }
 
   event.prevent_default()
+}
+
+view Welcome() {
+  <div class="welcome">
+    <strong>"Catch every line. Stay out of the picture."</strong>
+    "You hold the microphone. Keep it near whoever is speaking, and keep the pole and its shadow out of the white frame. Start with a rehearsal."
+  </div>
 }
 
 view Projection() {

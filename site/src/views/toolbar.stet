@@ -19,10 +19,14 @@ pub view Toolbar() {
   <div class="toolbar">
     <p role="status" class.spoiled={@is_spoiled}>{@status}</p>
     <div class="buttons">
-      <button disabled={game.is_shooting} on.click={game.rehearse()}>
+      <button
+        class.primary={not game.has_begun}
+        disabled={game.is_shooting}
+        on.click={game.rehearse()}
+      >
         <Icon name={icons.footprints}/>"Rehearse"
       </button>
-      <button class="primary" disabled={game.is_shooting} on.click={game.roll()}>
+      <button class.primary={game.has_begun} disabled={game.is_shooting} on.click={game.roll()}>
         <Icon name={icons.clapperboard}/>"Roll take {@next_take}"
       </button>
       <button disabled={not game.is_shooting and game.phase != :rehearsal} on.click={game.cut()}>

@@ -1,0 +1,51 @@
+import test_tabs { css, role, wait }
+
+import ./helpers { microphone, open_game }
+
+with test_tabs
+
+test "the keys twist the microphone the way that they say" {
+  tab = open_game()
+  tab.press("a")
+  wait(2s)
+  expect microphone(tab).2 == -45
+  tab.press("f")
+  tab.press("d")
+  wait(2s)
+  expect microphone(tab).2 == 60
+  expect tab.is_visible(css(".for-mouse")) and not tab.is_visible("Flip")
+}
+
+test "a touch screen has buttons for that" {
+  tab = test_tabs.open_blank_tab()
+  tab.add_touch_screen()
+  tab.visit("/")
+  expect tab.is_visible(css(".for-touch")) and not tab.is_visible(css(".for-mouse"))
+  for label in ["Twist left", "Twist left", "Flip", "Twist right"] { tab.tap(label) }
+  wait(2s)
+  expect microphone(tab).2 == 75
+}
+
+test "the keys rehearse, roll, cut and mute" {
+  tab = open_game()
+  tab.press("h")
+  expect tab.has_text(css(".toolbar"), "Rehearsal.") and tab.is_focused(css("#stage"))
+  tab.press("r")
+  wait(4s)
+  tab.press("r")
+  tab.press("escape")
+  expect tab.texts(css(".verdict h2")) == ["Cut short"] and tab.is_visible("Roll take 2")
+  expect tab.is_visible("Sound is on")
+  tab.press("m")
+  expect tab.is_visible("Sound is off")
+}
+
+test "the keys do nothing behind the help, and Escape only closes it" {
+  tab = open_game()
+  tab.click("Rehearse")
+  tab.click("How to play")
+  tab.press("r")
+  expect tab.is_visible(role(:dialog))
+  tab.press("escape")
+  expect tab.count(role(:dialog)) == 0 and tab.has_text(css(".toolbar"), "Rehearsal.")
+}
