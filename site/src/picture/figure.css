@@ -31,6 +31,7 @@
   stroke-width: var(--leg-width, 12px);
   stroke-linecap: butt;
 }
+.lap { stroke: var(--top); stroke-width: 15px; }
 .shoe { stroke: var(--shoes); stroke-width: 6px; }
 .brow { stroke: var(--hair); stroke-width: 0.7px; }
 .nose { stroke: color-mix(in srgb, var(--skin) 68%, #501810); stroke-width: 0.7px; }

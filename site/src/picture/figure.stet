@@ -9,7 +9,12 @@ pub view Figure(body: Body, costume: Costume) {
   <g class="figure {costume.name}">
     <g class="far"><Arm arm={body.far_arm}/><Leg leg={body.far_leg} facing={body.facing}/></g>
     <Leg leg={body.near_leg} facing={body.facing}/>
-    if hem_of(costume) is some(hem) { <path class="skirt" d={skirt_path(body, hem)}/> }
+    if hem_of(costume) is some(hem) {
+      <path class="skirt" d={skirt_path(body, hem)}/>
+      for i, leg in [body.far_leg, body.near_leg] key i {
+        <path class="lap" d="M{xy(leg.root)} L{xy(leg.root + (leg.joint - leg.root) * 0.9)}"/>
+      }
+    }
     <g transform="translate({xy(body.spine.hip)}) rotate({body.spine.tilt}) scale({body.build})">
       <Torso costume={costume} facing={body.facing}/>
     </g>
@@ -47,7 +52,10 @@ fn skirt_path(body: Body, hem: F64) -> Text {
   (a, b) = (body.near_leg, body.far_leg)
   (left, right) = if a.joint.x < b.joint.x { (a, b) } else { (b, a) }
   waist = body.spine.hip + (body.spine.shoulder - body.spine.hip) * 0.3
-  flare = point(12.0 + hem * 9.0, 0.0)
+
+  // It flares when the thighs are upright, and lies flat on a lap.
+  upright = (left.joint.y - left.root.y) / (left.joint - left.root).length()
+  flare = point((12.0 + hem * 9.0) * upright, 0.0)
   left_hem = left.joint + (left.end - left.joint) * hem - flare
   right_hem = right.joint + (right.end - right.joint) * hem + flare
   "M{xy(waist - point(8.5, 0.0))} Q{xy(body.spine.hip - point(15.0, 4.0))} {xy(left_hem)} "
@@ -104,7 +112,7 @@ view Hair(costume: Costume, facing: F64, children: view()) {
   match costume {
     :gown => <circle class="hair" cx={back * 4.3} cy="3" r="6.5"/>
     :red_coat => <rect class="hair" x={back - 13.0} y="-8" width="26" height="20" rx="7"/>
-    :sundress => <rect class="hair" x={back * 1.6 - 11.0} y="-6" width="22" height="32" rx="9"/>
+    :sundress => <rect class="hair" x={back * 2.9 - 6.5} y="-6" width="13" height="28" rx="6.5"/>
     else => {}
   }
   <ellipse class="hair" cx={back * 0.7} cy="-2.5" rx="12.2" ry="11.8"/>

@@ -42,13 +42,16 @@ pub fn Placement.level(self, delivery: Delivery) -> Percent {
   min(100, 100 * delivery.reach / @distance)
 }
 
+// The microphone is at its best up to this far off its axis.
+pub const sweet_spot_degrees = 15
+
 // How much of a voice's treble arrives. A microphone is dull to its sides, and so is a voice behind
 // its speaker's head.
 pub fn Placement.brightness(self) -> Percent {
   claim if @off_axis <= 15 and @off_face <= 100 { result == 100 }
   claim if @off_axis >= 90 { result <= 20 }
 
-  aim = 100 - (@off_axis - 15).clamp(0, 75) * 80 / 75
+  aim = 100 - (@off_axis - sweet_spot_degrees).clamp(0, 75) * 80 / 75
   face = 100 - (@off_face - 100).clamp(0, 60) / 2
   aim * face / 100
 }

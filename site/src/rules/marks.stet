@@ -2,7 +2,7 @@
 import ./actor { Actor, Stance }
 
 // A shuffle that's shorter than this many centimeters stays on the same mark.
-const mark_width = 20.0
+const mark_width = 24.0
 
 // Where each mark is across the stage, in the order that they're first reached.
 pub fn marks_of(actor: Actor) -> List<F64> {

@@ -2,7 +2,10 @@
 // where the answer is exact and can be proved.
 import ./geometry { Frame, Stroke }
 
-pub type Intruder = pole | shadow
+pub table Intruder | label: Str {
+  pole             | "Boom"
+  shadow           | "Shadow"
+}
 
 // What the camera can see that it shouldn't. If it can see both, the pole gets the blame.
 pub fn intruder(frame: Frame, pole: [Stroke], shadow: [Stroke]) -> Intruder? {
@@ -47,9 +50,9 @@ data Disc { x: Int, y: Int, radius: Int }
 // A stroke, as a row of overlapping discs whose centers are at most a centimeter apart.
 data Rod { x: Millimeters, y: Millimeters, dx: Millimeters, dy: Millimeters, radius: Millimeters }
 
-fn Rod.steps(self) -> Int { (@dx.abs() + @dy.abs()) / 10 + 1 }
+fn Rod.steps(self) -> u16 { u16((@dx.abs() + @dy.abs()) / 10 + 1) }
 
-fn Rod.disc(self, step: Int) -> Disc {
+fn Rod.disc(self, step: u16) -> Disc {
   Disc { x: @x + @dx * step / @steps(), y: @y + @dy * step / @steps(), radius: @radius }
 }
 

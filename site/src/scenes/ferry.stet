@@ -8,7 +8,7 @@ import ../rules/track { Track, move }
 
 pub fn scene() -> Scene {
   Scene {
-    cast: [tomas(), ines()],
+    cast: [tomas(), rosa()],
     lines: [
       line(:first, 1.4, "No passengers on this deck, miss."),
       line(:second, 4.3, "Then arrest me."),
@@ -66,15 +66,15 @@ fn tomas() -> Actor {
         move(17.4, 19.0, Stance { x: 432.0, facing: right, reach: 0.3 }),
         move(19.8, 21.2, Stance { x: 436.0, facing: right, kneel: 1.0, reach: 0.8 }),
         move(26.8, 28.0, Stance { x: 444.0, facing: right }),
-        move(33.2, 34.6, Stance { x: 450.0, facing: right, lean: 7.0, reach: 1.0 }),
+        move(33.2, 34.6, Stance { x: 447.0, facing: right, lean: 7.0, reach: 1.0 }),
       ],
     },
   }
 }
 
-fn ines() -> Actor {
+fn rosa() -> Actor {
   Actor {
-    name: "Ines",
+    name: "Rosa",
     costume: :sundress,
     height: 171.0,
     pitch: 226.0,

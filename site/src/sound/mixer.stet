@@ -88,7 +88,7 @@ fn Mixer.next(edit self) -> F64 {
   echo = @room.next(first + second) * 0.1
 
   // The creak is there for small loudspeakers, which can't play the thud.
-  handling = (@thud.low_pass(air) * 4.0 + @creak.band_pass(air) * 2.4) * @rumble
+  handling = (@thud.low_pass(air) * 4.0 + @creak.low_pass(air) * 0.9) * @rumble
   slate = if @mix.has_slate { slate_sound(@time, air) } else { 0.0 }
   (direct + echo + handling + slate + air * 0.0012).tanh() * 0.8 * @volume
 }

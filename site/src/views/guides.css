@@ -1,7 +1,7 @@
 circle, path { fill: none; stroke: var(--tint, #fff); }
 
 .mark path { stroke-width: 2.6px; }
-.mark text { fill: var(--tint); font: 600 6.5px var(--font-sans); }
+.mark text { fill: var(--tint); stroke: #0b0912b0; stroke-width: 1.6px; paint-order: stroke; font: 700 7px var(--font-sans); }
 .destination { stroke-width: 1.1px; stroke-dasharray: 2 2.5; }
 .destination circle { fill: var(--tint); fill-opacity: 0.25; }
 .pickup { fill: #fff; fill-opacity: 0.16; stroke-opacity: 0.35; stroke-width: 0.4px; }

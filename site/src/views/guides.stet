@@ -5,14 +5,14 @@ import ../picture/shapes { xy }
 import ../rules/clock { seconds_at, ticks_a_second }
 import ../rules/geometry { floor_y, point }
 import ../rules/grading { Grade }
-import ../rules/hearing { Delivery }
+import ../rules/hearing { Delivery, sweet_spot_degrees }
 import ../rules/marks
 import ../rules/scene { Line, Role }
 
 pub view Guides() {
   for role in Role.all {
     <g class={role.name}>
-      if game.phase is :ready | :rehearsal { <Marks role={role}/> }
+      if game.has_begun and game.phase is :ready | :rehearsal { <Marks role={role}/> }
       if game.phase == :rehearsal { <Destination role={role}/> }
     </g>
   }
@@ -23,11 +23,14 @@ pub view Guides() {
   <circle class="aim" cx={hands.controls.aim.x} cy={hands.controls.aim.y} r="3"/>
 }
 
+// Each actor has a row of their own, so that a spot that they share can still be read.
 view Marks(role: Role) {
-  for index, x in marks.marks_of(game.scene.actor(role)) key index {
-    <g class="mark" transform="translate({x} {floor_y + 6.0})">
-      <path d="M-9-2H9M0-2V4"/>
-      <text y="17" text-anchor="middle">"{game.scene.actor(role).name} {index + 1}"</text>
+  actor = game.scene.actor(role)
+
+  for index, x in marks.marks_of(actor) key index {
+    <g class="mark" transform="translate({x} {floor_y + 5.0 + F64(Int(role)) * 11.0})">
+      <path d="M-8 0H8M0 0V6"/>
+      <text x="3" y="8.5">"{actor.name.first_bytes(1)}{index + 1}"</text>
     </g>
   }
 }
@@ -45,11 +48,12 @@ view Destination(role: Role) {
   </g>
 }
 
-// The cone in which a murmur is caught in full.
+// The cone in which the next line would be caught in full.
 view Pickup() {
   microphone = game.sample.pose.microphone()
-  reach = F64(Delivery.murmur.reach)
-  (left, right) = (microphone.axis.rotated(15.0) * reach, microphone.axis.rotated(-15.0) * reach)
+  reach = F64((game.cue?.delivery else Delivery.murmur).reach)
+  left = microphone.axis.rotated(F64(sweet_spot_degrees)) * reach
+  right = microphone.axis.rotated(-F64(sweet_spot_degrees)) * reach
 
   <path
     class="pickup"

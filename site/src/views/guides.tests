@@ -8,7 +8,8 @@ test "a rehearsal shows the marks and where the actors are going, and a take doe
   tab = open_game()
   tab.click("Rehearse")
   wait(13s)
-  expect tab.texts(css(".mark")) == ["Anton 1", "Anton 2", "Anton 3", "Vera 1", "Vera 2"]
+  expect tab.texts(css(".mark")) == ["A1", "A2", "A3", "V1", "V2"]
+  expect numbers(tab, ".first .mark:nth-child(3)", "transform")[0] == 436.0
   expect numbers(tab, ".second .destination circle", "cx") == [510.0]
   tab.click("Roll take 1")
   wait(15s)

@@ -27,7 +27,7 @@ pub view Help() {
         </li>
         <li>
           <b>"Get close."</b>
-          " A voice is at full level within the microphone's cone. A whisper needs you closer still."
+          " A voice is at full level within the microphone's cone, which is shorter for a whisper."
         </li>
         <li>
           <b>"Point at the mouth, from in front."</b>

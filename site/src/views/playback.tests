@@ -67,6 +67,11 @@ test "playback stops where the take was cut, and Space plays it again" {
   wait(2500ms)
   expect tab.texts(css(".timecode")) == ["0:02 / 0:35"]
   expect tab.texts(css(".caption")) == ["There you are. They are all asking for you."]
+
+  // A press on the picture pauses it.
+  tab.click(css("#stage"))
+  wait(2s)
+  expect tab.texts(css(".timecode")) == ["0:02 / 0:35"]
 }
 
 test "the tape and the subtitles show how much of a line was caught" {

@@ -2,7 +2,7 @@
 
 li {
   margin: 0;
-  padding: 0.3rem 0.6rem;
+  padding: 0.2rem 0.6rem;
   border-left: 3px solid transparent;
   border-radius: 0 4px 4px 0;
   transition: background 0.2s;

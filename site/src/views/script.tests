@@ -21,7 +21,7 @@ test "a boom that's left where it starts spoils nothing, and loses the far lines
   tab = open_game()
   tab.click("Roll take 1")
   wait(40s)
-  expect tab.texts(css(".verdict h2")) == ["Clean, but a line is lost"]
+  expect tab.texts(css(".verdict h2")) == ["Clean, but unusable"]
   expect tab.name_of(css(".verdict .stars")) == "0 of 3 stars"
   for row in 1..=8 { expect tab.count(css("li:nth-child({row}) .grade")) == 1 }
 

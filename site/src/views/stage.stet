@@ -7,7 +7,7 @@ import ../rules/geometry { Frame, stage_width }
 import ../sound/mixer { clap_lead }
 import ./caption { Caption }
 import ./guides { Guides }
-import ./viewfinder { Viewfinder, alarm }
+import ./viewfinder { Viewfinder }
 
 const whole_stage = Frame { center_x: stage_width / 2.0, top: 0.0, width: stage_width }
 
@@ -87,7 +87,7 @@ view Welcome() {
 
 view Projection() {
   <div class="vignette"></div>
-  if game.sample.intruder is some(intruder) { <p class="alarm-tag">{alarm(intruder)}</p> }
+  if game.sample.intruder is some(intruder) { <p class="alarm-tag">"{intruder.label} in shot"</p> }
 }
 
 view Slate() {

@@ -14,4 +14,4 @@
 .playhead { stroke: #fff; stroke-width: 2px; vector-effect: non-scaling-stroke; }
 
 .dips { display: flex; flex-wrap: wrap; gap: 0.3rem; max-height: 4.2rem; padding: 0 0.6rem; overflow-y: auto; }
-.dips button { color: var(--lost); }
+.dips button { min-height: 1.5rem; padding: 0 0.45rem; color: var(--lost); font-size: 0.8rem; }

@@ -8,11 +8,13 @@ import ../rules/hearing { Percent }
 import ../rules/recording { Dip }
 import ../rules/scene { Line }
 import ../rules/speech { Syllable }
-import ./viewfinder { alarm }
 
 pub view Timeline() {
   live is_playback = game.phase == :playback
   live position = max(0, game.tick)
+
+  // The tick that's showing counts as played, so that a whole take reaches its full time.
+  live elapsed = timecode(@position + 1)
 
   <div class="timeline">
     <button
@@ -35,7 +37,7 @@ pub view Timeline() {
         <input
           type="range"
           aria-label="Playback position"
-          aria-valuetext={timecode(@position)}
+          aria-valuetext={@elapsed}
           min="0"
           max={game.scene.ticks}
           step="10"
@@ -44,7 +46,7 @@ pub view Timeline() {
         />
       }
     </div>
-    <span class="timecode">"{timecode(@position)} / {timecode(game.scene.ticks)}"</span>
+    <span class="timecode">"{@elapsed} / {timecode(game.scene.ticks)}"</span>
   </div>
 }
 
@@ -82,10 +84,11 @@ pub view Dips() {
     for dip in game.dips key dip.start {
       <button
         class="small"
+        aria-label={describe(dip)}
         disabled={game.phase != :playback}
         on.click={game.play_from(dip.start - run_up)}
       >
-        {describe(dip)}
+        "{dip.intruder.label} {timecode(dip.start)}"
       </button>
     }
   </div>
@@ -93,5 +96,5 @@ pub view Dips() {
 
 fn describe(dip: Dip) -> Text {
   length = max(0.1, seconds_at(dip.end - dip.start))
-  "{alarm(dip.intruder)} at {timecode(dip.start)}, {length.to_fixed(1)} s"
+  "{dip.intruder.label} in shot at {timecode(dip.start)}, {length.to_fixed(1)} s"
 }

@@ -8,7 +8,7 @@ import ../rules/grading { Report, Stars, Verdict }
 table headline(verdict: Verdict) -> Str {
   :spoiled   => "Spoiled"
   :cut_short => "Cut short"
-  :clean(0)  => "Clean, but a line is lost"
+  :clean(0)  => "Clean, but unusable"
   :clean(1)  => "Usable"
   :clean(2)  => "Print it"
   :clean(_)  => "Perfect"

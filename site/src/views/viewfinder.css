@@ -1,4 +1,4 @@
-.outside { fill: #0b0912; fill-opacity: 0.22; fill-rule: evenodd; }
+.outside { fill: #0b0912; fill-opacity: 0.14; fill-rule: evenodd; }
 .coming { fill: none; stroke: var(--primary); stroke-width: 0.8px; stroke-dasharray: 3 3; }
 .frame { fill: transparent; stroke: #fff; stroke-width: 1.1px; }
 

@@ -2,14 +2,8 @@
 import ../game
 import ../rules/clock { ticks_a_second }
 import ../rules/geometry { Frame, stage_height, stage_width }
-import ../rules/shot { Intruder }
 
 const warning_ticks = 3 * ticks_a_second / 2
-
-pub table alarm(intruder: Intruder) -> Str {
-  :pole   => "Boom in shot"
-  :shadow => "Shadow in shot"
-}
 
 pub view Viewfinder() {
   live frame = game.scene.frame_at(game.tick)
@@ -28,7 +22,7 @@ pub view Viewfinder() {
       height={@frame.height()}
     />
     <text x={@frame.left() + 5.0} y={@frame.bottom() - 5.0}>
-      if @intruder is some(intruder) { {alarm(intruder)} } else { "Camera frame" }
+      if @intruder is some(intruder) { "{intruder.label} in shot" } else { "Camera frame" }
     </text>
   </g>
 }
