@@ -99,10 +99,9 @@ pub fn report(it: Take) -> Report {
     recording.is_in_shot(it.scene, tick, it.samples[tick].pose)
   }
 
-  // Stars go only to a whole take, and no line of it is worse than they say.
-  claim if result.verdict is :clean(stars) {
-    it.is_complete() and every each in result.marks { Int(each.grade) >= stars }
-  }
+  // Every other whole take is clean, and has just the stars that its worst line earns.
+  claim (result.verdict is :clean(_)) == (it.is_complete() and not it.is_spoiled())
+  claim if result.verdict is :clean(stars) { is_worst_grade(stars, result.marks) }
 
   marks = it.scene.lines.map(line => mark(it.samples, line))
   if it.is_spoiled() { return Report { marks, verdict: :spoiled } }
@@ -113,10 +112,14 @@ pub fn report(it: Take) -> Report {
 
 // A take is as good as its worst line: three stars for crisp, down to none for lost.
 fn stars_for(marks: [Mark]) -> Stars {
-  claim every each in marks { Int(each.grade) >= result }
-  claim result == 3 or any each in marks { Int(each.grade) == result }
+  claim is_worst_grade(result, marks)
 
   marks.map(each => Int(each.grade)).min() else 3
+}
+
+spec fn is_worst_grade(stars: Int, marks: [Mark]) -> Bool {
+  marks.all(each => Int(each.grade) >= stars)
+    and (stars == 3 or marks.any(each => Int(each.grade) == stars))
 }
 
 // The average of the lines' scores.

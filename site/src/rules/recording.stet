@@ -46,7 +46,7 @@ pub spec fn is_in_shot(scene: Scene, tick: Int, pose: Pose) -> Bool {
 }
 
 // The sample says only what follows from where the boom really was.
-spec fn is_faithful(scene: Scene, tick: Int, it: Sample) -> Bool {
+pub spec fn is_faithful(scene: Scene, tick: Int, it: Sample) -> Bool {
   (it.intruder is not none) == is_in_shot(scene, tick, it.pose)
     and it.placement(:first) == scene.placement(:first, tick, it.pose)
     and it.placement(:second) == scene.placement(:second, tick, it.pose)

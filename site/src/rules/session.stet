@@ -41,6 +41,7 @@ pub fn Session.has_finished_take(self) -> Bool { @phase is :wrap | :playback }
 
 // What's to be seen and heard now. In playback that's just what was recorded at this tick.
 pub fn Session.sample(self) -> Sample {
+  claim recording.is_faithful(@recording.scene, @tick, result)
   claim if @phase == :playback { identical(result, @recording.samples[@tick]) }
 
   match @phase {
@@ -84,6 +85,12 @@ pub fn Session.advance(edit self, controls: Controls) {
   // Nothing that's done in a rehearsal, before "Action!" or after "Cut!" gets into a take.
   claim if not (old @phase == :rolling or @phase == :rolling) {
     identical(@recording, old @recording)
+  }
+
+  // While it rolls, what's recorded is the boom as it really is.
+  claim if @phase == :rolling {
+    identical(@recording.samples[@tick].pose, @boom.pose())
+      and @recording.samples[@tick].rumble == @boom.rumble()
   }
 
   @boom.advance(controls)

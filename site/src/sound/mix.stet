@@ -17,11 +17,9 @@ pub data Mix {
 }
 
 pub fn mix_of(session: Session) -> Mix {
-  // Playback has the sound that was caught at that tick, whatever the boom is doing now.
-  claim if session.phase == :playback {
-    result.tick == session.tick
-      and is_heard_in(result, session.recording.scene, session.recording.samples[session.tick])
-  }
+  // The sound is that of the session's sample. In playback, that's the one that was recorded.
+  claim result.tick == session.tick
+  claim is_heard_in(result, session.recording.scene, session.sample())
 
   (scene, tick, sample) = (session.recording.scene, session.tick, session.sample())
   Mix {
