@@ -63,6 +63,24 @@ test "a voice grows dull as the microphone turns away" {
   expect shares[0] > 1.5 * shares[1] and shares[1] > 3.0 * shares[2]
 }
 
+// Half a second from a tick, with the microphone on one actor and far from the other.
+fn favoring(role: Role, tick: Int) -> F64 {
+  (near, far) = (Channel { level: 100, brightness: 100 }, Channel { level: 10, brightness: 20 })
+  (first, second) = if role == :first { (near, far) } else { (far, near) }
+  var mixer = Mixer(terrace.scene(), rate), samples = List<F64>()
+  for passed in 0..30 {
+    mixer.follow(Mix { tick: tick + passed, first, second, is_audible: true })
+    samples.extend(mixer.play_tick())
+  }
+
+  loudness(samples)
+}
+
+test "each actor is heard through their own channel" {
+  expect favoring(:first, 100) > 5.0 * favoring(:second, 100)
+  expect favoring(:second, 350) > 5.0 * favoring(:first, 350)
+}
+
 test "a hurried move adds a rumble" {
   steady = held(278.0, 100.0, 0)
   hurried = playback(shoot(held(560.0, 100.0, 0), steady))

@@ -23,4 +23,5 @@ test "a ring warns of the next speaker, and then shows how well they're caught" 
   expect tab.count(css(".cue.second")) == 1 and tab.count(css(".voice")) == 0
   wait(1s)
   expect tab.count(css(".cue")) == 0 and tab.count(css(".voice.lost")) == 1
+  expect numbers(tab, ".voice", "cx")[0].is_near(numbers(tab, ".gown .head", "transform")[0], 0.01)
 }

@@ -33,3 +33,12 @@ test "a hurried swing shows as rumble, which dies away" {
   wait(4s)
   expect reading(tab, "Rumble") == 0 and tab.is_visible("quiet")
 }
+
+test "the level allows for a line that's called out" {
+  tab = open_game()
+  tab.click(css("[role=tab]", showing: "The Last Train"))
+  tab.click("Rehearse")
+  wait(14s)
+  (distance, rest) = tab.texts(css(".meter small"))[0].cut(' ')
+  expect rest == "cm from Kit" and reading(tab, "Level") == 8000 / (distance.to_int() else 1)
+}
