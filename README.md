@@ -37,9 +37,10 @@ counts as part of the pole.
 **What is heard depends on the microphone's real distance and direction from each speaker.** The
 actors and the boom share one upright plane, so the distance in the picture is the real one.
 - Proved: a voice is at full level just when it's within reach, and has lost at least half by twice
-  that. It's bright on the microphone's axis, and dull at a right angle to it. Coming closer, aiming
-  better or rumbling less never makes it less clear. The level and tone that are worked out for the
-  synthesizer come from where the boom is at that tick, and in playback from where it was.
+  that. It's bright when the microphone points at the face, and dull when it points a right angle
+  away. Coming closer, aiming better or rumbling less never makes it less clear. The level and tone
+  that are worked out for the synthesizer come from where the microphone is at that tick, and in
+  playback from where it was.
 - Only tested: measuring the distance and the angles, that hurrying makes a rumble, and the sound
   itself. The tests measure the synthesizer's loudness and spectrum, and slow/listen.mjs checks that
   a real browser plays it, and plays it back as loud. Nobody has judged it by ear yet.

@@ -114,6 +114,10 @@ try {
   assert((await loudnessOfLine(1)) < 1e-5, "the sound can be turned off");
   await click("Sound is off");
   assert((await loudnessOfLine(2)) > 0.005, "the sound comes back");
+
+  await click("The Last Train");
+  await click("Rehearse");
+  assert((await loudnessOfLine(1)) > 0.005, "another scene is heard too");
   console.log("The page sounds as it should.");
 } finally {
   chromium.kill();

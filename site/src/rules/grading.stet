@@ -31,6 +31,9 @@ pub data Mark { score: Percent, grade: Grade, fault: Fault? }
 
 // The samples from `start` up to `end`, as far as the take got.
 fn recorded(samples: [Sample], start: Size, end: Size) -> [Sample] {
+  claim result.size == max(0, min(end, samples.size) - start)
+  claim every i in 0..result.size { identical(result[i], samples[start + i]) }
+
   samples[min(start, samples.size)..min(max(start, end), samples.size)]
 }
 
