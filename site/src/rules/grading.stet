@@ -65,9 +65,27 @@ pub fn mark(samples: [Sample], line: Line) -> Mark {
   }
 }
 
-// The marks of the lines that are over, in a take that's still rolling.
+// The marks to stamp on a take that's still rolling. They're in the script's order, and stop at the
+// first line that isn't over.
 pub fn marks_so_far(it: Take) -> List<Mark> {
-  it.scene.lines.filter(line => line.end <= it.samples.size).map(line => mark(it.samples, line))
+  spec lines = it.scene.lines
+  claim result.size <= lines.size
+  claim every i, stamp in result {
+    lines[i].end <= it.samples.size and stamp == mark(it.samples, lines[i])
+  }
+
+  claim if result.size < lines.size { it.samples.size < lines[result.size].end }
+
+  finished = it.scene.lines.find_where(line => it.samples.size < line.end) else it.scene.lines.size
+  it.scene.lines[..finished].map(line => mark(it.samples, line))
+}
+
+// A line never gets two grades: the mark that's stamped during a take is the one in its report,
+// however the take goes on.
+pub proof fn a_stamp_is_final(so_far: Take, finished: Take) {
+  require identical(finished.scene, so_far.scene) and so_far.samples.size <= finished.samples.size
+  require every tick, it in so_far.samples { identical(finished.samples[tick], it) }
+  claim every i, stamp in marks_so_far(so_far) { stamp == report(finished).marks[i] }
 }
 
 fn worst_fault(samples: [Sample], line: Line) -> Fault {

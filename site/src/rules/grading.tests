@@ -2,7 +2,7 @@ import ../scenes/terrace
 import ./geometry { point }
 import ./hearing { Placement }
 import ./pose { Pose }
-import ./scene
+import ./scene { Scene }
 
 const on_mic = Placement { distance: 40, off_axis: 0, off_face: 90 }
 const far = Placement { ..on_mic, distance: 112 }
@@ -63,4 +63,18 @@ test "hopeless sound doesn't spoil a take" {
 test "a spoiled take's lines are graded like any other's" {
   result = report(parked_take(310.0, 135.0, 2100))
   expect result.verdict == :spoiled and result.marks[0].grade != :lost
+}
+
+test "an interruption's mark is never stamped on the line that it interrupts" {
+  // The microphone points straight down at Anton's mouth from 57 cm, and is far from Vera.
+  (speech, interruption) =
+    (Line { ..short_line(), end: 60 }, Line { ..short_line(), role: :second })
+  var it = Take(Scene { ..terrace.scene(), lines: [speech, interruption] })
+  for _ in 0..59 {
+    it.record(Pose { mount: point(265.0, 100.0) }, 0)
+    expect marks_so_far(it) == []
+  }
+
+  it.record(Pose { mount: point(265.0, 100.0) }, 0)
+  expect marks_so_far(it).map(each => each.grade) == [:crisp, :lost]
 }
