@@ -1,3 +1,4 @@
+import json
 import test_tabs { BrowserTab, css, wait }
 
 import ./helpers { open_game }
@@ -42,7 +43,7 @@ test "a good take earns stars, which outlast a spoiled take and a reload" {
   expect tab.texts(css(".verdict h2")) == ["Print it"]
   expect tab.count(css(".grade.clear")) > 0 and tab.count(css(".grade:is(.muddy, .lost)")) == 0
   expect tab.count(css(".verdict .earned")) == 2
-  score = tab.texts(css(".score"))[0].split(' ').list()[4].to_int() else -1
+  score = shown_score(tab)
 
   tab.click("Roll take 2")
   helpers.point(tab, 345.0, 200.0)
@@ -53,6 +54,49 @@ test "a good take earns stars, which outlast a spoiled take and a reload" {
 
   tab.reload()
   expect tab.count(css("[role=tab]:nth-child(1) .earned")) == 2 and tab.count(css(".earned")) == 2
+}
+
+fn saved_bests(tab: BrowserTab) -> Bests {
+  json.decode<Bests>(tab.stored(:local, "bests") else panic("nothing is saved"))
+}
+
+// Starts a take of a scene, with the boom left where it is. That's clean, but earns no stars.
+fn roll_idle_take(title: Title) -> BrowserTab {
+  tab = open_game(frames_a_second: 4)
+  tab.click(css("[role=tab]", showing: title.label))
+  tab.click("Roll take 1")
+  tab
+}
+
+// The score on the verdict, which reads "Take 1 · sound 27 out of 100".
+fn shown_score(tab: BrowserTab) -> Int {
+  tab.texts(css(".score"))[0].split(' ').list()[4].to_int() else panic("the verdict has no score")
+}
+
+test "a best is saved under its own scene, and under no other" {
+  set_time_limit(120s)
+  title = each(Title.all)
+  tab = roll_idle_take(title)
+  wait(42s)
+  score = shown_score(tab)
+  expect tab.texts(css(".score")) == ["Take 1 · sound {score} out of 100 · best {score}"]
+
+  // Leaving the scene doesn't carry its report along.
+  for other in Title.all { tab.click(css("[role=tab]", showing: other.label)) }
+  kept = saved_bests(tab).scenes
+  expect kept.keys() == [title.name] and kept.get(title.name)?.stars == 0
+  expect kept.get(title.name)?.score == score
+}
+
+test "two tabs that shoot at the same time keep each other's bests" {
+  set_time_limit(120s)
+  (station, ferry) = (roll_idle_take(:station), roll_idle_take(:ferry))
+  station.store(:local, "bests", `{"scenes":{"terrace":{"stars":2,"score":80}}}`)
+  wait(42s)
+  kept = saved_bests(station).scenes
+  expect kept.get("terrace") == Best { stars: 2, score: 80 }
+  expect kept.get("station")?.score == shown_score(station)
+  expect kept.get("ferry")?.score == shown_score(ferry)
 }
 
 test "saved stars that make no sense are ignored" {

@@ -25,8 +25,21 @@ pub fn Bests.note(edit self, scene: Str, report: Report) {
     @scenes.get(name) is some(now) and now.stars >= before.stars
   }
 
+  // The scene's best is this take's own stars and score if it's better, and otherwise stays.
+  claim if report.verdict is :clean(stars) {
+    @scenes.get(scene) == better_of((old @scenes).get(scene), Best { stars, score: report.score() })
+  }
+
+  // No other scene's best is made, changed or lost.
+  claim every name: Text { name == scene or @scenes.get(name) == (old @scenes).get(name) }
+
   :clean(stars) = report.verdict else return
   latest = Best { stars, score: report.score() }
   if @scenes.get(scene) is some(best) and not latest.beats(best) { return }
   @scenes[scene] = latest
+}
+
+spec fn better_of(kept: Best?, latest: Best) -> Best {
+  best = kept else return latest
+  if latest.stars > best.stars or (latest.stars == best.stars and latest.score > best.score) { latest } else { best }
 }
