@@ -16,6 +16,8 @@ pub data Sample {
 }
 
 pub fn Sample.placement(self, role: Role) -> Placement {
+  claim result == if role == :first { @first } else { @second }
+
   match role {
     :first => @first
     :second => @second
@@ -23,11 +25,16 @@ pub fn Sample.placement(self, role: Role) -> Placement {
 }
 
 pub fn Sample.clarity(self, line: Line) -> Percent {
+  // A line is judged by its own speaker and delivery, and by the rumble of that tick.
+  claim if line.role == :first { result == @first.clarity(line.delivery, @rumble) }
+  claim if line.role == :second { result == @second.clarity(line.delivery, @rumble) }
+
   @placement(line.role).clarity(line.delivery, @rumble)
 }
 
 pub fn sample(scene: Scene, tick: Int, pose: Pose, rumble: Percent) -> Sample {
   claim is_faithful(scene, tick, result)
+  claim identical(result.pose, pose) and result.rumble == rumble
 
   pole = pose.silhouette()
   Sample {
@@ -48,8 +55,9 @@ pub spec fn is_in_shot(scene: Scene, tick: Int, pose: Pose) -> Bool {
 // The sample says only what follows from where the boom really was.
 pub spec fn is_faithful(scene: Scene, tick: Int, it: Sample) -> Bool {
   (it.intruder is not none) == is_in_shot(scene, tick, it.pose)
-    and it.placement(:first) == scene.placement(:first, tick, it.pose)
-    and it.placement(:second) == scene.placement(:second, tick, it.pose)
+    and (it.intruder == :pole) == shot.is_seen(scene.frame_at(tick), it.pose.silhouette())
+    and it.first == scene.placement(:first, tick, it.pose)
+    and it.second == scene.placement(:second, tick, it.pose)
 }
 
 pub type Take { pub readonly scene: Scene, pub readonly samples: List<Sample> }
@@ -58,12 +66,17 @@ pub type Take { pub readonly scene: Scene, pub readonly samples: List<Sample> }
 
 pub fn Take.new(take scene: Scene) -> Take { Take { scene, samples: [] } }
 
-pub fn Take.is_complete(self) -> Bool { @samples.size == @scene.ticks }
+pub fn Take.is_complete(self) -> Bool {
+  claim result == (@samples.size >= @scene.ticks)
+
+  @samples.size == @scene.ticks
+}
 
 // Adds the next tick, unless the scene is over.
 pub fn Take.record(edit self, pose: Pose, rumble: Percent) {
   claim @samples.size == min(old @samples.size + 1, @scene.ticks)
   claim every tick in 0..old @samples.size { identical(@samples[tick], old @samples[tick]) }
+  claim identical(@scene, old @scene)
 
   if @is_complete() { return }
   @samples.push(sample(@scene, @samples.size, pose, rumble))
@@ -87,6 +100,11 @@ pub fn Take.dips(self) -> List<Dip> {
 
   claim result.sum(dip => dip.end - dip.start) == @samples.count(it => it.intruder is not none)
   claim every i in 1..result.size { result[i - 1].end <= result[i].start }
+
+  // An unbroken dip is listed once: two only touch where the intruder changes.
+  claim every i in 1..result.size {
+    result[i - 1].end < result[i].start or result[i - 1].intruder != result[i].intruder
+  }
 
   var dips = List<Dip>()
   for tick, it in @samples {
