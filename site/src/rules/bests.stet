@@ -31,7 +31,9 @@ pub fn Bests.note(edit self, scene: Str, report: Report) {
   }
 
   // No other scene's best is made, changed or lost.
-  claim every name: Text { name == scene or @scenes.get(name) == (old @scenes).get(name) }
+  claim every name: Text {
+    name == scene or @scenes.get(name) == (old @scenes).get(name)
+  }
 
   :clean(stars) = report.verdict else return
   latest = Best { stars, score: report.score() }
@@ -41,5 +43,9 @@ pub fn Bests.note(edit self, scene: Str, report: Report) {
 
 spec fn better_of(kept: Best?, latest: Best) -> Best {
   best = kept else return latest
-  if latest.stars > best.stars or (latest.stars == best.stars and latest.score > best.score) { latest } else { best }
+  if latest.stars > best.stars or (latest.stars == best.stars and latest.score > best.score) {
+    latest
+  } else {
+    best
+  }
 }

@@ -83,8 +83,7 @@ pub fn marks_so_far(it: Take) -> List<Mark> {
 // A line never gets two grades: the mark that's stamped during a take is the one in its report,
 // however the take goes on.
 pub proof fn a_stamp_is_final(so_far: Take, finished: Take) {
-  require identical(finished.scene, so_far.scene) and so_far.samples.size <= finished.samples.size
-  require every tick, it in so_far.samples { identical(finished.samples[tick], it) }
+  require finished.goes_on_from(so_far)
   claim every i, stamp in marks_so_far(so_far) { stamp == report(finished).marks[i] }
 }
 

@@ -72,11 +72,21 @@ pub fn Take.is_complete(self) -> Bool {
   @samples.size == @scene.ticks
 }
 
+// It's the same take, with nothing changed but perhaps more ticks at its end.
+pub spec fn Take.goes_on_from(self, earlier: Take) -> Bool {
+  identical(@scene, earlier.scene)
+    and earlier.samples.size <= @samples.size
+    and every tick, it in earlier.samples { identical(@samples[tick], it) }
+}
+
 // Adds the next tick, unless the scene is over.
 pub fn Take.record(edit self, pose: Pose, rumble: Percent) {
   claim @samples.size == min(old @samples.size + 1, @scene.ticks)
-  claim every tick in 0..old @samples.size { identical(@samples[tick], old @samples[tick]) }
-  claim identical(@scene, old @scene)
+  claim @goes_on_from(old self)
+  claim if not old @is_complete() {
+    identical(@samples[old @samples.size].pose, pose)
+      and @samples[old @samples.size].rumble == rumble
+  }
 
   if @is_complete() { return }
   @samples.push(sample(@scene, @samples.size, pose, rumble))

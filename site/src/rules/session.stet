@@ -30,8 +30,15 @@ pub type Session {
   claim if @phase is :rolling | :wrap | :playback { 0 <= @tick < @recording.samples.size }
   claim @recording.scene.ticks > 0
 
+  // While it rolls, the latest sample is the boom as it really is.
+  claim if @phase == :rolling {
+    identical(@recording.samples[@tick].pose, @boom.pose())
+      and @recording.samples[@tick].rumble == @boom.rumble()
+  }
+
 pub fn Session.new(take scene: Scene, controls: Controls) -> Session {
   require scene.ticks > 0
+  claim identical(result.recording.scene, scene) and result.recording.samples.is_empty()
 
   Session { recording: Take(scene), boom: Boom(controls) }
 }
@@ -39,10 +46,14 @@ pub fn Session.new(take scene: Scene, controls: Controls) -> Session {
 pub fn Session.is_shooting(self) -> Bool { @phase is :slate | :rolling }
 pub fn Session.has_finished_take(self) -> Bool { @phase is :wrap | :playback }
 
-// What's to be seen and heard now. In playback that's just what was recorded at this tick.
+// What's to be seen and heard now. Until "Cut!" that comes from the boom as it is, and afterward
+// it's just what was recorded at this tick.
 pub fn Session.sample(self) -> Sample {
   claim recording.is_faithful(@recording.scene, @tick, result)
-  claim if @phase == :playback { identical(result, @recording.samples[@tick]) }
+  claim if @phase is :rolling | :wrap | :playback { identical(result, @recording.samples[@tick]) }
+  claim if @phase is not (:wrap | :playback) {
+    identical(result.pose, @boom.pose()) and result.rumble == @boom.rumble()
+  }
 
   match @phase {
     :rolling | :wrap | :playback => @recording.samples[@tick]
@@ -52,12 +63,23 @@ pub fn Session.sample(self) -> Sample {
 }
 
 pub fn Session.rehearse(edit self) {
+  claim identical(@recording, old @recording)
+  claim if old @phase is :slate | :rolling {
+    identical(self, old self)
+  } else {
+    @phase == :rehearsal
+  }
+
   if @is_shooting() { return }
   @phase = :rehearsal
   @tick = -rehearsal_lead_ticks
 }
 
 pub fn Session.roll(edit self) {
+  // A take that's under way can't be wiped, and a new one is of the same scene.
+  claim if old @phase is :slate | :rolling { identical(self, old self) } else { @phase == :slate }
+  claim identical(@recording.scene, old @recording.scene)
+
   if @is_shooting() { return }
   @recording = Take(@recording.scene)
   @phase = :slate
@@ -67,6 +89,13 @@ pub fn Session.roll(edit self) {
 
 // Stops whatever the actors are doing. A take that never got past the slate doesn't count.
 pub fn Session.cut(edit self) {
+  claim identical(@recording, old @recording)
+  claim @phase is not (:rehearsal | :slate | :rolling)
+
+  // There's a take to report on just if one was rolling, or was there already.
+  claim @has_finished_take() == (old @phase is :rolling | :wrap | :playback)
+  claim @take_number == old @take_number - if old @phase == :slate { 1 } else { 0 }
+
   match @phase {
     :rolling => {
       @phase = :wrap
@@ -87,10 +116,22 @@ pub fn Session.advance(edit self, controls: Controls) {
     identical(@recording, old @recording)
   }
 
-  // While it rolls, what's recorded is the boom as it really is.
-  claim if @phase == :rolling {
-    identical(@recording.samples[@tick].pose, @boom.pose())
-      and @recording.samples[@tick].rumble == @boom.rumble()
+  claim if @phase == :rolling { old @phase is :slate | :rolling }
+
+  // What's been recorded is never changed or lost.
+  claim @recording.goes_on_from(old @recording)
+
+  // A take runs a tick at a time to the end of its scene, even if it's spoiled, and then it's over.
+  claim if old @phase == :rolling and not old @recording.is_complete() {
+    @phase == :rolling and @tick == old @tick + 1
+  }
+
+  claim if old @phase == :rolling and old @recording.is_complete() { @phase == :wrap }
+
+  // Playback starts at the first tick and skips none, so it passes through every dip.
+  claim if old @phase != :playback and @phase == :playback { @tick == 0 and not @is_paused }
+  claim if old @phase == :playback and not old @is_paused {
+    @phase == :playback and @tick == min(old @tick + 1, @recording.samples.size - 1)
   }
 
   @boom.advance(controls)
@@ -98,7 +139,10 @@ pub fn Session.advance(edit self, controls: Controls) {
     :ready => @tick = if @tick < -1 { @tick + 1 } else { -waiting_ticks }
     :rehearsal => if @tick + 1 < @recording.scene.ticks { @tick += 1 } else { @cut() }
     :slate if @tick < -1 => @tick += 1
-    :rolling if @recording.is_complete() => @cut()
+    :rolling if @recording.is_complete() => {
+      @phase = :wrap
+      @wrap_left = wrap_ticks
+    }
     :slate | :rolling => {
       @recording.record(@boom.pose(), @boom.rumble())
       @phase = :rolling
@@ -119,11 +163,18 @@ fn Session.is_at_end(self) -> Bool { @tick + 1 >= @recording.samples.size }
 
 // Playing from the end starts again.
 pub fn Session.play_or_pause(edit self) {
+  claim identical(self, Session { ..old self, tick: @tick, is_paused: @is_paused })
+  claim if @phase == :playback { @is_paused != old @is_paused } else { identical(self, old self) }
+
   if @phase != :playback { return }
   if @is_paused and @is_at_end() { @tick = 0 }
   @is_paused = not @is_paused
 }
 
 pub fn Session.seek(edit self, tick: Int) {
+  claim identical(self, Session { ..old self, tick: @tick })
+  claim if @phase != :playback { @tick == old @tick }
+  claim if @phase == :playback and 0 <= tick < @recording.samples.size { @tick == tick }
+
   if @phase == :playback { @tick = tick.clamp(0, @recording.samples.size - 1) }
 }
