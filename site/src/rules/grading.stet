@@ -19,6 +19,14 @@ pub table Grade.of(score: Percent) -> Grade {
   else     => :lost
 }
 
+// The grades and their stars are those that README.md gives.
+pub proof fn grades_follow_the_score(score: Percent) {
+  claim (Grade.of(score) == :crisp) == (score >= 85)
+  claim (Grade.of(score) == :clear) == (68 <= score < 85)
+  claim (Grade.of(score) == :muddy) == (45 <= score < 68)
+  claim [Int(Grade.crisp), Int(Grade.clear), Int(Grade.muddy), Int(Grade.lost)] == [3, 2, 1, 0]
+}
+
 // What hurt a line most.
 pub table Fault | label: Str {
   distance      | "too far away"
@@ -54,6 +62,21 @@ pub fn mark(samples: [Sample], line: Line) -> Mark {
   claim if samples.size <= line.start { result.grade == :lost }
   claim if samples.size >= line.end and every it in heard { it.clarity(line) >= 85 } {
     result.grade == :crisp
+  }
+
+  // Every line that's marked down is given a reason, and it's never one that did no harm.
+  claim (result.fault is none) == (result.grade == :crisp)
+  claim if result.fault is some(fault) { (fault == :cut) == (samples.size < line.end) }
+  claim if result.fault == :distance {
+    any it in heard { it.placement(line.role).level(line.delivery) < 100 }
+  }
+
+  claim if result.fault == :rumble {
+    any it in heard { it.rumble > 0 }
+  }
+
+  claim if result.fault == :aim {
+    any it in heard { it.placement(line.role).brightness() < 100 }
   }
 
   average = score(samples, line, line.start, line.end)
@@ -143,4 +166,10 @@ spec fn is_worst_grade(stars: Int, marks: [Mark]) -> Bool {
 }
 
 // The average of the lines' scores.
-pub fn Report.score(self) -> Percent { @marks.sum(each => each.score) / max(1, @marks.size) }
+pub fn Report.score(self) -> Percent {
+  claim if @marks.size > 0 {
+    0 <= @marks.sum(each => each.score) - result * @marks.size < @marks.size
+  }
+
+  @marks.sum(each => each.score) / max(1, @marks.size)
+}

@@ -13,6 +13,9 @@ pub table Delivery | reach: Int | direction: Str {
   call             | 80         | "calling out"
 }
 
+// The reaches are those that README.md gives.
+claim [Delivery.whisper.reach, Delivery.murmur.reach, Delivery.call.reach] == [44, 56, 80]
+
 // `axis` is the way that it points.
 pub data Microphone { nose: Point, axis: Point }
 
@@ -39,6 +42,9 @@ pub fn Placement.level(self, delivery: Delivery) -> Percent {
   claim (result == 100) == (@distance <= delivery.reach)
   claim if @distance >= 2 * delivery.reach { result <= 50 }
 
+  // It fades no faster than that, and is only rounded down.
+  claim if @distance > delivery.reach { 0 <= 100 * delivery.reach - result * @distance < @distance }
+
   min(100, 100 * delivery.reach / @distance)
 }
 
@@ -51,18 +57,29 @@ pub fn Placement.brightness(self) -> Percent {
   claim if @off_axis <= 15 and @off_face <= 100 { result == 100 }
   claim if @off_axis >= 90 { result <= 20 }
 
+  // Any turn out of the sweet spot is heard, but a voice is never silenced by its direction.
+  claim if @off_axis > 15 { result < 100 }
+  claim result > 0
+
   aim = 100 - (@off_axis - sweet_spot_degrees).clamp(0, 75) * 80 / 75
   face = 100 - (@off_face - 100).clamp(0, 60) / 2
   aim * face / 100
 }
 
 // How much of a voice can still be made out over the noise of handling the pole.
-pub fn steadiness(rumble: Percent) -> Percent { 100 - rumble * 3 / 4 }
+pub fn steadiness(rumble: Percent) -> Percent {
+  claim if rumble > 1 { result < 100 }
+
+  100 - rumble * 3 / 4
+}
 
 // How well a voice is caught, all told.
 pub fn Placement.clarity(self, delivery: Delivery, rumble: Percent) -> Percent {
   claim result <= @level(delivery) and result <= @brightness() and result <= steadiness(rumble)
   claim if @distance <= delivery.reach and @brightness() == 100 and rumble == 0 { result == 100 }
+
+  // Each of the three takes its share and no more, but for rounding.
+  claim 0 <= @level(delivery) * @brightness() * steadiness(rumble) - 10_000 * result < 20_000
 
   share(share(@level(delivery), @brightness()), steadiness(rumble))
 }
@@ -82,4 +99,26 @@ pub proof fn better_work_never_sounds_worse(
   claim better.level(delivery) >= worse.level(delivery)
   claim better.brightness() >= worse.brightness()
   claim better.clarity(delivery, less_rumble) >= worse.clarity(delivery, more_rumble)
+
+  // Each share grows with what it's taken from. Without these steps the search is slow.
+  prove better.level(delivery) >= worse.level(delivery)
+    and better.brightness() >= worse.brightness()
+
+  share_grows(
+    better.level(delivery),
+    better.brightness(),
+    worse.level(delivery),
+    worse.brightness(),
+  )
+  share_grows(
+    share(better.level(delivery), better.brightness()),
+    steadiness(less_rumble),
+    share(worse.level(delivery), worse.brightness()),
+    steadiness(more_rumble),
+  )
+}
+
+proof fn share_grows(whole: Percent, part: Percent, smaller_whole: Percent, smaller_part: Percent) {
+  require whole >= smaller_whole and part >= smaller_part
+  claim share(whole, part) >= share(smaller_whole, smaller_part)
 }

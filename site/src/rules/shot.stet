@@ -56,6 +56,15 @@ fn Rod.disc(self, step: u16) -> Disc {
   Disc { x: @x + @dx * step / @steps(), y: @y + @dy * step / @steps(), radius: @radius }
 }
 
+// Nothing of a rod is left unmeasured: its discs run from one end to the other, without a gap.
+pub proof fn discs_line_the_rod(rod: Rod, step: u16) {
+  require step < rod.steps()
+  claim rod.disc(0) == Disc { x: rod.x, y: rod.y, radius: rod.radius }
+  claim rod.disc(rod.steps()) == Disc { x: rod.x + rod.dx, y: rod.y + rod.dy, radius: rod.radius }
+  claim (rod.disc(step + 1).x - rod.disc(step).x).abs() <= 10
+  claim (rod.disc(step + 1).y - rod.disc(step).y).abs() <= 10
+}
+
 fn millimeters(centimeters: F64) -> Millimeters {
   (centimeters * 10.0).round().to_int_clamped(-farthest, farthest)
 }
