@@ -1,6 +1,7 @@
 import ../rules/boom { Controls }
 import ../rules/geometry { point }
 import ../rules/session { Session }
+import ../scenes/program { Title }
 import ../scenes/terrace
 import ./listening { loudness, rate, strength }
 import ./mix { mix_of }
@@ -79,6 +80,86 @@ fn favoring(role: Role, tick: Int) -> F64 {
 test "each actor is heard through their own channel" {
   expect favoring(:first, 100) > 5.0 * favoring(:second, 100)
   expect favoring(:second, 350) > 5.0 * favoring(:first, 350)
+}
+
+// A second of an actor's first line, through their own channel and with the other's set to `other`.
+fn speaking(role: Role, own: Channel, other: Channel) -> List<F64> {
+  (first, second, start) = if role == :first { (own, other, 96) } else { (other, own, 348) }
+  var mixer = Mixer(terrace.scene(), rate), samples = List<F64>()
+  for tick in start..start + 60 {
+    mixer.follow(Mix { tick, first, second, is_audible: true })
+    samples.extend(mixer.play_tick())
+  }
+
+  samples
+}
+
+const on_mic = Channel { level: 100, brightness: 100 }
+
+test "each actor loses their treble, and some level, as their own channel dulls" (role: Role) {
+  heard = [100, 60, 20].map(brightness => speaking(role, Channel { ..on_mic, brightness }, on_mic))
+  expect treble_share(heard[0]) > 2.0 * treble_share(heard[1])
+  expect treble_share(heard[1]) > 2.0 * treble_share(heard[2])
+  expect loudness(heard[0]) > loudness(heard[1]) and loudness(heard[1]) > loudness(heard[2])
+}
+
+test "each actor's loudness follows their own level, and keeps its tone" (role: Role) {
+  (near, far) =
+    (speaking(role, on_mic, on_mic), speaking(role, Channel { ..on_mic, level: 50 }, on_mic))
+  expect 0.45 < loudness(far) / loudness(near) < 0.6
+  expect 0.8 < treble_share(far) / treble_share(near) < 1.25
+}
+
+test "an actor sounds the same however the silent one is covered" (role: Role) {
+  expect speaking(role, on_mic, Channel { level: 10, brightness: 20 })
+    == speaking(role, on_mic, on_mic)
+}
+
+test "every scripted line is heard at the ticks that it's graded on, and not before" (
+  title: Title,
+) {
+  set_time_limit(120s)
+  scene = title.scene()
+  for line in scene.lines {
+    var mixer = Mixer(scene, rate), levels = List<F64>()
+    (first, second) = if line.role == :first { (on_mic, Channel {}) } else { (Channel {}, on_mic) }
+    for tick in line.start - 6..line.end + 12 {
+      mixer.follow(Mix { tick, first, second, is_audible: true })
+      levels.push(loudness(mixer.play_tick()))
+    }
+
+    // The first and last syllables are loud, and only hiss and echo lie outside them.
+    expect levels[..6].all(it => it < 0.002) and levels[6..18].any(it => it > 0.05)
+    expect levels[levels.size - 24..].any(it => it > 0.05) and levels[levels.size - 1] < 0.02
+  }
+}
+
+// What's heard of Anton's first line as the session goes on, with a hurried swing halfway through.
+fn listen_along(edit session: Session, controls: Controls) -> List<F64> {
+  while session.tick != 90 { session.advance(controls) }
+  var mixer = Mixer(terrace.scene(), rate), samples = List<F64>()
+  while session.tick < 200 {
+    mixer.follow(mix_of(session))
+    samples.extend(mixer.play_tick())
+    session.advance(if session.tick < 150 { controls } else { held(500.0, 60.0, 4) })
+  }
+
+  samples
+}
+
+test "a rehearsal and a take are heard, and playback repeats the take sample for sample" {
+  near = held(278.0, 100.0, 0)
+  var session = Session(terrace.scene(), near)
+  session.rehearse()
+  expect loudness(listen_along(edit session, near)) > 0.05
+  session.roll()
+  caught = listen_along(edit session, near)
+  expect loudness(caught) > 0.05
+
+  session.advance(near)
+  session.cut()
+  while session.phase != :playback { session.advance(near) }
+  expect listen_along(edit session, held(610.0, 30.0, 6)) == caught
 }
 
 test "a hurried move adds a rumble" {
