@@ -1,0 +1,225 @@
+#!/usr/bin/env node
+// Plays the built page in Chromium, and listens to what reaches the loudspeakers. No page test can
+// hear that. The frames and the audio take turns a tenth of a second at a time, on an offline audio
+// context, so the sound doesn't depend on the machine keeping up.
+import assert from "node:assert/strict";
+
+import { withChromium } from "./chromium.mjs";
+
+// This runs in the page. It takes over its frames and its audio clock.
+function takeOverTime() {
+  // A frame is a whole number of the browser's blocks of 128 samples. No real device has this rate,
+  // so a page that assumed one would be out of tune.
+  const [rate, frameLength, tapeLength] = [25_600, 2560, 25_600 * 60];
+  const wanted = [];
+  let [frames, rendered, loading] = [0, 0, 0];
+  let audio, node, tape;
+  let isRunning = true;
+
+  window.requestAnimationFrame = (callback) => wanted.push(callback);
+  window.AudioContext = class extends OfflineAudioContext {
+    constructor() {
+      super(1, tapeLength, rate);
+      audio = this;
+      const addModule = this.audioWorklet.addModule.bind(this.audioWorklet);
+      this.audioWorklet.addModule = (url) => (loading++, addModule(url).finally(() => loading--));
+    }
+
+    get state() { return isRunning ? "running" : "suspended"; }
+    async resume() { isRunning = true; }
+  };
+
+  // The audio thread answers each message, which shows when it has caught up with a frame.
+  window.AudioWorkletNode = class extends AudioWorkletNode {
+    unanswered = 0;
+
+    constructor(...options) {
+      super(...options);
+      node = this;
+      const post = this.port.postMessage.bind(this.port);
+      this.port.postMessage = (...message) => (this.unanswered++, post(...message));
+      this.port.addEventListener("message", () => this.unanswered--);
+    }
+  };
+
+  async function settle() {
+    do await new Promise((later) => setTimeout(later));
+    while (loading > 0 || node?.unanswered > 0);
+  }
+
+  const render = () => tape ? OfflineAudioContext.prototype.resume.call(audio) : (tape = audio.startRendering());
+
+  window.studio = {
+    // Lets time pass, and gives the stretch of the tape that was recorded meanwhile.
+    async play(seconds) {
+      const start = rendered;
+      for (let frame = 0; frame < Math.round(seconds * 10); frame++) {
+        await settle();
+        frames++;
+        for (const callback of wanted.splice(0)) callback(frames * 100);
+        await settle();
+        if (!audio || !isRunning) continue;
+        rendered += frameLength;
+        const stopped = audio.suspend(rendered / rate);
+        render();
+        await stopped;
+      }
+
+      return [start, rendered];
+    },
+
+    // A phone does this for a call.
+    interrupt() { isRunning = false; },
+
+    // The tape can only be read once it has run to its end.
+    async finish() {
+      render();
+      return { rate, samples: [...(await tape).getChannelData(0).subarray(0, rendered)] };
+    },
+  };
+}
+
+// Takes the steps on a fresh page. They return stretches of the tape by name, and this gives the
+// sound of each.
+async function record(openPage, steps) {
+  const { inPage, click } = await openPage(takeOverTime);
+  const play = (seconds) => inPage(`studio.play(${seconds})`);
+  await play(0.2);
+  const stretches = await steps({ inPage, click, play });
+  const { rate, samples } = await inPage("studio.finish()");
+  return Object.fromEntries(
+    Object.entries(stretches).map(([name, stretch]) => [name, measure(samples.slice(...stretch), rate)]),
+  );
+}
+
+function measure(samples, rate) {
+  const loudness = Math.sqrt(samples.reduce((sum, it) => sum + it * it, 0) / samples.length);
+  return { loudness, pitch: medianPitch(samples, rate) };
+}
+
+// Each loud twentieth of a second is slid along itself, to find the shift at which it repeats.
+function medianPitch(samples, rate) {
+  const [width, shortest, longest] = [20, 400, 70].map((hertz) => Math.round(rate / hertz));
+  const pitches = [];
+  for (let start = 0; start + width + longest <= samples.length; start += width) {
+    const match = (shift) => {
+      let sum = 0;
+      for (let at = start; at < start + width; at++) sum += samples[at] * samples[at + shift];
+      return sum;
+    };
+
+    if (match(0) / width < 0.01 ** 2) continue;
+    let best = shortest;
+    for (let shift = shortest; shift <= longest; shift++) if (match(shift) > match(best)) best = shift;
+    pitches.push(rate / best);
+  }
+
+  return pitches.sort((a, b) => a - b)[pitches.length >> 1];
+}
+
+const isSilent = (sound) => sound.loudness < 1e-5;
+
+// A voice's tune takes it a few semitones from the actor's own pitch.
+const isVoiceOf = (sound, pitch) => sound.loudness > 0.01 && Math.abs(12 * Math.log2(sound.pitch / pitch)) < 3;
+
+// The boom is left where it starts. Anton speaks from 1.6 seconds, and Vera from 5.8.
+async function aTakeIsHeardLiveAndInPlayback(openPage) {
+  const heard = await record(openPage, async ({ click, play }) => {
+    // From 0.3 seconds into the scene, so that each stretch starts and ends between lines.
+    const firstTwoLines = async () => [await play(1), await play(4), await play(4.4)];
+
+    await click("Roll take");
+    const slate = await play(3.3);
+    const [before, anton, vera] = await firstTwoLines();
+    await click("Cut");
+    await play(0.3);
+    const wrap = await play(1);
+
+    // Playback mustn't hear that the microphone has been turned since.
+    await click("Flip");
+    await play(0.4);
+    const [, antonAgain, veraAgain] = await firstTwoLines();
+    await click("Play");
+    await play(2);
+    await click("Pause");
+    await play(0.3);
+    return { slate, before, anton, vera, wrap, antonAgain, veraAgain, paused: await play(1) };
+  });
+
+  console.log(heard);
+  assert(heard.slate.loudness > 0.01, "the slate is heard");
+  assert(heard.before.loudness < 0.002, "nobody speaks before their line");
+  assert(isVoiceOf(heard.anton, 112) && isVoiceOf(heard.vera, 208), "each actor is heard in their own voice");
+  assert(heard.anton.loudness > 2 * heard.vera.loudness, "the near line is louder than the far one");
+  for (const [live, played] of [[heard.anton, heard.antonAgain], [heard.vera, heard.veraAgain]]) {
+    assert(Math.abs(played.loudness / live.loudness - 1) < 0.02, "playback is as it was caught");
+  }
+
+  assert(isSilent(heard.wrap) && isSilent(heard.paused), "a cut and a pause are silent");
+}
+
+// The first to speak are Anton at 112 Hz, Mabel at 188 and Tomas at 100.
+async function eachSceneHasItsOwnVoices(openPage) {
+  const heard = await record(openPage, async ({ click, play }) => {
+    async function rehearse(title) {
+      await click(title);
+      await play(0.3);
+      const waiting = await play(0.3);
+      await click("Rehearse");
+      await play(2.5);
+      return [waiting, await play(1.5)];
+    }
+
+    // Each scene is left in mid-line, so that a voice that lingered would be heard.
+    const [, terrace] = await rehearse("The Terrace");
+    const [afterTerrace, station] = await rehearse("The Last Train");
+    const [afterStation, ferry] = await rehearse("The Evening Ferry");
+    return { terrace, afterTerrace, station, afterStation, ferry };
+  });
+
+  console.log(heard);
+  assert(isVoiceOf(heard.terrace, 112), "The Terrace opens with Anton");
+  assert(isVoiceOf(heard.station, 188), "The Last Train opens with Mabel");
+  assert(isVoiceOf(heard.ferry, 100), "The Evening Ferry opens with Tomas");
+  assert(isSilent(heard.afterTerrace) && isSilent(heard.afterStation), "a scene that's left falls silent");
+}
+
+async function theSoundStopsAndComesBack(openPage) {
+  const heard = await record(openPage, async ({ inPage, click, play }) => {
+    await click("Rehearse");
+    await play(2.6);
+    await click("Sound is on");
+    await play(0.3);
+    const muted = await play(0.7);
+    await click("Sound is off");
+    const unmuted = await play(1);
+
+    await inPage("studio.interrupt()");
+    await click("Rehearse");
+    await play(2.6);
+    return { muted, unmuted, resumed: await play(1) };
+  });
+
+  console.log(heard);
+  assert(isSilent(heard.muted) && isVoiceOf(heard.unmuted, 112), "the sound can be turned off and on");
+  assert(isVoiceOf(heard.resumed, 112), "the next press resumes sound that was interrupted");
+}
+
+// The second is what a browser does on a page with no https.
+async function withoutSoundThePageSaysSoAndPlaysOn(openPage) {
+  for (const takeAway of [() => delete window.AudioContext, () => delete BaseAudioContext.prototype.audioWorklet]) {
+    const { inPage, click, until } = await openPage(takeAway);
+    await click("Rehearse");
+    await until(".switches [role=status]");
+    assert.match(await inPage(`document.querySelector(".switches").textContent`), /can't make the sound/);
+    await until(".caption");
+  }
+}
+
+await withChromium(async (openPage) => {
+  await aTakeIsHeardLiveAndInPlayback(openPage);
+  await eachSceneHasItsOwnVoices(openPage);
+  await theSoundStopsAndComesBack(openPage);
+  await withoutSoundThePageSaysSoAndPlaysOn(openPage);
+  console.log("The loudspeakers play what they should.");
+});
