@@ -27,6 +27,21 @@ test "a hurried move rumbles, and the same move at a walk doesn't" {
   expect loudest(swing(point(250.0, 100.0), point(450.0, 100.0), 200)) == 0
 }
 
+test "a wide flip rumbles, and a single notch doesn't" {
+  loudest_after = [1, 8].map(notches => {
+    var controls = Controls(), boom = Boom(Controls()), history = List<Boom>()
+    controls.twist_by(i8(notches))
+    for _ in 0..60 {
+      boom.advance(controls)
+      history.push(boom)
+    }
+
+    loudest(history)
+  })
+
+  expect loudest_after[0] == 0 and loudest_after[1] > 30
+}
+
 test "a sudden drop makes the tip dip past its aim, and a gentle one hardly does" {
   sudden = swing(point(450.0, 50.0), point(450.0, 110.0), 1)
   gentle = swing(point(450.0, 50.0), point(450.0, 110.0), 90)

@@ -33,6 +33,17 @@ test "a mark names what hurt the line most" {
   expect mark(samples(20, on_mic), short_line()) == Mark { score: 50, grade: :muddy, fault: :cut }
 }
 
+test "of several faults, the worst is named" {
+  // The level is 50 from far away. Aim gives 68 at 45 degrees, and a rumble of 40 or 80 leaves 70
+  // or 40.
+  expect mark(samples(30, Placement { ..far, off_axis: 45 }, rumble: 40), short_line()).fault
+    == :distance
+  expect mark(samples(30, Placement { ..far, off_axis: 90 }, rumble: 80), short_line()).fault
+    == :aim
+  expect mark(samples(30, Placement { ..far, off_axis: 45 }, rumble: 80), short_line()).fault
+    == :rumble
+}
+
 test "the grades change at 45, 68 and 85" {
   expect [Grade.of(44), Grade.of(45), Grade.of(67)] == [:lost, :muddy, :muddy]
   expect [Grade.of(68), Grade.of(84), Grade.of(85)] == [:clear, :clear, :crisp]
@@ -42,6 +53,10 @@ test "each word is graded on its own" {
   line = scene.line(:first, 0.0, "No. Yes.")
   heard = samples(30, sideways) + samples(60, on_mic)
   expect line.speech.words.map(word => word_grade(heard, line, word)) == [:lost, :crisp]
+
+  // "No." lasts 17 ticks, so catching only its first 8 gives (8 * 100 + 9 * 20) / 17, which is 57.
+  expect word_grade(samples(8, on_mic) + samples(60, sideways), line, line.speech.words[0])
+    == :muddy
 }
 
 fn parked_take(x: F64, y: F64, ticks: Int) -> Take {

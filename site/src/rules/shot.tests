@@ -58,3 +58,18 @@ test "the same holds as a slanted pole creeps past a corner" {
     if gap(line) < -0.8 { expect intruder(frame, [line], []) == :pole }
   }
 }
+
+test "each of the frame's four edges is where it's drawn" {
+  // The middle of an edge, and the way out from it.
+  (edge, out) = each(
+    (point(280.0, 100.0), point(0.0, -1.0)),
+    (point(280.0, 190.0), point(0.0, 1.0)),
+    (point(200.0, 145.0), point(-1.0, 0.0)),
+    (point(360.0, 145.0), point(1.0, 0.0)),
+  )
+
+  (clear, grazing) =
+    (stroke(edge + out * 50.0, edge + out * 2.0), stroke(edge + out * 50.0, edge + out * 1.4))
+  expect intruder(frame, [clear], [clear]) is none
+  expect intruder(frame, [grazing], []) == :pole and intruder(frame, [], [grazing]) == :shadow
+}

@@ -1,4 +1,4 @@
-import ../rules/clock { seconds_at }
+import ../rules/clock { seconds_at, tick_at }
 import ../rules/geometry
 import ../rules/scene { Role }
 import ../rules/track { Move }
@@ -19,6 +19,23 @@ test "every scene's moves and lines are in order, and the lines end before it do
   for actor in scene.cast { expect are_in_order(actor.blocking.moves) }
   for i in 1..scene.lines.size { expect scene.lines[i - 1].end < scene.lines[i].start }
   expect scene.lines.all(line => line.end < scene.ticks)
+}
+
+test "the camera, the lamp and the actors arrive where each move sends them" (title: Title) {
+  scene = title.scene()
+  for move in scene.camera.moves {
+    frame = scene.frame_at(tick_at(move.until))
+    expect frame.center_x.is_near(move.to.center_x, 0.01) and frame.top.is_near(move.to.top, 0.01)
+    expect frame.width.is_near(move.to.width, 0.01)
+  }
+
+  for move in scene.lamp.moves {
+    expect (scene.lamp_at(tick_at(move.until)) - move.to).length() < 0.01
+  }
+
+  for actor in scene.cast {
+    for move in actor.blocking.moves { expect actor.stance(move.until).x.is_near(move.to.x, 0.01) }
+  }
 }
 
 test "the camera keeps both faces in view, and the lamp out of it" (title: Title) {

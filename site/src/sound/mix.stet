@@ -22,7 +22,9 @@ pub fn mix_of(session: Session) -> Mix {
   claim is_heard_in(result, session.recording.scene, session.sample())
 
   // The player hears a rehearsal, a take and its playback, and silence at any other time.
-  claim result.is_audible == (session.phase is :rehearsal | :slate | :rolling or (session.phase == :playback and not session.is_paused))
+  claim result.is_audible
+    == (session.phase is :rehearsal | :slate | :rolling
+      or (session.phase == :playback and not session.is_paused))
   claim result.has_slate == (session.phase == :slate)
 
   (scene, tick, sample) = (session.recording.scene, session.tick, session.sample())
@@ -52,8 +54,9 @@ spec fn is_heard_in(mix: Mix, scene: Scene, sample: Sample) -> Bool {
 fn delivery_at(scene: Scene, role: Role, tick: Int) -> Delivery {
   // So a line is heard with the reach that it's graded by, if its speaker's earlier ones are over.
   claim every i, line in scene.lines {
-    if line.role == role and line.start <= tick < line.end
-      and scene.lines[..i].all(earlier => earlier.role != role or earlier.end <= line.start) {
+    if line.role == role
+        and line.start <= tick < line.end
+        and scene.lines[..i].all(earlier => earlier.role != role or earlier.end <= line.start) {
       result == line.delivery
     }
   }

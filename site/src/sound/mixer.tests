@@ -1,5 +1,6 @@
 import ../rules/boom { Controls }
 import ../rules/geometry { point }
+import ../rules/hearing { Percent }
 import ../rules/session { Session }
 import ../scenes/program { Title }
 import ../scenes/terrace
@@ -166,6 +167,35 @@ test "a hurried move adds a rumble" {
   steady = held(278.0, 100.0, 0)
   hurried = playback(shoot(held(560.0, 100.0, 0), steady))
   expect strength(hurried, 30, 80) > 20.0 * strength(heard_from(steady), 30, 80)
+}
+
+// Half a second before the first line, when there's nothing else to hear.
+fn handling_noise(rumble: Percent) -> F64 {
+  var mixer = Mixer(terrace.scene(), rate), samples = List<F64>()
+  for tick in 0..30 {
+    mixer.follow(Mix { tick, rumble, is_audible: true })
+    samples.extend(mixer.play_tick())
+  }
+
+  loudness(samples)
+}
+
+test "the rumble is as loud as the meter says" {
+  expect handling_noise(0) < 0.001
+  expect (handling_noise(40) / handling_noise(20)).is_near(2.0, 0.1)
+  expect (handling_noise(80) / handling_noise(40)).is_near(2.0, 0.1)
+}
+
+test "the sound catches up with a picture that's a little ahead or behind" {
+  var mixer = Mixer(terrace.scene(), rate)
+  start = 300 + each(-6, 6)
+  mixer.follow(Mix { tick: 300 })
+  for tick in start..start + 90 {
+    mixer.follow(Mix { tick })
+    _ = mixer.play_tick()
+  }
+
+  expect mixer.time.is_near(seconds_at(start + 90), 0.005)
 }
 
 test "a whisper has to be caught from closer than a murmur" {
