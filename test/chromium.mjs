@@ -73,10 +73,13 @@ export async function withChromium(steps) {
   const chromium = spawn(
     process.env.CHROME_PATH ?? "chromium",
     ["--headless", "--no-sandbox", "--remote-debugging-pipe", `--user-data-dir=${profile}`],
-    { stdio: ["ignore", "ignore", "ignore", "pipe", "pipe"], timeout: 180_000 },
+    { stdio: ["ignore", "ignore", "pipe", "pipe", "pipe"], timeout: 180_000 },
   );
 
-  const exited = once(chromium, "exit");
+  // Chromium's helpers outlive it by a moment, and write to the profile. They share its standard
+  // error, which closes only when the last has gone.
+  chromium.stderr.resume();
+  const exited = once(chromium, "close");
   const send = connect(chromium);
   const url = `http://127.0.0.1:${server.address().port}/`;
   try {
