@@ -127,6 +127,7 @@ test "every piece of the drawn boom casts its shadow from the drawn lamp" {
   (lamp, boom, shadows) =
     (numbers(tab, ".lamp > g", "transform"), drawn_boom(tab), drawn(tab, ".boom-shadow"))
   expect boom.size == 11 and shadows.size == 11
+  expect tab.is_visible(css(".boom-shadow")) and numbers(tab, ".boom-shadow", "opacity")[0] >= 0.3
   for i, piece in boom {
     expect (shadows[i].from - on_the_wall(point(lamp[0], lamp[1]), piece.from)).length() < 0.05
     expect (shadows[i].to - on_the_wall(point(lamp[0], lamp[1]), piece.to)).length() < 0.05
@@ -180,4 +181,23 @@ test "the dashed frame is where the camera will be in a second and a half" {
   wait(8s)
   expect tab.attribute(css(".coming"), "d") == "M255 140H475V263.75H255Z"
   expect numbers(tab, ".frame", "width")[0] > 222.0
+}
+
+test "while the camera moves, the white frame is the one that the take is judged by" {
+  tab = open_game()
+  tab.click("Roll take 1")
+  wait(9s)
+
+  // The playhead is drawn as "M360-100v200". The camera pushes in from tick 240 to tick 480.
+  tick = (tab.attribute(css(".playhead"), "d") else "").cut('-').0[1..].to_int() else -1
+  expect 340 < tick < 380
+  frame = Title.terrace.scene().frame_at(tick)
+  for (name, judged) in [
+    ("x", frame.left()),
+    ("y", frame.top),
+    ("width", frame.width),
+    ("height", frame.height()),
+  ] {
+    expect numbers(tab, ".frame", name)[0].is_near(judged, 0.01)
+  }
 }

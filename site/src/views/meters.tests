@@ -42,3 +42,15 @@ test "the level allows for a line that's called out" {
   (distance, rest) = tab.texts(css(".meter small"))[0].cut(' ')
   expect rest == "cm from Kit" and reading(tab, "Level") == 8000 / (distance.to_int() else 1)
 }
+
+test "the meters turn to the second actor for her line" {
+  // At seven seconds, Vera's sway has her mouth at (401, 183). That's 146.6 cm from the nose and 49
+  // degrees right, so 79 off aim. Anton is nearer, and far brighter.
+  tab = open_game()
+  tab.click("Rehearse")
+  wait(8s)
+  notes = tab.texts(css(".meter small"))
+  expect notes[0] is "146 cm from Vera" | "147 cm from Vera"
+  expect notes[1] == "79° off aim"
+  expect reading(tab, "Level") == 38 and reading(tab, "Tone") == 32
+}

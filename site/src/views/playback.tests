@@ -89,3 +89,23 @@ test "the tape and the subtitles show how much of a line was caught" {
   expect tab.count(css(".said.first[d^='M605 -62V62']")) == 1
   expect tab.count(css(".caught.lost:is([d^='M605 -17V17'], [d^='M605 -18V18'])")) == 1
 }
+
+test "every dip of a take is listed and marked, and not just its first" {
+  tab = open_game()
+  tab.click("Roll take 1")
+  wait(3s)
+  for y in [160.0, 70.0, 160.0, 70.0] {
+    helpers.point(tab, 300.0, y)
+    wait(2s)
+  }
+
+  tab.click("Cut")
+  expect tab.texts(css(".dips button")) == ["Boom 0:00", "Boom 0:04"]
+    and tab.count(css(".dip")) == 2
+}
+
+test "pressing the scene that's already chosen keeps its take" {
+  tab = shoot_with_dip()
+  tab.click(css("[role=tab]", showing: "The Terrace"))
+  expect tab.texts(css(".verdict h2")) == ["Spoiled"] and tab.is_enabled("Roll take 2")
+}

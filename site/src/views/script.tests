@@ -1,6 +1,7 @@
 import test_tabs { css, wait }
 
 import ../helpers { open_game }
+import ../scenes/program { Title }
 
 with test_tabs
 
@@ -45,4 +46,27 @@ test "a take that's cut early still has one grade for each line, and the next st
   expect tab.count(css(".fault", text: "cut before its end")) == 7
   tab.click("Roll take 2")
   expect tab.count(css(".verdict")) == 0 and tab.count(css(".grade")) == 0
+}
+
+test "the grades that are stamped during a take are those of its report" {
+  tab = open_game()
+  tab.click("Roll take 1")
+  wait(16s)
+  stamped = tab.texts(css(".grade"))
+  expect stamped.size == 3 and Set.of(stamped).size == 3
+  tab.click("Cut")
+  expect tab.texts(css(".grade"))[..3] == stamped
+}
+
+test "every line of every scene is listed, with exactly one grade" {
+  set_time_limit(120s)
+  (title, count) = each((Title.terrace, 8), (Title.station, 9), (Title.ferry, 10))
+  tab = open_game()
+  tab.click(css("[role=tab]", showing: title.label))
+  expect tab.texts(css(".script p")) == title.scene().lines.map(line => line.text)
+  tab.click("Roll take 1")
+  wait(4s)
+  tab.click("Cut")
+  expect tab.count(css(".grade")) == count
+  for row in 1..=count { expect tab.count(css("li:nth-child({row}) .grade")) == 1 }
 }
