@@ -18,40 +18,62 @@ is synthesized as you play, so wear headphones.
 It's written in Stet, whose pages are experimental. It has only been tried in Chromium. The sound
 needs https or localhost, and without that the page says so and plays in silence.
 
-    stet run --watch                # serves it at http://127.0.0.1:8080
-    stet prove && stet test         # the tests need Node 22.15 or later, and Chromium
-    stet build && slow/listen.mjs   # listens to the built page for a minute or so
-    stet release                    # writes the site to site/dist
+    stet run --watch                    # serves it at http://127.0.0.1:8080
+    stet prove && stet test --scripts   # the tests need Node 22.15 or later, and Chromium
+    stet build && slow/listen.mjs       # listens to the built page in real time, for a minute or so
+    stet release                        # writes the site to site/dist
 
 ## The rules that it keeps
+
+The proofs cover the rules and what's worked out for the synthesizer. They stop at the page: what it
+passes to the rules, draws, plays and saves is only tested. No rule rests on a check at run time.
 
 **A take is spoiled only if the pole or its shadow enters the camera's frame.** The microphone
 counts as part of the pole.
 - Proved: a take is spoiled exactly when, at some tick, one of the two covers a point of the frame.
-  Each is measured as a row of discs, in whole millimeters. Bad sound or an early cut can't spoil a
-  take, and nothing from a rehearsal or the countdown gets into one. The list of dips has every
-  spoiled tick and no other.
-- Only tested: the shape of the pole, where its shadow falls, and that the discs match the drawing.
-  They're 4 mm thinner all round, so a graze goes to the player.
+  Each piece of them is measured as a row of discs from end to end, in whole millimeters. Bad sound
+  or an early cut can't spoil a take, and nothing from a rehearsal or the countdown gets into one.
+- Proved: the list of dips has every spoiled tick and no other, and an unbroken dip is listed once.
+  It's blamed on the pole if that's in the frame, and otherwise on the shadow.
+- Only tested: the shape of the pole, where the frame, the lamp and the shadow are at each tick, and
+  turning those into millimeters. The discs are 4 mm thinner all round, so a graze goes to the
+  player. Page tests compare the alarm with the pole, the shadow and the frame as they're drawn,
+  live and in playback, and under a lamp that moves.
 
 **What is heard depends on the microphone's real distance and direction from each speaker.** The
 actors and the boom share one upright plane, so the distance in the picture is the real one.
-- Proved: a voice is at full level just when it's within reach, and has lost at least half by twice
-  that. It's bright when the microphone points at the face, and dull when it points a right angle
-  away. Coming closer, aiming better or rumbling less never makes it less clear. The level and tone
-  that are worked out for the synthesizer come from where the microphone is at that tick, and in
-  playback from where it was.
+- Proved: a voice is at full level just when it's within reach, and beyond that it halves as the
+  distance doubles. It's bright when the microphone points at the face, and dull when it points a
+  right angle away. Coming closer, aiming better or rumbling less never makes it less clear.
+- Proved: the level and tone that are worked out for the synthesizer come from where the microphone
+  is at that tick, and in playback from where it was. They're marked as audible in a rehearsal, the
+  countdown, a take and a playback that isn't paused, and at no other time.
 - Only tested: measuring the distance and the angles, that hurrying makes a rumble, and the sound
-  itself. The tests measure the synthesizer's loudness and spectrum, and slow/listen.mjs checks that
-  a real browser plays it, and plays it back as loud. Nobody has judged it by ear yet.
+  itself. The tests measure each actor's loudness and spectrum, and that every line sounds at the
+  ticks that it's graded on. test/loudspeakers.mjs listens to the built page in Chromium, on a
+  stepped clock, for each scene's own voices, for playback and for muting. slow/listen.mjs listens
+  in real time, and the gate doesn't run it. Nobody has judged the sound by ear yet.
 
 **Every scripted line gets exactly one grade.**
 - Proved: a take's report has one grade for each line, in order, even if the take was spoiled or cut
-  short. A line's score is its average clarity, where a tick that wasn't recorded counts as silence.
-  A whole, clean take gets just the stars that its worst line earns. Only such a take is kept as a
-  best, and a later take never takes a star away.
-- Only tested: the scores at which the grades change, the fault that's named, and all that the page
-  shows. A simple robot also plays each scene, to show that three stars can be had.
+  short. A line's score is its own speaker's average clarity, where a tick that wasn't recorded
+  counts as silence, and the grades change at the scores below. A grade that's stamped during a take
+  is its own line's, and is the one that the report gives. Every line that isn't crisp is given a
+  fault, and never one that it didn't have.
+- Proved: a whole, clean take gets just the stars that its worst line earns. Only such a take is
+  kept as a best, with its own stars and score, and just when it beats the last. It changes no other
+  scene's best, so a later take never takes a star away.
+- Only tested: that the fault that's named is the worst, the grades of single words, and that the
+  page saves a best under the right scene. Two tabs keep each other's bests, though a browser can
+  lose one of two saves that come within milliseconds. A simple robot also plays each scene, to show
+  that three stars can be had.
+
+**Playback presents what was caught, including every dip.**
+- Proved: what a take has recorded is never changed or lost by playing on, cutting, pausing, seeking
+  or rehearsing. A new take starts afresh. Playback starts at the first tick, and steps through each
+  one just as it was recorded.
+- Only tested: that it's seen through the camera's frame, and sounds as the take did. A screen with
+  fewer than 60 frames a second doesn't draw every tick, but each dip is still listed.
 
 ## Choices where the brief is silent
 
@@ -60,6 +82,7 @@ actors and the boom share one upright plane, so the distance in the picture is t
 - A voice's reach is 56 cm for a murmur, 44 for a whisper and 80 for a call. Closer is no louder.
 - A spoiled take runs on until it's cut. One that's cut short earns no stars, and one that's cut
   during the countdown isn't counted.
+- Lines are stamped during a take in the script's order, each once it and those before it are over.
 - Only the last take can be played back, until the next rehearsal, take or scene. The best stars
   and score of each scene are kept in the browser.
 - A take waits while its tab is hidden.
