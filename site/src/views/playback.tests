@@ -1,4 +1,4 @@
-import test_tabs { BrowserTab, css, wait }
+import test_tabs { BrowserTab, becomes_true, css, wait }
 
 import ../helpers { microphone, numbers, open_game }
 
@@ -102,6 +102,26 @@ test "every dip of a take is listed and marked, and not just its first" {
   tab.click("Cut")
   expect tab.texts(css(".dips button")) == ["Boom 0:00", "Boom 0:04"]
     and tab.count(css(".dip")) == 2
+}
+
+test "playback draws a dip that's over between one frame and the next" {
+  // The microphone bounces into the frame for a tenth of a second, and a frame lasts a quarter.
+  tab = open_game(frames_a_second: 4)
+  tab.click("Roll take 1")
+  wait(4s)
+  helpers.point(tab, 300.0, 121.0)
+  wait(1s)
+  helpers.point(tab, 300.0, 70.0)
+  wait(1s)
+  tab.click("Cut")
+  wait(6s)
+  (start, length) = (numbers(tab, ".dip", "x")[0], numbers(tab, ".dip", "width")[0])
+  expect tab.count(css(".dip")) == 1 and 90.0 < start and start + length <= 105.0
+
+  // From here, the frames fall on ticks 75, 90 and 105.
+  tab.type("Playback position", "60")
+  tab.click("Play")
+  expect becomes_true(2s, () => tab.texts(css(".alarm-tag")) == ["Boom in shot"])
 }
 
 test "pressing the scene that's already chosen keeps its take" {
