@@ -92,13 +92,17 @@ task run {
   // Starting halfway through a tick keeps a 60 Hz screen at one tick a frame, despite its jitter.
   var owed = tick_seconds / 2.0
   loop {
+    drawn = @session.tick
     now = await Window.next_frame()
     owed += min((now - last_frame) / 1000.0, longest_gap)
     last_frame = now
+    var ticks = List<Controls>()
     while owed >= tick_seconds {
       owed -= tick_seconds
       hands.advance()
-      @session.advance(hands.controls)
+      ticks.push(hands.controls)
     }
+
+    @session.advance_frame(drawn, ticks)
   }
 }

@@ -101,6 +101,11 @@ pub fn Take.is_spoiled(self) -> Bool {
 // A stretch of the take, from `start` up to `end`, that has the same intruder in the picture.
 pub data Dip { intruder: Intruder, start: Size, end: Size }
 
+pub fn Take.dip_starts_at(self, tick: Int) -> Bool {
+  intruder = @samples.get(tick)?.intruder else return false
+  tick == 0 or @samples[tick - 1].intruder != intruder
+}
+
 pub fn Take.dips(self) -> List<Dip> {
   // Every tick in a dip is spoiled, and no spoiled tick is left out.
   claim every dip in result {
@@ -115,6 +120,8 @@ pub fn Take.dips(self) -> List<Dip> {
   claim every i in 1..result.size {
     result[i - 1].end < result[i].start or result[i - 1].intruder != result[i].intruder
   }
+
+  claim every dip in result { @dip_starts_at(dip.start) }
 
   var dips = List<Dip>()
   for tick, it in @samples {

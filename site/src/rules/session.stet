@@ -159,6 +159,42 @@ pub fn Session.advance(edit self, controls: Controls) {
   }
 }
 
+// Moves on from one frame to the next, given the controls at each tick between them. `drawn` is the
+// tick that the last frame showed, which a seek may have left since.
+pub fn Session.advance_frame(edit self, drawn: Int, ticks: [Controls]) {
+  // However slow the screen, playback never passes the start of a dip without drawing it.
+  spec resumed = if old @phase == :playback { old @tick } else { 0 }
+  spec first_unseen = if old @phase == :playback and resumed == drawn {
+    resumed + 1
+  } else {
+    resumed
+  }
+
+  claim if @phase == :playback {
+    every tick in first_unseen..@tick { not @recording.dip_starts_at(tick) }
+  }
+
+  // Nothing else holds it back.
+  claim if old @phase == :playback and not old @is_paused {
+    @tick == min(old @tick + ticks.size, @recording.samples.size - 1)
+      or (@tick >= first_unseen and @recording.dip_starts_at(@tick))
+  }
+
+  for passed, controls in ticks {
+    invariant if @phase == :playback {
+      every tick in first_unseen..=@tick { not @recording.dip_starts_at(tick) }
+    }
+
+    invariant if old @phase == :playback and not old @is_paused {
+      @phase == :playback
+        and @tick == min(old @tick + passed, @recording.samples.size - 1)
+        and (not @is_paused or @is_at_end())
+    }
+
+    @advance(controls)
+  }
+}
+
 fn Session.is_at_end(self) -> Bool { @tick + 1 >= @recording.samples.size }
 
 // Playing from the end starts again.

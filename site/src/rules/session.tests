@@ -53,6 +53,25 @@ test "rolling twice is one take, and one that's cut at the slate doesn't count" 
   expect (session.phase, session.take_number) == (:ready, 1)
 }
 
+test "a dip that's over within a frame of the start is drawn, and again on a replay" {
+  // The boom is lifted out of the frame just too late for "Action!".
+  var session = short_session()
+  session.roll()
+  session.run(160, controls: in_the_frame())
+  session.run(120)
+  expect session.recording.dips() is [dip] and dip.start == 0 and dip.end < 15
+
+  frame = List.filled(15, Controls())
+  while session.phase != :playback { session.advance_frame(session.tick, frame) }
+  expect session.sample().intruder == :pole
+  while not session.is_paused { session.advance_frame(session.tick, frame) }
+  session.play_or_pause()
+  session.advance_frame(99, frame)
+  expect session.sample().intruder == :pole
+  session.advance_frame(0, frame)
+  expect session.tick == 15
+}
+
 type Step = rehearse | roll | cut | pause | seek(Int) | wait(ticks: u8, dips: Bool)
 
 test "whatever the player does, there's something to show and a grade for each line" (
