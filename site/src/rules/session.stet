@@ -180,6 +180,8 @@ pub fn Session.advance_frame(edit self, drawn: Int, ticks: [Controls]) {
       or (@tick >= first_unseen and @recording.dip_starts_at(@tick))
   }
 
+  // A frame ends early at a dip. The sound then falls back into step with the picture.
+  if @tick != drawn and @is_at_dip() { return }
   for passed, controls in ticks {
     invariant if @phase == :playback {
       every tick in first_unseen..=@tick { not @recording.dip_starts_at(tick) }
@@ -192,9 +194,11 @@ pub fn Session.advance_frame(edit self, drawn: Int, ticks: [Controls]) {
     }
 
     @advance(controls)
+    if @is_at_dip() { return }
   }
 }
 
+fn Session.is_at_dip(self) -> Bool { @phase == :playback and @recording.dip_starts_at(@tick) }
 fn Session.is_at_end(self) -> Bool { @tick + 1 >= @recording.samples.size }
 
 // Playing from the end starts again.
