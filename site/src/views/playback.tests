@@ -129,3 +129,13 @@ test "pressing the scene that's already chosen keeps its take" {
   tab.click(css("[role=tab]", showing: "The Terrace"))
   expect tab.texts(css(".verdict h2")) == ["Spoiled"] and tab.is_enabled("Roll take 2")
 }
+
+test "a take can still be played back after a rehearsal" {
+  tab = shoot_with_dip()
+  tab.click("Rehearse")
+  wait(37s)
+  expect tab.texts(css(".verdict h2")) == ["Spoiled"] and tab.is_enabled("Play")
+  tab.click("Boom in shot at 0:03, 1.5 s")
+  wait(1s)
+  expect tab.texts(css(".alarm-tag")) == ["Boom in shot"]
+}
