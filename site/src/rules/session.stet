@@ -30,6 +30,9 @@ pub type Session {
   claim if @phase is :rolling | :wrap | :playback { 0 <= @tick < @recording.samples.size }
   claim @recording.scene.ticks > 0
 
+  // A take is never out of the player's reach: the crew only waits if there's none to play back.
+  claim if @phase == :ready { @recording.samples.is_empty() }
+
   // While it rolls, the latest sample is the boom as it really is.
   claim if @phase == :rolling {
     identical(@recording.samples[@tick].pose, @boom.pose())
@@ -76,9 +79,9 @@ pub fn Session.rehearse(edit self) {
 }
 
 pub fn Session.roll(edit self) {
-  // A take that's under way can't be wiped, and a new one is of the same scene.
+  // A take that's under way can't be wiped, and the last one is kept until "Action!".
   claim if old @phase is :slate | :rolling { identical(self, old self) } else { @phase == :slate }
-  claim identical(@recording.scene, old @recording.scene)
+  claim identical(@recording, old @recording)
 
   if @is_shooting() { return }
   @recording = Take(@recording.scene)

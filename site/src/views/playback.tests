@@ -139,3 +139,32 @@ test "a take can still be played back after a rehearsal" {
   wait(1s)
   expect tab.texts(css(".alarm-tag")) == ["Boom in shot"]
 }
+
+// All that the page says of a take.
+fn write_up(tab: BrowserTab) -> List<Text> { tab.texts(css(".verdict, .dips button, .script li")) }
+
+test "no detour loses a take, or lends it to another scene" {
+  set_time_limit(120s)
+  tab = shoot_with_dip()
+  before = write_up(tab)
+
+  // H rehearses, R starts a countdown, and the arrows choose a scene.
+  for key in each(
+    "h escape",
+    "r escape",
+    "h r escape",
+    "right left",
+    "h left right",
+    "right h r escape left",
+  ).split(' ') {
+    tab.press_in(css("[role=tab][aria-selected=true]"), key)
+    wait(500ms)
+    if not tab.has_text(css("[role=tab][aria-selected=true]"), "The Terrace") {
+      expect tab.count(css(".verdict, .dip, .grade")) == 0
+    }
+  }
+
+  expect write_up(tab) == before and tab.is_enabled("Roll take 2")
+  tab.click("Play")
+  expect becomes_true(5s, () => tab.texts(css(".alarm-tag")) == ["Boom in shot"])
+}
