@@ -43,10 +43,15 @@ pub live marks: List<Mark> = if @report is some(report) {
   []
 }
 
+// The scenes that have been left, each with its last take.
+var set_aside = Map<Title, Session>()
+
 pub fn choose(next: Title) {
   if next == @title or @is_shooting { return }
+  @session.stand_by()
+  @set_aside[@title] = @session
   @title = next
-  @session = Session(@scene, hands.controls)
+  @session = @set_aside.swap_remove(next) else Session(@scene, hands.controls)
 }
 
 pub fn rehearse() {

@@ -25,7 +25,7 @@ pub type Session {
   boom: Boom,
   wrap_left: Int = 0,
 }
-  claim if @phase == :slate { @recording.samples.is_empty() and @tick < 0 }
+  claim if @phase == :slate { @tick < 0 }
   claim if @phase == :rolling { @tick == @recording.samples.size - 1 }
   claim if @phase is :rolling | :wrap | :playback { 0 <= @tick < @recording.samples.size }
   claim @recording.scene.ticks > 0
@@ -84,7 +84,6 @@ pub fn Session.roll(edit self) {
   claim identical(@recording, old @recording)
 
   if @is_shooting() { return }
-  @recording = Take(@recording.scene)
   @phase = :slate
   @tick = -slate_ticks
   @take_number += 1
@@ -95,8 +94,8 @@ pub fn Session.cut(edit self) {
   claim identical(@recording, old @recording)
   claim @phase is not (:rehearsal | :slate | :rolling)
 
-  // There's a take to report on just if one was rolling, or was there already.
-  claim @has_finished_take() == (old @phase is :rolling | :wrap | :playback)
+  // There's a take to report on just if anything has been recorded.
+  claim @has_finished_take() == not @recording.samples.is_empty()
   claim @take_number == old @take_number - if old @phase == :slate { 1 } else { 0 }
 
   match @phase {
@@ -104,12 +103,24 @@ pub fn Session.cut(edit self) {
       @phase = :wrap
       @wrap_left = wrap_ticks
     }
-    :slate | :rehearsal => {
-      if @phase == :slate { @take_number -= 1 }
-      @phase = :ready
-      @tick = -waiting_ticks
-    }
+    :slate | :rehearsal => @stand_by()
     :ready | :wrap | :playback => {}
+  }
+}
+
+// Everything stops. If there's a take, it's wound back and waits to be played.
+pub fn Session.stand_by(edit self) {
+  claim identical(@recording, old @recording)
+  claim @phase == :ready or (@phase == :playback and @is_paused and @tick == 0)
+
+  if @phase == :slate { @take_number -= 1 }
+  if @recording.samples.is_empty() {
+    @phase = :ready
+    @tick = -waiting_ticks
+  } else {
+    @phase = :playback
+    @tick = 0
+    @is_paused = true
   }
 }
 
@@ -121,8 +132,12 @@ pub fn Session.advance(edit self, controls: Controls) {
 
   claim if @phase == :rolling { old @phase is :slate | :rolling }
 
-  // What's been recorded is never changed or lost.
-  claim @recording.goes_on_from(old @recording)
+  // What's been recorded is never changed or lost, until "Action!" starts a new take of the scene.
+  claim if old @phase == :slate and @phase == :rolling {
+    @recording.samples.size == 1 and identical(@recording.scene, old @recording.scene)
+  } else {
+    @recording.goes_on_from(old @recording)
+  }
 
   // A take runs a tick at a time to the end of its scene, even if it's spoiled, and then it's over.
   claim if old @phase == :rolling and not old @recording.is_complete() {
@@ -132,7 +147,8 @@ pub fn Session.advance(edit self, controls: Controls) {
   claim if old @phase == :rolling and old @recording.is_complete() { @phase == :wrap }
 
   // Playback starts at the first tick and skips none, so it passes through every dip.
-  claim if old @phase != :playback and @phase == :playback { @tick == 0 and not @is_paused }
+  claim if old @phase != :playback and @phase == :playback { @tick == 0 }
+  claim if old @phase == :wrap and @phase == :playback { not @is_paused }
   claim if old @phase == :playback and not old @is_paused {
     @phase == :playback and @tick == min(old @tick + 1, @recording.samples.size - 1)
   }
@@ -147,6 +163,7 @@ pub fn Session.advance(edit self, controls: Controls) {
       @wrap_left = wrap_ticks
     }
     :slate | :rolling => {
+      if @phase == :slate { @recording = Take(@recording.scene) }
       @recording.record(@boom.pose(), @boom.rumble())
       @phase = :rolling
       @tick += 1

@@ -50,7 +50,15 @@ test "rolling twice is one take, and one that's cut at the slate doesn't count" 
   session.cut()
   session.roll()
   session.cut()
-  expect (session.phase, session.take_number) == (:ready, 1)
+  expect (session.phase, session.take_number) == (:playback, 1)
+  expect session.is_paused and session.recording.samples.size == 21
+}
+
+test "a countdown that's cut before any take leaves the crew waiting" {
+  var session = short_session()
+  session.roll()
+  session.cut()
+  expect (session.phase, session.take_number) == (:ready, 0)
 }
 
 test "a dip that's over within a frame of the start is drawn, and again on a replay" {

@@ -149,22 +149,25 @@ test "no detour loses a take, or lends it to another scene" {
   before = write_up(tab)
 
   // H rehearses, R starts a countdown, and the arrows choose a scene.
-  for key in each(
+  chosen = css("[role=tab][aria-selected=true]")
+  for detour in [
     "h escape",
     "r escape",
     "h r escape",
     "right left",
     "h left right",
     "right h r escape left",
-  ).split(' ') {
-    tab.press_in(css("[role=tab][aria-selected=true]"), key)
-    wait(500ms)
-    if not tab.has_text(css("[role=tab][aria-selected=true]"), "The Terrace") {
-      expect tab.count(css(".verdict, .dip, .grade")) == 0
+  ] {
+    for key in detour.split(' ') {
+      tab.press_in(chosen, key)
+      wait(500ms)
+      if not tab.has_text(chosen, "The Terrace") {
+        expect tab.count(css(".verdict, .dip, .grade")) == 0
+      }
     }
-  }
 
-  expect write_up(tab) == before and tab.is_enabled("Roll take 2")
-  tab.click("Play")
-  expect becomes_true(5s, () => tab.texts(css(".alarm-tag")) == ["Boom in shot"])
+    expect write_up(tab) == before and tab.is_enabled("Roll take 2")
+    tab.click("Play")
+    expect becomes_true(5s, () => tab.texts(css(".alarm-tag")) == ["Boom in shot"])
+  }
 }
