@@ -76,6 +76,23 @@ test "the page fits a phone, and a laptop without scrolling" {
   expect not tab.overflows_horizontally(css("html"))
 }
 
+test "the stage doesn't jump under the pointer at \"Action!\"" {
+  tab = open_game()
+  tab.resize(905, 700)
+  tab.click("Roll take 1")
+  wait(1s)
+
+  // The microphone is held a hand's width above the frame, and then the mouse stirs by a pixel.
+  stage = tab.bounding_box(css("#stage"))
+  (x, y) = (stage.x + stage.width * 300.0 / 640.0, stage.y + stage.width * 110.0 / 640.0)
+  for stir in [0.0, 1.0] {
+    tab.point_at(css("html"), x + stir, y)
+    wait(3s)
+  }
+
+  expect tab.texts(css(".toolbar p")) == ["Rolling. Catch every line."]
+}
+
 test "random use breaks nothing" {
   set_time_limit(120s)
   open_game().run_random_steps(40)
