@@ -1,6 +1,7 @@
-import test_tabs { css, wait }
+import test_tabs { BoundingBox, BrowserTab, css, wait }
 
 import ./helpers { open_game }
+import ./scenes/program { Title }
 
 with test_tabs
 
@@ -91,6 +92,42 @@ test "the stage doesn't jump under the pointer at \"Action!\"" {
   }
 
   expect tab.texts(css(".toolbar p")) == ["Rolling. Catch every line."]
+}
+
+// Where the stage is in each of several windows, all of which have room for the status above it.
+fn stage_in_each_window(tab: BrowserTab) -> List<BoundingBox> {
+  [(320, 568), (621, 800), (740, 360), (901, 700), (950, 700), (1024, 600), (1280, 800)].map(
+    ((width, height)) => {
+      tab.resize(width, height)
+      (page, stage) = (tab.bounding_box(css("html")), tab.bounding_box(css("#stage")))
+      expect not tab.bounding_box(css(".toolbar span")).overlaps(stage)
+      BoundingBox { ..stage, y: stage.y - page.y }
+    }
+  )
+}
+
+test "in any window, the stage keeps its place whatever the page is saying" {
+  set_time_limit(120s)
+  tab = open_game()
+  first = stage_in_each_window(tab)
+  for title in Title.all {
+    tab.click(css("[role=tab]", showing: title.label))
+    expect stage_in_each_window(tab) == first
+  }
+
+  // A rehearsal, the countdown, a take, a dip and the playback.
+  for (key, held, status) in [
+    ("h", 1s, "Rehearsal."),
+    ("r", 1s, "Quiet, please."),
+    ("up", 3s, "Rolling."),
+    ("down", 3s, "spoiled"),
+    ("escape", 2s, "Playback:"),
+  ] {
+    tab.key_down(key)
+    wait(held)
+    tab.key_up(key)
+    expect tab.has_text(css(".toolbar p"), status) and stage_in_each_window(tab) == first
+  }
 }
 
 test "random use breaks nothing" {

@@ -17,7 +17,7 @@ live status = match game.phase {
 
 pub view Toolbar() {
   <div class="toolbar">
-    <p role="status" class.spoiled={@is_spoiled}>{@status}</p>
+    <p role="status" class.spoiled={@is_spoiled}><span>{@status}</span></p>
     <div class="buttons">
       <button
         class.primary={not game.has_begun}
