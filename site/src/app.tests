@@ -94,14 +94,15 @@ test "the stage doesn't jump under the pointer at \"Action!\"" {
   expect tab.texts(css(".toolbar p")) == ["Rolling. Catch every line."]
 }
 
-// Where the stage is in each of several windows, all of which have room for the status above it.
-fn stage_in_each_window(tab: BrowserTab) -> List<BoundingBox> {
+// Where the stage is in each of several windows, and how far down the controls below it begin.
+fn stage_in_each_window(tab: BrowserTab) -> List<(BoundingBox, F64)> {
   [(320, 568), (621, 800), (740, 360), (901, 700), (950, 700), (1024, 600), (1280, 800)].map(
     ((width, height)) => {
       tab.resize(width, height)
       (page, stage) = (tab.bounding_box(css("html")), tab.bounding_box(css("#stage")))
       expect not tab.bounding_box(css(".toolbar span")).overlaps(stage)
-      BoundingBox { ..stage, y: stage.y - page.y }
+      expect not tab.overflows_horizontally(css("html"))
+      (BoundingBox { ..stage, y: stage.y - page.y }, tab.bounding_box(css(".grip")).y - page.y)
     }
   )
 }
