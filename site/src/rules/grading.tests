@@ -44,6 +44,10 @@ test "of several faults, the worst is named" {
     == :rumble
 }
 
+test "a line that was lost anyway isn't blamed on a cut at its last tick" {
+  expect mark(samples(29, sideways), short_line()) == Mark { score: 19, grade: :lost, fault: :aim }
+}
+
 test "the grades change at 45, 68 and 85" {
   expect [Grade.of(44), Grade.of(45), Grade.of(67)] == [:lost, :muddy, :muddy]
   expect [Grade.of(68), Grade.of(84), Grade.of(85)] == [:clear, :clear, :crisp]
