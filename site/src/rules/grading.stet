@@ -79,12 +79,27 @@ pub fn mark(samples: [Sample], line: Line) -> Mark {
     any it in heard { it.placement(line.role).brightness() < 100 }
   }
 
+  // Of several, it's the one that cost the most.
+  claim if result.fault is some(fault) {
+    every other: Fault { cost(other, heard, line) <= cost(fault, heard, line) }
+  }
+
   average = score(samples, line, line.start, line.end)
   grade = Grade.of(average)
   Mark {
     score: average,
     grade,
     fault: if grade == :crisp { none } else { worst_fault(samples, line) },
+  }
+}
+
+// What a fault would take from a line if it were the only one, out of 100 for each tick.
+spec fn cost(fault: Fault, heard: [Sample], line: Line) -> Int {
+  match fault {
+    :distance => 100 * heard.size - heard.sum(it => it.placement(line.role).level(line.delivery))
+    :aim => 100 * heard.size - heard.sum(it => it.placement(line.role).brightness())
+    :rumble => 100 * heard.size - heard.sum(it => steadiness(it.rumble))
+    :cut => 100 * (line.end - line.start - heard.size)
   }
 }
 
