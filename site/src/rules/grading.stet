@@ -66,7 +66,8 @@ pub fn mark(samples: [Sample], line: Line) -> Mark {
 
   // Every line that's marked down is given a reason, and it's never one that did no harm.
   claim (result.fault is none) == (result.grade == :crisp)
-  claim if result.fault is some(fault) { (fault == :cut) == (samples.size < line.end) }
+  claim if result.fault == :cut { samples.size < line.end }
+  claim if samples.size <= line.start { result.fault == :cut }
   claim if result.fault == :distance {
     any it in heard { it.placement(line.role).level(line.delivery) < 100 }
   }
@@ -126,11 +127,12 @@ pub proof fn a_stamp_is_final(so_far: Take, finished: Take) {
 }
 
 fn worst_fault(samples: [Sample], line: Line) -> Fault {
-  if samples.size < line.end { return :cut }
   heard = recorded(samples, line.start, line.end)
   level = heard.sum(it => it.placement(line.role).level(line.delivery))
   brightness = heard.sum(it => it.placement(line.role).brightness())
   quiet = heard.sum(it => steadiness(it.rumble))
+  missed = line.end - line.start - heard.size
+  if 100 * missed > 100 * heard.size - min(quiet, min(level, brightness)) { return :cut }
   if quiet < min(level, brightness) { return :rumble }
   if brightness < level { :aim } else { :distance }
 }
