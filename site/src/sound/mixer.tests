@@ -104,6 +104,12 @@ test "each actor loses their treble, and some level, as their own channel dulls"
   expect loudness(heard[0]) > loudness(heard[1]) and loudness(heard[1]) > loudness(heard[2])
 }
 
+test "a far voice doesn't brighten again as the microphone turns its back" {
+  (aside, away) = (Channel { level: 25, brightness: 40 }, Channel { level: 25, brightness: 14 })
+  expect treble_share(speaking(:second, away, on_mic))
+    < treble_share(speaking(:second, aside, on_mic))
+}
+
 test "each actor's loudness follows their own level, and keeps its tone" (role: Role) {
   (near, far) =
     (speaking(role, on_mic, on_mic), speaking(role, Channel { ..on_mic, level: 50 }, on_mic))
