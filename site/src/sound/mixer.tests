@@ -110,6 +110,26 @@ test "a far voice doesn't brighten again as the microphone turns its back" {
     < treble_share(speaking(:second, aside, on_mic))
 }
 
+// The studio's steady hiss is no part of a voice, but it outweighs the treble of a faint one.
+fn without_hiss(samples: [F64]) -> List<F64> {
+  var mixer = Mixer(Scene { ..terrace.scene(), lines: [] }, rate), hiss = List<F64>()
+  while hiss.size < samples.size {
+    mixer.follow(Mix { is_audible: true })
+    hiss.extend(mixer.play_tick())
+  }
+
+  List.filled_by(samples.size, at => samples[at] - hiss[at])
+}
+
+test "at any distance, every turn away makes a voice duller" {
+  (role, level) = (each(Role.all), each(100, 50, 25, 12))
+  shares = [100, 80, 60, 40, 20, 14].map(brightness => {
+    treble_share(without_hiss(speaking(role, Channel { level, brightness }, on_mic)))
+  })
+
+  for i in 1..shares.size { expect shares[i] < shares[i - 1] }
+}
+
 test "each actor's loudness follows their own level, and keeps its tone" (role: Role) {
   (near, far) =
     (speaking(role, on_mic, on_mic), speaking(role, Channel { ..on_mic, level: 50 }, on_mic))
