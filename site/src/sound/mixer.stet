@@ -20,6 +20,9 @@ fn Strip.steer(edit self, channel: Channel, time: F64, seconds: F64, rate: F64) 
   @tone.tune(200.0 * (@brightness * 5.6).exp2(), 0.65, rate)
 }
 
+// The voice as bright or as dull as it's caught. All that's heard of it comes from this.
+fn Strip.next(edit self) -> F64 { @tone.low_pass(@voice.next()) }
+
 pub type Mixer {
   rate: F64,
   first: Strip,
@@ -81,10 +84,10 @@ fn Mixer.steer(edit self, seconds: F64) {
 
 fn Mixer.next(edit self) -> F64 {
   @time += 1.0 / @rate
-  (first, second, air) = (@first.voice.next(), @second.voice.next(), @noise.next())
-  direct = @first.tone.low_pass(first) * @first.gain + @second.tone.low_pass(second) * @second.gain
+  (first, second, air) = (@first.next(), @second.next(), @noise.next())
+  direct = first * @first.gain + second * @second.gain
 
-  // The echo is as loud wherever the microphone is, which is why a far voice sounds hollow.
+  // The echo is as loud at any distance, which is why a far voice sounds hollow.
   echo = @room.next(first + second) * 0.1
 
   // The creak is there for small loudspeakers, which can't play the thud.
