@@ -224,6 +224,20 @@ test "the sound catches up with a picture that's a little ahead or behind" {
   expect mixer.time.is_near(seconds_at(start + 90), 0.005)
 }
 
+test "playback takes up a word where it was paused" {
+  var session = shoot(Controls(), Controls()), mixer = Mixer(terrace.scene(), rate)
+  session.seek(100)
+  session.play_or_pause()
+  for _ in 0..11 {
+    mixer.follow(mix_of(session))
+    _ = mixer.play_tick()
+  }
+
+  session.play_or_pause()
+  mixer.follow(mix_of(session))
+  expect mixer.time.is_near(seconds_at(100), 0.005)
+}
+
 test "a whisper has to be caught from closer than a murmur" {
   var session = Session(terrace.scene(), Controls())
   session.rehearse()
