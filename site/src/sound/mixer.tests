@@ -238,6 +238,24 @@ test "playback takes up a word where it was paused" {
   expect mixer.time.is_near(seconds_at(100), 0.005)
 }
 
+test "after any silence, the sound comes back in step with the picture" (
+  silent_ticks: u8,
+  moved: i8,
+  is_hidden: Bool,
+) {
+  var mixer = Mixer(terrace.scene(), 600.0), block = List.filled(10, F32(0.0))
+  mixer.follow(Mix { tick: 300, is_audible: true })
+
+  // A hidden tab sends nothing, and a paused one goes on sending the same tick.
+  for _ in 0..=Int(silent_ticks) + if is_hidden { 20 } else { 0 } {
+    if not is_hidden { mixer.follow(Mix { tick: 300 }) }
+    mixer.fill(edit block)
+  }
+
+  mixer.follow(Mix { tick: 300 + Int(moved), is_audible: true })
+  expect mixer.time.is_near(seconds_at(300 + Int(moved)), 0.001)
+}
+
 test "a whisper has to be caught from closer than a murmur" {
   var session = Session(terrace.scene(), Controls())
   session.rehearse()
