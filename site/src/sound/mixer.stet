@@ -50,16 +50,18 @@ pub fn Mixer.new(scene: Scene, rate: F64) -> Mixer {
 }
 
 // The sound keeps its own time between frames. It drifts toward the picture's, or jumps after a
-// seek.
+// seek or a silence.
 pub fn Mixer.follow(edit self, mix: Mix) {
   behind = seconds_at(mix.tick) - @time
-  @time += if behind.abs() > 0.15 { behind } else { behind * 0.05 }
+  @time += if behind.abs() > 0.15 or not @is_audible() { behind } else { behind * 0.05 }
   @mix = mix
   @unattended = 0.0
 }
 
 // When the frames stop, as they do in a hidden tab, the sound stops too after this many seconds.
 const patience = 0.3
+
+fn Mixer.is_audible(self) -> Bool { @mix.is_audible and @unattended < patience }
 
 // The voices and the filters are retuned once in this many samples.
 const steering_samples = 32
@@ -73,8 +75,7 @@ pub fn Mixer.fill(edit self, edit block: [F32]) {
 
 fn Mixer.steer(edit self, seconds: F64) {
   @unattended += seconds
-  is_audible = @mix.is_audible and @unattended < patience
-  glide(edit @volume, if is_audible { 1.0 } else { 0.0 }, 0.015, seconds)
+  glide(edit @volume, if @is_audible() { 1.0 } else { 0.0 }, 0.015, seconds)
   glide(edit @rumble, F64(@mix.rumble) / 100.0, 0.02, seconds)
   @first.steer(@mix.first, @time, seconds, @rate)
   @second.steer(@mix.second, @time, seconds, @rate)

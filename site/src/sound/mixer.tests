@@ -215,9 +215,9 @@ test "the rumble is as loud as the meter says" {
 test "the sound catches up with a picture that's a little ahead or behind" {
   var mixer = Mixer(terrace.scene(), rate)
   start = 300 + each(-6, 6)
-  mixer.follow(Mix { tick: 300 })
+  mixer.follow(Mix { tick: 300, is_audible: true })
   for tick in start..start + 90 {
-    mixer.follow(Mix { tick })
+    mixer.follow(Mix { tick, is_audible: true })
     _ = mixer.play_tick()
   }
 
