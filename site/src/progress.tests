@@ -99,6 +99,15 @@ test "two tabs that shoot at the same time keep each other's bests" {
   expect kept.get("ferry")?.score == shown_score(ferry)
 }
 
+test "a best outlasts another tab's save that hadn't heard of it" {
+  set_time_limit(120s)
+  tab = roll_idle_take(:ferry)
+  wait(42s)
+  tab.store(:local, "bests", `{"scenes":{"terrace":{"stars":2,"score":80}}}`)
+  kept = saved_bests(tab).scenes
+  expect kept.get("ferry")?.score == shown_score(tab) and kept.get("terrace")?.stars == 2
+}
+
 test "saved stars that make no sense are ignored" {
   tab = open_game()
   tab.store(:local, "bests", `{"scenes":{"ferry":{"stars":3,"score":90}}}`)
