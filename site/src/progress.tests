@@ -108,6 +108,29 @@ test "a best outlasts another tab's save that hadn't heard of it" {
   expect kept.get("ferry")?.score == shown_score(tab) and kept.get("terrace")?.stars == 2
 }
 
+test "whatever another tab saves, each scene ends with the better of the two tabs' bests" {
+  set_time_limit(120s)
+  tab = roll_idle_take(:ferry)
+  wait(42s)
+  ours = Best { stars: 0, score: shown_score(tab) }
+  (worse, higher, starred) =
+    (Best { ..ours, score: 1 }, Best { ..ours, score: 99 }, Best { stars: 1, score: 1 })
+  for (theirs, expected) in [(worse, ours), (ours, ours), (higher, higher), (starred, starred)] {
+    tab.store(:local, "bests", json.encode(bests_of(ferry: theirs, terrace: theirs)))
+    expect saved_bests(tab) == bests_of(ferry: expected, terrace: theirs)
+  }
+
+  // Bests that were cleared, or that only a later version can read, aren't written over.
+  for text in [none, some(`{"scenes":[]}`)] {
+    tab.store(:local, "bests", text)
+    expect tab.stored(:local, "bests") == text
+  }
+}
+
+fn bests_of(ferry: Best, terrace: Best) -> Bests {
+  Bests { scenes: Map.of([("ferry", ferry), ("terrace", terrace)], it => it) }
+}
+
 test "saved stars that make no sense are ignored" {
   tab = open_game()
   tab.store(:local, "bests", `{"scenes":{"ferry":{"stars":3,"score":90}}}`)
