@@ -61,6 +61,9 @@ pub fn Placement.brightness(self) -> Percent {
   claim if @off_axis > 15 { result < 100 }
   claim result > 0
 
+  // A well-aimed microphone loses some treble from behind the head, but never most of it.
+  claim if @off_axis <= 15 and @off_face >= 110 { 70 <= result < 100 }
+
   aim = 100 - (@off_axis - sweet_spot_degrees).clamp(0, 75) * 80 / 75
   face = 100 - (@off_face - 100).clamp(0, 60) / 2
   aim * face / 100
@@ -69,6 +72,9 @@ pub fn Placement.brightness(self) -> Percent {
 // How much of a voice can still be made out over the noise of handling the pole.
 pub fn steadiness(rumble: Percent) -> Percent {
   claim if rumble > 1 { result < 100 }
+
+  // A slight rumble does slight harm, and the worst doesn't drown a voice altogether.
+  claim result >= 100 - rumble and result > 0
 
   100 - rumble * 3 / 4
 }

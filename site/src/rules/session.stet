@@ -153,6 +153,10 @@ pub fn Session.advance(edit self, controls: Controls) {
     @phase == :playback and @tick == min(old @tick + 1, @recording.samples.size - 1)
   }
 
+  claim if old @phase == :playback and old @is_paused {
+    @phase == :playback and @is_paused and @tick == old @tick
+  }
+
   @boom.advance(controls)
   match @phase {
     :ready => @tick = if @tick < -1 { @tick + 1 } else { -waiting_ticks }
@@ -200,6 +204,10 @@ pub fn Session.advance_frame(edit self, drawn: Int, ticks: [Controls]) {
       or (@tick >= first_unseen and @recording.dip_starts_at(@tick))
   }
 
+  // A take gets every tick at any frame rate, and keeps those that it has.
+  claim if old @phase == :rolling and @phase == :rolling { @tick == old @tick + ticks.size }
+  claim if old @phase != :slate { @recording.goes_on_from(old @recording) }
+
   // A frame ends early at a dip. The sound then falls back into step with the picture.
   if @tick != drawn and @is_at_dip() { return }
   for passed, controls in ticks {
@@ -211,6 +219,12 @@ pub fn Session.advance_frame(edit self, drawn: Int, ticks: [Controls]) {
       @phase == :playback
         and @tick == min(old @tick + passed, @recording.samples.size - 1)
         and (not @is_paused or @is_at_end())
+    }
+
+    invariant if old @phase != :slate {
+      @phase != :slate
+        and @recording.goes_on_from(old @recording)
+        and (@phase != :rolling or (old @phase == :rolling and @tick == old @tick + passed))
     }
 
     @advance(controls)
@@ -225,6 +239,8 @@ fn Session.is_at_end(self) -> Bool { @tick + 1 >= @recording.samples.size }
 pub fn Session.play_or_pause(edit self) {
   claim identical(self, Session { ..old self, tick: @tick, is_paused: @is_paused })
   claim if @phase == :playback { @is_paused != old @is_paused } else { identical(self, old self) }
+  claim @tick
+    == if @phase == :playback and old @is_paused and old @is_at_end() { 0 } else { old @tick }
 
   if @phase != :playback { return }
   if @is_paused and @is_at_end() { @tick = 0 }

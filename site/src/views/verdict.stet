@@ -14,6 +14,9 @@ table headline(verdict: Verdict) -> Str {
   :clean(_)  => "Perfect"
 }
 
+expect [0, 1, 2, 3].map(stars => headline(:clean(stars)))
+  == ["Clean, but unusable", "Usable", "Print it", "Perfect"]
+
 table remark(verdict: Verdict) -> Str {
   :spoiled   => "“Very moving. Who played the microphone?”"
   :cut_short => "“Who said cut? I say cut.”"
