@@ -23,6 +23,19 @@ needs https or localhost, and without that the page says so and plays in silence
     stet build && slow/listen.mjs       # listens to the built page in real time, for a minute or so
     stet release                        # writes the site to site/dist
 
+## Open questions for the owner
+
+1. **Should a shadow that's hidden behind an actor spoil a take?** It does, since it's inside the
+   frame. Booming from below in The Terrace's last close-up can give "Shadow in shot" with no shadow
+   to be seen. The alternative is to judge only what the actors don't cover.
+2. **Should a graze count?** The pole can reach 4 to 8 mm into the frame, a few pixels of a
+   close-up, without spoiling the take or being listed. A thinner margin risks blaming a near miss.
+3. **Should a voice go on getting louder within its reach?** It doesn't, so a murmur at 30 cm is as
+   loud as one at 56.
+4. **Should takes outlast the next take, or a reload?** Only their best stars and scores do.
+5. **Should a pen act as a mouse or as a finger?** It's a mouse, so each touch flips the microphone.
+   That suits a pen that hovers, and not one that doesn't.
+
 ## The rules that it keeps
 
 The proofs cover the rules and what's worked out for the synthesizer. They stop at the page: what it
@@ -38,7 +51,8 @@ counts as part of the pole.
 - Only tested: the shape of the pole, where the frame, the lamp and the shadow are at each tick, and
   turning those into millimeters. The discs are 4 mm thinner all round, so a graze goes to the
   player. Page tests compare the alarm with the pole, the shadow and the frame as they're drawn,
-  live and in playback, and under a lamp that moves.
+  live and in playback, and under a lamp that moves. They also check, in several windows, that the
+  stage doesn't move under the pointer.
 
 **What is heard depends on the microphone's real distance and direction from each speaker.** The
 actors and the boom share one upright plane, so the distance in the picture is the real one.
@@ -49,31 +63,32 @@ actors and the boom share one upright plane, so the distance in the picture is t
   is at that tick, and in playback from where it was. They're marked as audible in a rehearsal, the
   countdown, a take and a playback that isn't paused, and at no other time.
 - Only tested: measuring the distance and the angles, that hurrying makes a rumble, and the sound
-  itself. The tests measure each actor's loudness and spectrum, and that every line sounds at the
-  ticks that it's graded on. test/loudspeakers.mjs listens to the built page in Chromium, on a
-  stepped clock, for each scene's own voices, for playback and for muting. slow/listen.mjs listens
-  in real time, and the gate doesn't run it. Nobody has judged the sound by ear yet.
+  itself. The tests measure each actor's loudness and spectrum, near and far, and that every line
+  sounds at the ticks that it's graded on. test/loudspeakers.mjs listens to the built page in
+  Chromium, on a stepped clock, for each scene's own voices, for playback and for muting.
+  slow/listen.mjs listens in real time, and the gate doesn't run it. Nobody has judged the sound by
+  ear yet. The rumble is 3 dB quieter for each doubling of the device's sample rate.
 
 **Every scripted line gets exactly one grade.**
 - Proved: a take's report has one grade for each line, in order, even if the take was spoiled or cut
   short. A line's score is its own speaker's average clarity, where a tick that wasn't recorded
   counts as silence, and the grades change at the scores below. A grade that's stamped during a take
   is its own line's, and is the one that the report gives. Every line that isn't crisp is given a
-  fault, and never one that it didn't have.
+  fault, which is the one that cost it the most.
 - Proved: a whole, clean take gets just the stars that its worst line earns. Only such a take is
   kept as a best, with its own stars and score, and just when it beats the last. It changes no other
   scene's best, so a later take never takes a star away.
-- Only tested: that the fault that's named is the worst, the grades of single words, and that the
-  page saves a best under the right scene. Two tabs keep each other's bests, though a browser can
-  lose one of two saves that come within milliseconds. A simple robot also plays each scene, to show
-  that three stars can be had.
+- Only tested: the grades of single words, and that the page saves a best under the right scene.
+  Two tabs keep each other's bests, and an open tab saves its own again if the other's save drops
+  them. A simple robot also plays each scene, to show that three stars can be had.
 
 **Playback presents what was caught, including every dip.**
-- Proved: what a take has recorded is never changed or lost by playing on, cutting, pausing, seeking
-  or rehearsing. A new take starts afresh. Playback starts at the first tick, and steps through each
-  one just as it was recorded.
-- Only tested: that it's seen through the camera's frame, and sounds as the take did. A screen with
-  fewer than 60 frames a second doesn't draw every tick, but each dip is still listed.
+- Proved: what a take has recorded is never changed or lost until the next one's "Action!", and
+  cutting a rehearsal or a countdown leads back to it. Playback starts at the first tick, and steps
+  through each one just as it was recorded. A slow screen can't draw them all, but however slow it
+  is, playback stops for a frame at the start of each dip.
+- Only tested: that the page draws that frame, through the camera, and that it sounds as the take
+  did, even after a pause. So is keeping a scene's take while another scene is chosen.
 
 ## Choices where the brief is silent
 
@@ -83,8 +98,8 @@ actors and the boom share one upright plane, so the distance in the picture is t
 - A spoiled take runs on until it's cut. One that's cut short earns no stars, and one that's cut
   during the countdown isn't counted.
 - Lines are stamped during a take in the script's order, each once it and those before it are over.
-- Only the last take can be played back, until the next rehearsal, take or scene. The best stars
-  and score of each scene are kept in the browser.
+- Each scene's last take can be played back until its next one starts, or the page is reloaded.
+  The best stars and score of each scene are kept in the browser.
 - A take waits while its tab is hidden.
 
 ## The code
