@@ -75,6 +75,23 @@ test "a swing across the whole stage stops in time" {
   expect swing(point(0.0, 0.0), point(999.0, 499.0), 1).all(boom => boom.pose().mount.x < 620.0)
 }
 
+test "a swing stops in time even while the pole is being lifted and dropped" {
+  var controls = Controls(), boom = Boom(Controls())
+  for (x, y, ticks) in [
+    (379.0, 0.0, 7),
+    (0.0, 164.0, 38),
+    (0.0, 0.0, 17),
+    (0.0, 238.0, 15),
+    (0.0, 0.0, 5),
+  ] {
+    controls.aim_at(point(x, y))
+    for _ in 0..ticks {
+      boom.advance(controls)
+      expect boom.pose().mount.x > 130.0
+    }
+  }
+}
+
 test "no pointer can throw the boom off the stage" (aims: List<(F64, F64, i8, u8)>) {
   var controls = Controls(), boom = Boom(Controls())
   for (x, y, notches, ticks) in aims {
