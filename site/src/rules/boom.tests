@@ -92,6 +92,23 @@ test "a swing stops in time even while the pole is being lifted and dropped" {
   }
 }
 
+test "however the pole is lifted and dropped, a swing stops within a centimeter of its aim" (
+  is_leftward: Bool,
+  heights: List<(u8, u8)>,
+) {
+  (from, to) = if is_leftward { (610.0, 150.0) } else { (150.0, 610.0) }
+  var controls = Controls()
+  controls.aim_at(point(from, 160.0))
+  var boom = Boom(controls)
+  for (height, ticks) in heights {
+    controls.aim_at(point(to, 30.0 + F64(height)))
+    for _ in 0..ticks % 40 {
+      boom.advance(controls)
+      expect 149.0 < boom.pose().mount.x < 611.0
+    }
+  }
+}
+
 test "no pointer can throw the boom off the stage" (aims: List<(F64, F64, i8, u8)>) {
   var controls = Controls(), boom = Boom(Controls())
   for (x, y, notches, ticks) in aims {
