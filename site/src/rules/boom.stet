@@ -28,7 +28,8 @@ pub fn Controls.flip(edit self) {
 
 pub fn Controls.tilt(self) -> F64 { F64(@twist * notch_degrees) }
 
-// The hardest that the arms can push, in centimeters a second squared.
+// The hardest that the arms can push, in centimeters a second squared. They have this much for a
+// swing and as much for a lift, so that lifting the pole never leaves too little to stop it.
 const strength = 1000.0
 
 // Any faster than this, and they couldn't stop the pole before the edge of the stage.
@@ -59,7 +60,8 @@ pub fn Boom.new(controls: Controls) -> Boom {
 
 pub fn Boom.advance(edit self, controls: Controls) {
   wanted = ((controls.aim - @position) * 2.9).limited_to(top_speed)
-  push = ((wanted - @velocity) * 9.0).limited_to(strength)
+  effort = (wanted - @velocity) * 9.0
+  push = point(effort.x.clamp(-strength, strength), effort.y.clamp(-strength, strength))
   @velocity += push * tick_seconds
   @position += @velocity * tick_seconds
 
