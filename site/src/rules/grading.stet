@@ -87,6 +87,9 @@ pub fn mark(samples: [Sample], line: Line) -> Mark {
 
   average = score(samples, line, line.start, line.end)
   grade = Grade.of(average)
+
+  // If no fault cost anything, the line is crisp. Without this step the search is slow.
+  prove grade == :crisp or cost(worst_fault(samples, line), heard, line) > 0
   Mark {
     score: average,
     grade,
