@@ -23,18 +23,28 @@ needs https or localhost, and without that the page says so and plays in silence
     stet build && slow/listen.mjs       # listens to the built page in real time, for a minute or so
     stet release                        # writes the site to site/dist
 
-## Open questions for the owner
+## Takes, pickups and the edit
 
-1. **Should a shadow that's hidden behind an actor spoil a take?** It does, since it's inside the
-   frame. Booming from below in The Terrace's last close-up can give "Shadow in shot" with no shadow
-   to be seen. The alternative is to judge only what the actors don't cover.
-2. **Should a graze count?** The pole can reach 4 to 8 mm into the frame, a few pixels of a
-   close-up, without spoiling the take or being listed. A thinner margin risks blaming a near miss.
-3. **Should a voice go on getting louder within its reach?** It doesn't, so a murmur at 30 cm is as
-   loud as one at 56.
-4. **Should takes outlast the next take, or a reload?** Only their best stars and scores do.
-5. **Should a pen act as a mouse or as a finger?** It's a mouse, so each touch flips the microphone.
-   That suits a pen that hovers, and not one that doesn't.
+- **Kept takes.** Each scene keeps all its takes until a reload, listed by number with their
+  verdicts. A new take plays back when it ends, and choosing one plays it back with its own grades
+  and dips. None can be chosen while shooting.
+- **Passages.** A line's passage runs from the end of the previous line to its own end. The first
+  starts with the scene, and the last ends with it. The player can rehearse or roll from any passage.
+- **Pickups.** A take that's rolled from after the first line is a pickup. Its countdown shows the
+  three seconds before its passage, which aren't recorded or judged. It gets the next number, runs
+  until it's cut or the scene ends, and plays back from where it began. Earlier lines are Lost 0,
+  "not in this take". A dip spoils it, and otherwise it's headed "Pickup". It has no stars or overall
+  score, and is never a best take.
+- **The edit.** Each scene that has a take has an edit. A take covers a passage if it recorded all of
+  it, with no dip in it, even if it was spoiled elsewhere or cut short. Each passage has the picture
+  and sound of the covering take with the highest score for its line, the earliest on a tie. One
+  that nothing covers is Lost 0, "no clean take", and plays as a silent "Scene missing" card.
+- **A finished edit** has every passage covered, and gets stars and a score as a clean take does.
+  Until then it says how many are, as in "6 of 8 lines". Each scene's best is saved apart from its
+  best take, and compared the same way. The stars on a scene's tab need one whole, clean take.
+- **Dips.** Each unbroken stay in the frame is listed once, as Boom if the pole was in at any moment,
+  and otherwise as Shadow.
+- **On a phone that's held sideways,** the whole stage and the meters fit the screen during a take.
 
 ## The rules that it keeps
 
@@ -94,12 +104,17 @@ actors and the boom share one upright plane, so the distance in the picture is t
 
 - A line is crisp from a score of 85, clear from 68, muddy from 45, and otherwise lost. Those earn
   three stars, two, one and none.
-- A voice's reach is 56 cm for a murmur, 44 for a whisper and 80 for a call. Closer is no louder.
+- A voice's reach is 56 cm for a murmur, 44 for a whisper and 80 for a call. Within it, closer is no
+  louder.
+- A shadow that's inside the frame spoils a take even if an actor hides it.
+- A graze doesn't count. The pole can reach 4 to 8 mm into the frame without spoiling the take or
+  being listed.
+- A pen acts as a mouse, so each touch flips the microphone.
 - A spoiled take runs on until it's cut. One that's cut short earns no stars, and one that's cut
   during the countdown isn't counted.
 - Lines are stamped during a take in the script's order, each once it and those before it are over.
-- Each scene's last take can be played back until its next one starts, or the page is reloaded.
-  The best stars and score of each scene are kept in the browser.
+- Takes last until a reload. Only the stars and score of each scene's best take and best edit are
+  kept in the browser.
 - A take waits while its tab is hidden.
 
 ## The code
