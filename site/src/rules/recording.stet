@@ -98,10 +98,11 @@ pub fn Take.is_spoiled(self) -> Bool {
   @samples.any(it => it.intruder is not none)
 }
 
-// A stretch of the take, from `start` up to `end`, that has the same intruder in the picture.
+// An unbroken stay in the frame, from the tick `start` up to the tick `end`.
 pub data Dip { intruder: Intruder, start: Size, end: Size }
 
-pub fn Take.dip_starts_at(self, tick: Int) -> Bool {
+// A dip starts at this tick, or passes from the shadow to the pole or back.
+pub fn Take.has_new_intruder_at(self, tick: Int) -> Bool {
   intruder = @samples.get(tick)?.intruder else return false
   tick == 0 or @samples[tick - 1].intruder != intruder
 }
@@ -110,24 +111,28 @@ pub fn Take.dips(self) -> List<Dip> {
   // Every tick in a dip is spoiled, and no spoiled tick is left out.
   claim every dip in result {
     dip.start < dip.end <= @samples.size
-      and every tick in dip.start..dip.end { @samples[tick].intruder == dip.intruder }
+      and every tick in dip.start..dip.end { @samples[tick].intruder is not none }
   }
 
   claim result.sum(dip => dip.end - dip.start) == @samples.count(it => it.intruder is not none)
-  claim every i in 1..result.size { result[i - 1].end <= result[i].start }
 
-  // An unbroken dip is listed once: two only touch where the intruder changes.
-  claim every i in 1..result.size {
-    result[i - 1].end < result[i].start or result[i - 1].intruder != result[i].intruder
+  // An unbroken stay is listed once, so there's a clean tick between any two.
+  claim every i in 1..result.size { result[i - 1].end < result[i].start }
+
+  // It's blamed on the pole if that was in at any moment, and otherwise on the shadow.
+  claim every dip in result {
+    (dip.intruder == :pole) == any tick in dip.start..dip.end { @samples[tick].intruder == :pole }
   }
 
-  claim every dip in result { @dip_starts_at(dip.start) }
+  claim every dip in result { @has_new_intruder_at(dip.start) }
 
   var dips = List<Dip>()
   for tick, it in @samples {
     intruder = it.intruder else continue
-    if dips.last() is some(last) and last.end == tick and last.intruder == intruder {
-      dips[dips.size - 1].end += 1
+    if dips.last()?.end == tick {
+      edit dip = dips[dips.size - 1]
+      dip.end += 1
+      if intruder == :pole { dip.intruder = :pole }
     } else {
       dips.push(Dip { intruder, start: tick, end: tick + 1 })
     }

@@ -23,10 +23,23 @@ test "each dip is listed once, with its ticks" {
     == [Dip { intruder: :pole, start: 0, end: 2 }, Dip { intruder: :pole, start: 4, end: 5 }]
 }
 
+fn lit_from_above() -> Scene {
+  Scene { ..terrace.scene(), lamp: Track { start: point(370.0, 30.0) } }
+}
+
 test "a high lamp throws the shadow of a safe pole into the frame" {
-  lit_from_above = Scene { ..terrace.scene(), lamp: Track { start: point(370.0, 30.0) } }
-  expect take_of(lit_from_above, [safe, too_low]).dips()
-    == [Dip { intruder: :shadow, start: 0, end: 1 }, Dip { intruder: :pole, start: 1, end: 2 }]
+  expect take_of(lit_from_above(), [safe, too_low]).samples.map(it => it.intruder)
+    == [:shadow, :pole]
+}
+
+test "a stay in the frame is one dip, which is the boom's if the pole was in at any moment" {
+  high = Pose { mount: point(160.0, 30.0) }
+  it = take_of(lit_from_above(), [safe, too_low, safe, high, safe, safe, high, too_low, safe])
+  expect it.dips() == [
+    Dip { intruder: :pole, start: 0, end: 3 },
+    Dip { intruder: :shadow, start: 4, end: 6 },
+    Dip { intruder: :pole, start: 7, end: 9 },
+  ]
 }
 
 test "nothing is recorded after the scene ends" {

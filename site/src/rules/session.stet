@@ -195,13 +195,13 @@ pub fn Session.advance_frame(edit self, drawn: Int, ticks: [Controls]) {
   }
 
   claim if @phase == :playback {
-    every tick in first_unseen..@tick { not @recording.dip_starts_at(tick) }
+    every tick in first_unseen..@tick { not @recording.has_new_intruder_at(tick) }
   }
 
   // Nothing else holds it back.
   claim if old @phase == :playback and not old @is_paused {
     @tick == min(old @tick + ticks.size, @recording.samples.size - 1)
-      or (@tick >= first_unseen and @recording.dip_starts_at(@tick))
+      or (@tick >= first_unseen and @recording.has_new_intruder_at(@tick))
   }
 
   // A take gets every tick at any frame rate, and keeps those that it has.
@@ -212,7 +212,7 @@ pub fn Session.advance_frame(edit self, drawn: Int, ticks: [Controls]) {
   if @tick != drawn and @is_at_dip() { return }
   for passed, controls in ticks {
     invariant if @phase == :playback {
-      every tick in first_unseen..=@tick { not @recording.dip_starts_at(tick) }
+      every tick in first_unseen..=@tick { not @recording.has_new_intruder_at(tick) }
     }
 
     invariant if old @phase == :playback and not old @is_paused {
@@ -232,7 +232,10 @@ pub fn Session.advance_frame(edit self, drawn: Int, ticks: [Controls]) {
   }
 }
 
-fn Session.is_at_dip(self) -> Bool { @phase == :playback and @recording.dip_starts_at(@tick) }
+fn Session.is_at_dip(self) -> Bool {
+  @phase == :playback and @recording.has_new_intruder_at(@tick)
+}
+
 fn Session.is_at_end(self) -> Bool { @tick + 1 >= @recording.samples.size }
 
 // Playing from the end starts again.

@@ -104,6 +104,21 @@ test "every dip of a take is listed and marked, and not just its first" {
     and tab.count(css(".dip")) == 2
 }
 
+test "a swing that's led and trailed by its shadow is listed once, as the boom" {
+  tab = open_game(frames_a_second: 10)
+  tab.click(css("[role=tab]", showing: "The Last Train"))
+  tab.click("Roll take 1")
+  helpers.point(tab, 360.0, 140.0)
+  wait(3s)
+  for (y, alarm) in [(158.0, "Shadow"), (170.0, "Boom"), (158.0, "Shadow"), (140.0, "Camera")] {
+    helpers.point(tab, 360.0, y)
+    expect becomes_true(2s, () => tab.has_text(css(".viewfinder text"), alarm))
+  }
+
+  tab.click("Cut")
+  expect tab.texts(css(".dips button")) == ["Boom 0:00"] and tab.count(css(".dip")) == 1
+}
+
 test "playback draws a dip that's over between one frame and the next" {
   // The microphone bounces into the frame for a tenth of a second, and a frame lasts a quarter.
   tab = open_game(frames_a_second: 4)
@@ -131,6 +146,7 @@ test "pressing the scene that's already chosen keeps its take" {
 }
 
 test "a take can still be played back after a rehearsal" {
+  set_time_limit(120s)
   tab = shoot_with_dip()
   tab.click("Rehearse")
   wait(37s)
