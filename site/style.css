@@ -87,3 +87,33 @@ aside {
   h1 { font-size: 1.6rem; }
   [role="tab"] { flex-direction: column; gap: 0.1rem; font-size: 0.9rem; }
 }
+
+/* On a phone that's held sideways, the stage and the meters take the height that the header leaves,
+   and the buttons go beside them. */
+@media (max-height: 500px) and (min-width: 560px) and (max-width: 1000px) {
+  .page { width: 100%; padding: 0.2rem 0.6rem 0.6rem; }
+  .page > header { flex-wrap: nowrap; gap: 1rem; height: 2.75rem; margin-bottom: 0.3rem; }
+  h1 { flex: 1; min-width: 0; max-width: max-content; overflow: hidden; font-size: 1.3rem; text-overflow: ellipsis; white-space: nowrap; }
+  [role="tablist"] { order: 0; width: auto; }
+  [role="tab"] { font-size: 0.9rem; }
+  .scene { grid-template-columns: minmax(0, 1fr); }
+  aside { contain: none; }
+
+  .floor {
+    grid-template:
+      "stage toolbar" auto
+      "stage grip" auto
+      "meters grip" auto
+      ". grip" 1fr
+      "timeline timeline" auto
+      / minmax(0, calc((100dvh - 6.4rem) * 16 / 9)) minmax(13rem, 1fr);
+    gap: 0.3rem 0.75rem;
+    align-items: start;
+  }
+
+  .stage { grid-area: stage; }
+  .meters { grid-area: meters; font-size: 0.85rem; }
+  .toolbar { grid-area: toolbar; font-size: 0.85rem; }
+  .timeline { grid-area: timeline; }
+  .grip { grid-area: grip; align-self: stretch; align-content: end; }
+}

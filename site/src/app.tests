@@ -1,6 +1,6 @@
 import test_tabs { BoundingBox, BrowserTab, css, wait }
 
-import ./helpers { open_game }
+import ./helpers { is_on_screen, open_game, open_phone }
 import ./scenes/program { Title }
 
 with test_tabs
@@ -75,6 +75,22 @@ test "the page fits a phone, and a laptop without scrolling" {
   expect tab.bounding_box(css(".page")).height <= 800.0
   tab.resize(360, 740)
   expect not tab.overflows_horizontally(css("html"))
+}
+
+test "on a phone that's held sideways, a take's stage, meters and buttons all fit the screen" {
+  set_time_limit(120s)
+  tab = open_phone(844, 390)
+  tab.tap("Roll take 1")
+  wait(4s)
+  expect tab.bounding_box(css("#stage")).width > 500.0
+  for (width, height) in [(844, 390), (844, 340), (667, 375), (932, 430)] {
+    tab.resize(width, height)
+    for part in [css("#stage"), css(".meters"), "Cut", "Flip"] {
+      expect is_on_screen(tab, part, width, height)
+    }
+
+    expect not tab.overflows_horizontally(css("html"))
+  }
 }
 
 test "the stage doesn't jump under the pointer at \"Action!\"" {

@@ -8,6 +8,20 @@ pub fn open_game(frames_a_second: Int = 5) -> BrowserTab {
   tab
 }
 
+pub fn open_phone(width: Int, height: Int) -> BrowserTab {
+  tab = open_blank_tab()
+  tab.add_touch_screen()
+  tab.resize(width, height)
+  tab.set_frame_rate(5)
+  tab.visit("/")
+  tab
+}
+
+pub fn is_on_screen(tab: BrowserTab, target: Str, width: Int, height: Int) -> Bool {
+  box = tab.bounding_box(target)
+  0.0 <= box.x <= F64(width) - box.width and 0.0 <= box.y <= F64(height) - box.height
+}
+
 // Points at a place on the stage, in its own centimeters.
 pub fn point(tab: BrowserTab, x: F64, y: F64) {
   scale = tab.bounding_box(css("#stage")).width / 640.0
