@@ -11,6 +11,7 @@ import ./views/help { Help }
 import ./views/meters { Meters }
 import ./views/script { Script }
 import ./views/stage { Stage }
+import ./views/takes { Takes }
 import ./views/timeline { Dips, Timeline }
 import ./views/toolbar { Toolbar }
 import ./views/verdict { VerdictCard }
@@ -32,6 +33,7 @@ view Page() {
           <Grip/>
         </section>
         <aside>
+          <Takes/>
           if game.report is some(report) {
             <VerdictCard report={report}/>
             <Dips/>

@@ -20,6 +20,7 @@ pub live tick = @session.tick
 pub live is_shooting = @session.is_shooting()
 pub live is_playing_back = @phase == :playback and not @session.is_paused
 pub live has_recording = @phase is :rolling | :wrap | :playback
+pub live takes = @session.rushes.takes
 pub live sample = @session.sample()
 
 // The line that's being spoken, or else the next one.
@@ -43,7 +44,7 @@ pub live marks: List<Mark> = if @report is some(report) {
   []
 }
 
-// The scenes that have been left, each with its last take.
+// The scenes that have been left, each with its takes.
 var set_aside = Map<Title, Session>()
 
 pub fn choose(next: Title) {
@@ -76,6 +77,11 @@ fn take_the_floor() {
   headphones.plug_in()
 }
 
+pub fn play_take(number: Int) {
+  @session.play_take(number)
+  take_the_floor()
+}
+
 pub fn play_or_pause() {
   @session.play_or_pause()
   headphones.plug_in()
@@ -97,7 +103,7 @@ task run {
   // Starting halfway through a tick keeps a 60 Hz screen at one tick a frame, despite its jitter.
   var owed = tick_seconds / 2.0
   loop {
-    drawn = @session.tick
+    drawn = @session.position()
     now = await Window.next_frame()
     owed += min((now - last_frame) / 1000.0, longest_gap)
     last_frame = now

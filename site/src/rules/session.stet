@@ -1,7 +1,8 @@
-// The work on one scene: rehearsing it, shooting takes and playing the last one back.
+// The work on one scene: rehearsing it, shooting takes and playing them back.
 import ./boom { Boom, Controls }
 import ./clock { ticks_a_second }
 import ./recording { Sample, Take }
+import ./rushes { Rushes }
 import ./scene { Scene }
 
 // The slate counts down to a take, and `wrap` is the moment after "Cut!".
@@ -19,8 +20,11 @@ pub type Session {
 
   // The scene's clock, which is negative before "Action!".
   pub readonly tick: Int = -waiting_ticks,
+  pub readonly rushes: Rushes,
+
+  // The take that's rolling, or else the one that's chosen, and its number.
   pub readonly recording: Take,
-  pub readonly take_number: Int = 0,
+  pub readonly take_number: Size = 0,
   pub readonly is_paused: Bool = false,
   boom: Boom,
   wrap_left: Int = 0,
@@ -28,7 +32,17 @@ pub type Session {
   claim if @phase == :slate { @tick < 0 }
   claim if @phase == :rolling { @tick == @recording.samples.size - 1 }
   claim if @phase is :rolling | :wrap | :playback { 0 <= @tick < @recording.samples.size }
-  claim @recording.scene.ticks > 0
+  claim @recording.scene.ticks > 0 and identical(@recording.scene, @rushes.scene)
+
+  // Every take is kept as soon as it stops rolling, and it's a kept one that's played back.
+  claim if @phase == :rolling {
+    @take_number == @rushes.takes.size + 1
+  } else if @rushes.takes.is_empty() {
+    @take_number == 0 and @recording.samples.is_empty()
+  } else {
+    1 <= @take_number <= @rushes.takes.size
+      and identical(@recording, @rushes.takes[@take_number - 1])
+  }
 
   // A take is never out of the player's reach: the crew only waits if there's none to play back.
   claim if @phase == :ready { @recording.samples.is_empty() }
@@ -43,11 +57,14 @@ pub fn Session.new(take scene: Scene, controls: Controls) -> Session {
   require scene.ticks > 0
   claim identical(result.recording.scene, scene) and result.recording.samples.is_empty()
 
-  Session { recording: Take(scene), boom: Boom(controls) }
+  Session { rushes: Rushes(scene), recording: Take(scene), boom: Boom(controls) }
 }
 
 pub fn Session.is_shooting(self) -> Bool { @phase is :slate | :rolling }
 pub fn Session.has_finished_take(self) -> Bool { @phase is :wrap | :playback }
+
+// The number of the take that's being shot, or else of the next one.
+pub fn Session.slate_number(self) -> Int { @rushes.takes.size + 1 }
 
 // What's to be seen and heard now. Until "Cut!" that comes from the boom as it is, and afterward
 // it's just what was recorded at this tick.
@@ -66,7 +83,7 @@ pub fn Session.sample(self) -> Sample {
 }
 
 pub fn Session.rehearse(edit self) {
-  claim identical(@recording, old @recording)
+  claim identical(@recording, old @recording) and identical(@rushes, old @rushes)
   claim if old @phase is :slate | :rolling {
     identical(self, old self)
   } else {
@@ -79,14 +96,13 @@ pub fn Session.rehearse(edit self) {
 }
 
 pub fn Session.roll(edit self) {
-  // A take that's under way can't be wiped, and the last one is kept until "Action!".
+  // A take that's under way can't be wiped, and the last one stays chosen until "Action!".
   claim if old @phase is :slate | :rolling { identical(self, old self) } else { @phase == :slate }
-  claim identical(@recording, old @recording)
+  claim identical(@recording, old @recording) and identical(@rushes, old @rushes)
 
   if @is_shooting() { return }
   @phase = :slate
   @tick = -slate_ticks
-  @take_number += 1
 }
 
 // Stops whatever the actors are doing. A take that never got past the slate doesn't count.
@@ -96,24 +112,30 @@ pub fn Session.cut(edit self) {
 
   // There's a take to report on just if anything has been recorded.
   claim @has_finished_take() == not @recording.samples.is_empty()
-  claim @take_number == old @take_number - if old @phase == :slate { 1 } else { 0 }
+  claim @take_number == old @take_number and @rushes.goes_on_from(old @rushes)
+  claim @slate_number() == old @slate_number() + if old @phase == :rolling { 1 } else { 0 }
 
   match @phase {
-    :rolling => {
-      @phase = :wrap
-      @wrap_left = wrap_ticks
-    }
+    :rolling => @wrap()
     :slate | :rehearsal => @stand_by()
     :ready | :wrap | :playback => {}
   }
 }
 
+fn Session.wrap(edit self) {
+  proved require @phase == :rolling
+
+  @rushes.keep(@recording)
+  @phase = :wrap
+  @wrap_left = wrap_ticks
+}
+
 // Everything stops. If there's a take, it's wound back and waits to be played.
 pub fn Session.stand_by(edit self) {
-  claim identical(@recording, old @recording)
+  claim identical(@recording, old @recording) and @rushes.goes_on_from(old @rushes)
   claim @phase == :ready or (@phase == :playback and @is_paused and @tick == 0)
 
-  if @phase == :slate { @take_number -= 1 }
+  if @phase == :rolling { @wrap() }
   if @recording.samples.is_empty() {
     @phase = :ready
     @tick = -waiting_ticks
@@ -124,6 +146,23 @@ pub fn Session.stand_by(edit self) {
   }
 }
 
+// Plays a kept take from its start. None can be chosen while shooting.
+pub fn Session.play_take(edit self, number: Int) {
+  claim identical(@rushes, old @rushes)
+  claim if old @is_shooting() or not (1 <= number <= @rushes.takes.size) {
+    identical(self, old self)
+  } else {
+    @take_number == number and @phase == :playback and @tick == 0 and not @is_paused
+  }
+
+  if @is_shooting() or not (1 <= number <= @rushes.takes.size) { return }
+  @recording = @rushes.takes[number - 1]
+  @take_number = number
+  @phase = :playback
+  @tick = 0
+  @is_paused = false
+}
+
 pub fn Session.advance(edit self, controls: Controls) {
   // Nothing that's done in a rehearsal, before "Action!" or after "Cut!" gets into a take.
   claim if not (old @phase == :rolling or @phase == :rolling) {
@@ -132,7 +171,11 @@ pub fn Session.advance(edit self, controls: Controls) {
 
   claim if @phase == :rolling { old @phase is :slate | :rolling }
 
-  // What's been recorded is never changed or lost, until "Action!" starts a new take of the scene.
+  // The kept takes never change, and one is added only when it has rolled to the scene's end.
+  claim @rushes.goes_on_from(old @rushes)
+  claim if not (old @phase == :rolling and @phase == :wrap) { identical(@rushes, old @rushes) }
+
+  // "Action!" starts a new take of the scene, and after that it's only added to.
   claim if old @phase == :slate and @phase == :rolling {
     @recording.samples.size == 1 and identical(@recording.scene, old @recording.scene)
   } else {
@@ -162,12 +205,13 @@ pub fn Session.advance(edit self, controls: Controls) {
     :ready => @tick = if @tick < -1 { @tick + 1 } else { -waiting_ticks }
     :rehearsal => if @tick + 1 < @recording.scene.ticks { @tick += 1 } else { @cut() }
     :slate if @tick < -1 => @tick += 1
-    :rolling if @recording.is_complete() => {
-      @phase = :wrap
-      @wrap_left = wrap_ticks
-    }
+    :rolling if @recording.is_complete() => @wrap()
     :slate | :rolling => {
-      if @phase == :slate { @recording = Take(@recording.scene) }
+      if @phase == :slate {
+        @recording = Take(@recording.scene)
+        @take_number = @rushes.takes.size + 1
+      }
+
       @recording.record(@boom.pose(), @boom.rumble())
       @phase = :rolling
       @tick += 1
@@ -183,12 +227,19 @@ pub fn Session.advance(edit self, controls: Controls) {
   }
 }
 
-// Moves on from one frame to the next, given the controls at each tick between them. `drawn` is the
-// tick that the last frame showed, which a seek may have left since.
-pub fn Session.advance_frame(edit self, drawn: Int, ticks: [Controls]) {
+// Which picture a frame shows.
+pub data Position { phase: Phase, take_number: Size, tick: Int }
+
+pub fn Session.position(self) -> Position {
+  Position { phase: @phase, take_number: @take_number, tick: @tick }
+}
+
+// Moves on from one frame to the next, given the controls at each tick between them. `drawn` is
+// what the last frame showed, which a seek or the choice of a take may have left since.
+pub fn Session.advance_frame(edit self, drawn: Position, ticks: [Controls]) {
   // However slow the screen, playback never passes the start of a dip without drawing it.
   spec resumed = if old @phase == :playback { old @tick } else { 0 }
-  spec first_unseen = if old @phase == :playback and resumed == drawn {
+  spec first_unseen = if old @phase == :playback and old @position() == drawn {
     resumed + 1
   } else {
     resumed
@@ -207,10 +258,12 @@ pub fn Session.advance_frame(edit self, drawn: Int, ticks: [Controls]) {
   // A take gets every tick at any frame rate, and keeps those that it has.
   claim if old @phase == :rolling and @phase == :rolling { @tick == old @tick + ticks.size }
   claim if old @phase != :slate { @recording.goes_on_from(old @recording) }
+  claim @rushes.goes_on_from(old @rushes)
 
   // A frame ends early at a dip. The sound then falls back into step with the picture.
-  if @tick != drawn and @is_at_dip() { return }
+  if @position() != drawn and @is_at_dip() { return }
   for passed, controls in ticks {
+    invariant @rushes.goes_on_from(old @rushes)
     invariant if @phase == :playback {
       every tick in first_unseen..=@tick { not @recording.has_new_intruder_at(tick) }
     }

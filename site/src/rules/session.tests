@@ -70,17 +70,50 @@ test "a dip that's over within a frame of the start is drawn, and again on a rep
   expect session.recording.dips() is [dip] and dip.start == 0 and dip.end < 15
 
   frame = List.filled(15, Controls())
-  while session.phase != :playback { session.advance_frame(session.tick, frame) }
+  while session.phase != :playback { session.advance_frame(session.position(), frame) }
   expect session.sample().intruder == :pole
-  while not session.is_paused { session.advance_frame(session.tick, frame) }
+  while not session.is_paused { session.advance_frame(session.position(), frame) }
+  drawn = session.position()
   session.play_or_pause()
-  session.advance_frame(99, frame)
+  session.advance_frame(drawn, frame)
   expect session.sample().intruder == :pole
-  session.advance_frame(0, frame)
+  session.advance_frame(session.position(), frame)
   expect session.tick == 15
 }
 
-type Step = rehearse | roll | cut | pause | seek(Int) | wait(ticks: u8, dips: Bool)
+test "a dip at a take's first tick is drawn when it's chosen in place of one that waits there" {
+  var session = short_session()
+  session.roll()
+  session.run(160, controls: in_the_frame())
+  session.run(120)
+  session.cut()
+  session.roll()
+  session.run(280)
+  session.stand_by()
+  drawn = session.position()
+  session.play_take(1)
+  session.advance_frame(drawn, List.filled(15, Controls()))
+  expect session.sample().intruder == :pole
+}
+
+test "each take is kept, and any can be chosen except while shooting" {
+  var session = short_session()
+  for ticks in [200, 230] {
+    session.roll()
+    session.run(100)
+    session.play_take(1)
+    session.run(ticks - 100)
+    session.play_take(1)
+    session.cut()
+  }
+
+  expect session.rushes.takes.map(it => it.samples.size) == [21, 51] and session.take_number == 2
+  session.play_take(1)
+  session.run(500)
+  expect (session.take_number, session.tick, session.slate_number()) == (1, 20, 3)
+}
+
+type Step = rehearse | roll | cut | pause | choose(u8) | seek(Int) | wait(ticks: u8, dips: Bool)
 
 test "whatever the player does, there's something to show and a grade for each line" (
   steps: List<Step>,
@@ -92,6 +125,7 @@ test "whatever the player does, there's something to show and a grade for each l
       :roll => session.roll()
       :cut => session.cut()
       :pause => session.play_or_pause()
+      :choose(number) => session.play_take(number % 4)
       :seek(tick) => session.seek(tick)
       :wait(ticks, dips) =>
         session.run(ticks, controls: if dips { in_the_frame() } else { Controls() })

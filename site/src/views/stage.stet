@@ -95,7 +95,7 @@ view Slate() {
     <div class="stick" class.shut={seconds_at(game.tick) >= -clap_lead}></div>
     <div class="board">
       <span>{game.title.label}</span>
-      <span>"Take {game.session.take_number}"</span>
+      <span>"Take {game.session.slate_number()}"</span>
       <strong>{(-game.tick).ceil_div(ticks_a_second)}</strong>
     </div>
   </div>

@@ -3,7 +3,6 @@ import icons { Icon }
 
 import ../game
 
-live next_take = game.session.take_number + if game.is_shooting { 0 } else { 1 }
 live is_spoiled = game.phase == :rolling and game.session.recording.is_spoiled()
 
 live status = match game.phase {
@@ -27,7 +26,7 @@ pub view Toolbar() {
         <Icon name={icons.footprints}/>"Rehearse"
       </button>
       <button class.primary={game.has_begun} disabled={game.is_shooting} on.click={game.roll()}>
-        <Icon name={icons.clapperboard}/>"Roll take {@next_take}"
+        <Icon name={icons.clapperboard}/>"Roll take {game.session.slate_number()}"
       </button>
       <button disabled={not game.is_shooting and game.phase != :rehearsal} on.click={game.cut()}>
         <Icon name={icons.square}/>"Cut"

@@ -5,7 +5,7 @@ import ../game
 import ../progress
 import ../rules/grading { Report, Stars, Verdict }
 
-table headline(verdict: Verdict) -> Str {
+pub table headline(verdict: Verdict) -> Str {
   :spoiled   => "Spoiled"
   :cut_short => "Cut short"
   :clean(0)  => "Clean, but unusable"
