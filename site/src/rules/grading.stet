@@ -33,41 +33,60 @@ pub table Fault | label: Str {
   aim           | "off mic"
   rumble        | "pole rumble"
   cut           | "cut before its end"
+  absent        | "not in this take"
 }
 
 pub data Mark { score: Percent, grade: Grade, fault: Fault? }
 
-// The samples from `start` up to `end`, as far as the take got.
-fn recorded(samples: [Sample], start: Size, end: Size) -> [Sample] {
-  claim result.size == max(0, min(end, samples.size) - start)
-  claim every i in 0..result.size { identical(result[i], samples[start + i]) }
+// The samples of the ticks from `start` up to `end`, as far as the take got. Here and below,
+// `first` is the tick of the first sample.
+fn recorded(samples: [Sample], first: Size, start: Size, end: Size) -> [Sample] {
+  proved require first <= start
+  claim result.size == max(0, min(end, first + samples.size) - start)
+  claim every i in 0..result.size { identical(result[i], samples[start - first + i]) }
 
-  samples[min(start, samples.size)..min(max(start, end), samples.size)]
+  samples[min(start - first, samples.size)..min(max(start, end) - first, samples.size)]
 }
 
 // The average clarity over some ticks of a line. Those that weren't recorded count as silence.
-fn score(samples: [Sample], line: Line, start: Size, end: Size) -> Percent {
+fn score(samples: [Sample], first: Size, line: Line, start: Size, end: Size) -> Percent {
+  proved require first <= start
   require start < end
 
-  recorded(samples, start, end).sum(it => it.clarity(line)) / (end - start)
+  recorded(samples, first, start, end).sum(it => it.clarity(line)) / (end - start)
 }
 
-pub fn mark(samples: [Sample], line: Line) -> Mark {
-  spec heard = recorded(samples, line.start, line.end)
+// A line's mark in a take. One from before a pickup began isn't in it.
+pub fn mark_in(it: Take, line: Line) -> Mark {
+  claim result
+    == if line.start < it.start {
+      Mark { score: 0, grade: :lost, fault: :absent }
+    } else {
+      mark(it.samples, line, first: it.start)
+    }
+
+  if line.start < it.start { return Mark { score: 0, grade: :lost, fault: :absent } }
+  mark(it.samples, line, first: it.start)
+}
+
+fn mark(samples: [Sample], line: Line, first: Size = 0) -> Mark {
+  proved require first <= line.start
+  spec heard = recorded(samples, first, line.start, line.end)
   claim result.score == heard.sum(it => it.clarity(line)) / (line.end - line.start)
   claim result.grade == Grade.of(result.score)
 
   // A line that was never recorded earns nothing, and one that was caught well all the way
   // through is never marked down.
-  claim if samples.size <= line.start { result.grade == :lost }
-  claim if samples.size >= line.end and every it in heard { it.clarity(line) >= 85 } {
+  claim if first + samples.size <= line.start { result.grade == :lost }
+  claim if first + samples.size >= line.end and every it in heard { it.clarity(line) >= 85 } {
     result.grade == :crisp
   }
 
   // Every line that's marked down is given a reason, and it's never one that did no harm.
   claim (result.fault is none) == (result.grade == :crisp)
-  claim if result.fault == :cut { samples.size < line.end }
-  claim if samples.size <= line.start { result.fault == :cut }
+  claim result.fault is none | some(:distance | :aim | :rumble | :cut)
+  claim if result.fault == :cut { first + samples.size < line.end }
+  claim if first + samples.size <= line.start { result.fault == :cut }
   claim if result.fault == :distance {
     any it in heard { it.placement(line.role).level(line.delivery) < 100 }
   }
@@ -85,15 +104,15 @@ pub fn mark(samples: [Sample], line: Line) -> Mark {
     every other: Fault { cost(other, heard, line) <= cost(fault, heard, line) }
   }
 
-  average = score(samples, line, line.start, line.end)
+  average = score(samples, first, line, line.start, line.end)
   grade = Grade.of(average)
 
   // If no fault cost anything, the line is crisp. Without this step the search is slow.
-  prove grade == :crisp or cost(worst_fault(samples, line), heard, line) > 0
+  prove grade == :crisp or cost(worst_fault(samples, first, line), heard, line) > 0
   Mark {
     score: average,
     grade,
-    fault: if grade == :crisp { none } else { worst_fault(samples, line) },
+    fault: if grade == :crisp { none } else { worst_fault(samples, first, line) },
   }
 }
 
@@ -104,6 +123,7 @@ spec fn cost(fault: Fault, heard: [Sample], line: Line) -> Int {
     :aim => 100 * heard.size - heard.sum(it => it.placement(line.role).brightness())
     :rumble => 100 * heard.size - heard.sum(it => steadiness(it.rumble))
     :cut => 100 * (line.end - line.start - heard.size)
+    :absent => 0
   }
 }
 
@@ -112,14 +132,12 @@ spec fn cost(fault: Fault, heard: [Sample], line: Line) -> Int {
 pub fn marks_so_far(it: Take) -> List<Mark> {
   spec lines = it.scene.lines
   claim result.size <= lines.size
-  claim every i, stamp in result {
-    lines[i].end <= it.samples.size and stamp == mark(it.samples, lines[i])
-  }
+  claim every i, stamp in result { lines[i].end <= it.end() and stamp == mark_in(it, lines[i]) }
 
-  claim if result.size < lines.size { it.samples.size < lines[result.size].end }
+  claim if result.size < lines.size { it.end() < lines[result.size].end }
 
-  finished = it.scene.lines.find_where(line => it.samples.size < line.end) else it.scene.lines.size
-  it.scene.lines[..finished].map(line => mark(it.samples, line))
+  finished = it.scene.lines.find_where(line => it.end() < line.end) else it.scene.lines.size
+  it.scene.lines[..finished].map(line => mark_in(it, line))
 }
 
 // A line never gets two grades: the mark that's stamped during a take is the one in its report,
@@ -129,8 +147,10 @@ pub proof fn a_stamp_is_final(so_far: Take, finished: Take) {
   claim every i, stamp in marks_so_far(so_far) { stamp == report(finished).marks[i] }
 }
 
-fn worst_fault(samples: [Sample], line: Line) -> Fault {
-  heard = recorded(samples, line.start, line.end)
+fn worst_fault(samples: [Sample], first: Size, line: Line) -> Fault {
+  proved require first <= line.start
+
+  heard = recorded(samples, first, line.start, line.end)
   level = heard.sum(it => it.placement(line.role).level(line.delivery))
   brightness = heard.sum(it => it.placement(line.role).brightness())
   quiet = heard.sum(it => steadiness(it.rumble))
@@ -141,13 +161,14 @@ fn worst_fault(samples: [Sample], line: Line) -> Fault {
 }
 
 // How well one word came through, for showing where a line went wrong.
-pub fn word_grade(samples: [Sample], line: Line, word: Word) -> Grade {
+pub fn word_grade(samples: [Sample], line: Line, word: Word, first: Size = 0) -> Grade {
   start = tick_at(word.start)
-  Grade.of(score(samples, line, start, max(start + 1, tick_at(word.end))))
+  if start < first { return :lost }
+  Grade.of(score(samples, first, line, start, max(start + 1, tick_at(word.end))))
 }
 
 pub type Stars = Int where 0 <= it <= 3
-pub type Verdict = spoiled | cut_short | clean(stars: Stars)
+pub type Verdict = spoiled | cut_short | pickup | clean(stars: Stars)
 
 // `marks` has one for each line of the scene, in the script's order.
 pub data Report { marks: List<Mark>, verdict: Verdict }
@@ -155,19 +176,24 @@ pub data Report { marks: List<Mark>, verdict: Verdict }
 pub fn report(it: Take) -> Report {
   // Every scripted line gets exactly one grade, which is its own, however the take went.
   claim result.marks.size == it.scene.lines.size
-  claim every i, line in it.scene.lines { result.marks[i] == mark(it.samples, line) }
+  claim every i, line in it.scene.lines { result.marks[i] == mark_in(it, line) }
 
   // A take is spoiled if the pole or its shadow was in the frame, and by nothing else.
-  claim (result.verdict == :spoiled) == any tick in 0..it.samples.size {
-    recording.is_in_shot(it.scene, tick, it.samples[tick].pose)
+  claim (result.verdict == :spoiled) == any i in 0..it.samples.size {
+    recording.is_in_shot(it.scene, it.start + i, it.samples[i].pose)
   }
 
+  // Any other that began partway through the scene is a pickup, however far it ran.
+  claim (result.verdict == :pickup) == (it.start > 0 and not it.is_spoiled())
+
   // Every other whole take is clean, and has just the stars that its worst line earns.
-  claim (result.verdict is :clean(_)) == (it.is_complete() and not it.is_spoiled())
+  claim (result.verdict is :clean(_))
+    == (it.start == 0 and it.is_complete() and not it.is_spoiled())
   claim if result.verdict is :clean(stars) { is_worst_grade(stars, result.marks) }
 
-  marks = it.scene.lines.map(line => mark(it.samples, line))
+  marks = it.scene.lines.map(line => mark_in(it, line))
   if it.is_spoiled() { return Report { marks, verdict: :spoiled } }
+  if it.is_pickup() { return Report { marks, verdict: :pickup } }
   if not it.is_complete() { return Report { marks, verdict: :cut_short } }
   stars = stars_for(marks)
   Report { marks, verdict: :clean(stars) }

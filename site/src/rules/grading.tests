@@ -97,3 +97,15 @@ test "an interruption's mark is never stamped on the line that it interrupts" {
   it.record(Pose { mount: point(265.0, 100.0) }, 0)
   expect marks_so_far(it).map(each => each.grade) == [:crisp, :lost]
 }
+
+test "a pickup grades its lines and their words as a whole take does" {
+  (whole, line) = (parked_take(470.0, 100.0, 1000), terrace.scene().lines[3])
+  var pickup = Take(terrace.scene(), start: 727)
+  while pickup.end() < 1000 { pickup.record(Pose { mount: point(470.0, 100.0) }, 0) }
+  expect mark_in(pickup, line) == mark_in(whole, line) and mark_in(pickup, line).score > 20
+  expect marks_so_far(pickup).map(each => each.fault == :absent) == [true, true, true, false]
+  for word in line.speech.words {
+    expect word_grade(pickup.samples, line, word, first: 727)
+      == word_grade(whole.samples, line, word)
+  }
+}

@@ -60,28 +60,54 @@ pub spec fn is_faithful(scene: Scene, tick: Int, it: Sample) -> Bool {
     and it.second == scene.placement(:second, tick, it.pose)
 }
 
-pub type Take { pub readonly scene: Scene, pub readonly samples: List<Sample> }
-  claim @samples.size <= @scene.ticks
-  claim every tick in 0..@samples.size { is_faithful(@scene, tick, @samples[tick]) }
+// The first sample is of the scene's tick `start`.
+pub type Take {
+  pub readonly scene: Scene,
+  pub readonly start: Size,
+  pub readonly samples: List<Sample>,
+}
+  claim @start + @samples.size <= @scene.ticks
+  claim every i in 0..@samples.size { is_faithful(@scene, @start + i, @samples[i]) }
 
-pub fn Take.new(take scene: Scene) -> Take { Take { scene, samples: [] } }
+pub fn Take.new(take scene: Scene, start: Size = 0) -> Take {
+  proved require start <= scene.ticks
 
+  Take { scene, start, samples: [] }
+}
+
+// The tick after the last that was recorded.
+pub fn Take.end(self) -> Size { @start + @samples.size }
+
+pub fn Take.is_pickup(self) -> Bool { @start > 0 }
+
+// It has run to the end of the scene.
 pub fn Take.is_complete(self) -> Bool {
-  claim result == (@samples.size >= @scene.ticks)
+  claim result == (@start + @samples.size >= @scene.ticks)
 
-  @samples.size == @scene.ticks
+  @end() == @scene.ticks
+}
+
+// What was caught at a tick of the scene, if the take was rolling then.
+pub fn Take.sample_at(self, tick: Int) -> Sample? {
+  claim (result is not none) == (@start <= tick < @end())
+  claim if result is some(it) {
+    identical(it, @samples[tick - @start]) and is_faithful(@scene, tick, it)
+  }
+
+  if @start <= tick < @end() { @samples[tick - @start] } else { none }
 }
 
 // It's the same take, with nothing changed but perhaps more ticks at its end.
 pub spec fn Take.goes_on_from(self, earlier: Take) -> Bool {
   identical(@scene, earlier.scene)
+    and @start == earlier.start
     and earlier.samples.size <= @samples.size
-    and every tick, it in earlier.samples { identical(@samples[tick], it) }
+    and every i, it in earlier.samples { identical(@samples[i], it) }
 }
 
 // Adds the next tick, unless the scene is over.
 pub fn Take.record(edit self, pose: Pose, rumble: Percent) {
-  claim @samples.size == min(old @samples.size + 1, @scene.ticks)
+  claim @end() == min(old @end() + 1, @scene.ticks)
   claim @goes_on_from(old self)
   claim if not old @is_complete() {
     identical(@samples[old @samples.size].pose, pose)
@@ -89,11 +115,11 @@ pub fn Take.record(edit self, pose: Pose, rumble: Percent) {
   }
 
   if @is_complete() { return }
-  @samples.push(sample(@scene, @samples.size, pose, rumble))
+  @samples.push(sample(@scene, @end(), pose, rumble))
 }
 
 pub fn Take.is_spoiled(self) -> Bool {
-  claim result == any tick in 0..@samples.size { is_in_shot(@scene, tick, @samples[tick].pose) }
+  claim result == any i in 0..@samples.size { is_in_shot(@scene, @start + i, @samples[i].pose) }
 
   @samples.any(it => it.intruder is not none)
 }
@@ -103,15 +129,15 @@ pub data Dip { intruder: Intruder, start: Size, end: Size }
 
 // A dip starts at this tick, or passes from the shadow to the pole or back.
 pub fn Take.has_new_intruder_at(self, tick: Int) -> Bool {
-  intruder = @samples.get(tick)?.intruder else return false
-  tick == 0 or @samples[tick - 1].intruder != intruder
+  intruder = @sample_at(tick)?.intruder else return false
+  @sample_at(tick - 1)?.intruder != intruder
 }
 
 pub fn Take.dips(self) -> List<Dip> {
   // Every tick in a dip is spoiled, and no spoiled tick is left out.
   claim every dip in result {
-    dip.start < dip.end <= @samples.size
-      and every tick in dip.start..dip.end { @samples[tick].intruder is not none }
+    @start <= dip.start < dip.end <= @end()
+      and every tick in dip.start..dip.end { @samples[tick - @start].intruder is not none }
   }
 
   claim result.sum(dip => dip.end - dip.start) == @samples.count(it => it.intruder is not none)
@@ -121,14 +147,16 @@ pub fn Take.dips(self) -> List<Dip> {
 
   // It's blamed on the pole if that was in at any moment, and otherwise on the shadow.
   claim every dip in result {
-    (dip.intruder == :pole) == any tick in dip.start..dip.end { @samples[tick].intruder == :pole }
+    (dip.intruder == :pole)
+      == any tick in dip.start..dip.end { @samples[tick - @start].intruder == :pole }
   }
 
   claim every dip in result { @has_new_intruder_at(dip.start) }
 
   var dips = List<Dip>()
-  for tick, it in @samples {
+  for i, it in @samples {
     intruder = it.intruder else continue
+    tick = @start + i
     if dips.last()?.end == tick {
       edit dip = dips[dips.size - 1]
       dip.end += 1

@@ -49,6 +49,16 @@ pub fn Scene.placement(self, role: Role, tick: Int, pose: Pose) -> Placement {
 // The line that's being spoken, or else the next one. After the last, it's none.
 pub fn Scene.cue_at(self, tick: Int) -> Size? { @lines.find_where(line => tick < line.end) }
 
+// A line's passage runs from the end of the previous line up to its own end. The first starts with
+// the scene, and the last ends with it.
+pub fn Scene.passage_start(self, index: Size) -> Size {
+  if index == 0 { 0 } else { @lines[index - 1].end }
+}
+
+pub fn Scene.has_passage(self, index: Size) -> Bool {
+  (index == 0 or index < @lines.size) and @passage_start(index) < @ticks
+}
+
 pub fn Scene.syllable_at(self, role: Role, tick: Int) -> Syllable? {
   spoken = try @lines.first_where(line => line.role == role and line.is_spoken_at(tick))
   spoken.speech.syllable_at(seconds_at(tick))

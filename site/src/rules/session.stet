@@ -18,8 +18,11 @@ const waiting_ticks = 3600 * ticks_a_second
 pub type Session {
   pub readonly phase: Phase = :ready,
 
-  // The scene's clock, which is negative before "Action!".
+  // The scene's clock, which is negative before the scene starts.
   pub readonly tick: Int = -waiting_ticks,
+
+  // The tick that the slate counts down to.
+  pub readonly action_tick: Size = 0,
   pub readonly rushes: Rushes,
 
   // The take that's rolling, or else the one that's chosen, and its number.
@@ -29,9 +32,9 @@ pub type Session {
   boom: Boom,
   wrap_left: Int = 0,
 }
-  claim if @phase == :slate { @tick < 0 }
-  claim if @phase == :rolling { @tick == @recording.samples.size - 1 }
-  claim if @phase is :rolling | :wrap | :playback { 0 <= @tick < @recording.samples.size }
+  claim if @phase == :slate { @tick < @action_tick < @recording.scene.ticks }
+  claim if @phase == :rolling { @tick == @recording.end() - 1 }
+  claim if @phase is :rolling | :wrap | :playback { @recording.start <= @tick < @recording.end() }
   claim @recording.scene.ticks > 0 and identical(@recording.scene, @rushes.scene)
 
   // Every take is kept as soon as it stops rolling, and it's a kept one that's played back.
@@ -49,8 +52,8 @@ pub type Session {
 
   // While it rolls, the latest sample is the boom as it really is.
   claim if @phase == :rolling {
-    identical(@recording.samples[@tick].pose, @boom.pose())
-      and @recording.samples[@tick].rumble == @boom.rumble()
+    identical(@recording.samples[@tick - @recording.start].pose, @boom.pose())
+      and @recording.samples[@tick - @recording.start].rumble == @boom.rumble()
   }
 
 pub fn Session.new(take scene: Scene, controls: Controls) -> Session {
@@ -70,39 +73,51 @@ pub fn Session.slate_number(self) -> Int { @rushes.takes.size + 1 }
 // it's just what was recorded at this tick.
 pub fn Session.sample(self) -> Sample {
   claim recording.is_faithful(@recording.scene, @tick, result)
-  claim if @phase is :rolling | :wrap | :playback { identical(result, @recording.samples[@tick]) }
+  claim if @phase is :rolling | :wrap | :playback {
+    identical(result, @recording.samples[@tick - @recording.start])
+  }
+
   claim if @phase is not (:wrap | :playback) {
     identical(result.pose, @boom.pose()) and result.rumble == @boom.rumble()
   }
 
   match @phase {
-    :rolling | :wrap | :playback => @recording.samples[@tick]
+    :rolling | :wrap | :playback => @recording.samples[@tick - @recording.start]
     :ready | :rehearsal | :slate =>
       recording.sample(@recording.scene, @tick, @boom.pose(), @boom.rumble())
   }
 }
 
-pub fn Session.rehearse(edit self) {
+// Both of these start from a line's passage, and do nothing if the scene has no such line.
+pub fn Session.rehearse(edit self, line: Size = 0) {
   claim identical(@recording, old @recording) and identical(@rushes, old @rushes)
-  claim if old @phase is :slate | :rolling {
+  claim if old @phase is :slate | :rolling or not @rushes.scene.has_passage(line) {
     identical(self, old self)
   } else {
-    @phase == :rehearsal
+    @phase == :rehearsal and @tick == @rushes.scene.passage_start(line) - 60
   }
 
-  if @is_shooting() { return }
+  if @is_shooting() or not @rushes.scene.has_passage(line) { return }
   @phase = :rehearsal
-  @tick = -rehearsal_lead_ticks
+  @tick = @rushes.scene.passage_start(line) - rehearsal_lead_ticks
 }
 
-pub fn Session.roll(edit self) {
+pub fn Session.roll(edit self, line: Size = 0) {
   // A take that's under way can't be wiped, and the last one stays chosen until "Action!".
-  claim if old @phase is :slate | :rolling { identical(self, old self) } else { @phase == :slate }
+  claim if old @phase is :slate | :rolling or not @rushes.scene.has_passage(line) {
+    identical(self, old self)
+  } else {
+    @phase == :slate
+      and @action_tick == @rushes.scene.passage_start(line)
+      and @tick == @action_tick - 180
+  }
+
   claim identical(@recording, old @recording) and identical(@rushes, old @rushes)
 
-  if @is_shooting() { return }
+  if @is_shooting() or not @rushes.scene.has_passage(line) { return }
   @phase = :slate
-  @tick = -slate_ticks
+  @action_tick = @rushes.scene.passage_start(line)
+  @tick = @action_tick - slate_ticks
 }
 
 // Stops whatever the actors are doing. A take that never got past the slate doesn't count.
@@ -133,7 +148,7 @@ fn Session.wrap(edit self) {
 // Everything stops. If there's a take, it's wound back and waits to be played.
 pub fn Session.stand_by(edit self) {
   claim identical(@recording, old @recording) and @rushes.goes_on_from(old @rushes)
-  claim @phase == :ready or (@phase == :playback and @is_paused and @tick == 0)
+  claim @phase == :ready or (@phase == :playback and @is_paused and @tick == @recording.start)
 
   if @phase == :rolling { @wrap() }
   if @recording.samples.is_empty() {
@@ -141,7 +156,7 @@ pub fn Session.stand_by(edit self) {
     @tick = -waiting_ticks
   } else {
     @phase = :playback
-    @tick = 0
+    @tick = @recording.start
     @is_paused = true
   }
 }
@@ -152,14 +167,14 @@ pub fn Session.play_take(edit self, number: Int) {
   claim if old @is_shooting() or not (1 <= number <= @rushes.takes.size) {
     identical(self, old self)
   } else {
-    @take_number == number and @phase == :playback and @tick == 0 and not @is_paused
+    @take_number == number and @phase == :playback and @tick == @recording.start and not @is_paused
   }
 
   if @is_shooting() or not (1 <= number <= @rushes.takes.size) { return }
   @recording = @rushes.takes[number - 1]
   @take_number = number
   @phase = :playback
-  @tick = 0
+  @tick = @recording.start
   @is_paused = false
 }
 
@@ -177,10 +192,14 @@ pub fn Session.advance(edit self, controls: Controls) {
 
   // "Action!" starts a new take of the scene, and after that it's only added to.
   claim if old @phase == :slate and @phase == :rolling {
-    @recording.samples.size == 1 and identical(@recording.scene, old @recording.scene)
+    @recording.samples.size == 1
+      and @recording.start == old @action_tick
+      and identical(@recording.scene, old @recording.scene)
   } else {
     @recording.goes_on_from(old @recording)
   }
+
+  claim if old @phase == :slate { @tick == old @tick + 1 and @action_tick == old @action_tick }
 
   // A take runs a tick at a time to the end of its scene, even if it's spoiled, and then it's over.
   claim if old @phase == :rolling and not old @recording.is_complete() {
@@ -189,11 +208,11 @@ pub fn Session.advance(edit self, controls: Controls) {
 
   claim if old @phase == :rolling and old @recording.is_complete() { @phase == :wrap }
 
-  // Playback starts at the first tick and skips none, so it passes through every dip.
-  claim if old @phase != :playback and @phase == :playback { @tick == 0 }
+  // Playback starts at the take's first tick and skips none, so it passes through every dip.
+  claim if old @phase != :playback and @phase == :playback { @tick == @recording.start }
   claim if old @phase == :wrap and @phase == :playback { not @is_paused }
   claim if old @phase == :playback and not old @is_paused {
-    @phase == :playback and @tick == min(old @tick + 1, @recording.samples.size - 1)
+    @phase == :playback and @tick == min(old @tick + 1, @recording.end() - 1)
   }
 
   claim if old @phase == :playback and old @is_paused {
@@ -204,11 +223,11 @@ pub fn Session.advance(edit self, controls: Controls) {
   match @phase {
     :ready => @tick = if @tick < -1 { @tick + 1 } else { -waiting_ticks }
     :rehearsal => if @tick + 1 < @recording.scene.ticks { @tick += 1 } else { @cut() }
-    :slate if @tick < -1 => @tick += 1
+    :slate if @tick + 1 < @action_tick => @tick += 1
     :rolling if @recording.is_complete() => @wrap()
     :slate | :rolling => {
       if @phase == :slate {
-        @recording = Take(@recording.scene)
+        @recording = Take(@recording.scene, start: @action_tick)
         @take_number = @rushes.takes.size + 1
       }
 
@@ -219,7 +238,7 @@ pub fn Session.advance(edit self, controls: Controls) {
     :wrap if @wrap_left > 0 => @wrap_left -= 1
     :wrap => {
       @phase = :playback
-      @tick = 0
+      @tick = @recording.start
       @is_paused = false
     }
     :playback if @is_paused => {}
@@ -251,7 +270,7 @@ pub fn Session.advance_frame(edit self, drawn: Position, ticks: [Controls]) {
 
   // Nothing else holds it back.
   claim if old @phase == :playback and not old @is_paused {
-    @tick == min(old @tick + ticks.size, @recording.samples.size - 1)
+    @tick == min(old @tick + ticks.size, @recording.end() - 1)
       or (@tick >= first_unseen and @recording.has_new_intruder_at(@tick))
   }
 
@@ -270,7 +289,7 @@ pub fn Session.advance_frame(edit self, drawn: Position, ticks: [Controls]) {
 
     invariant if old @phase == :playback and not old @is_paused {
       @phase == :playback
-        and @tick == min(old @tick + passed, @recording.samples.size - 1)
+        and @tick == min(old @tick + passed, @recording.end() - 1)
         and (not @is_paused or @is_at_end())
     }
 
@@ -289,24 +308,28 @@ fn Session.is_at_dip(self) -> Bool {
   @phase == :playback and @recording.has_new_intruder_at(@tick)
 }
 
-fn Session.is_at_end(self) -> Bool { @tick + 1 >= @recording.samples.size }
+fn Session.is_at_end(self) -> Bool { @tick + 1 >= @recording.end() }
 
 // Playing from the end starts again.
 pub fn Session.play_or_pause(edit self) {
   claim identical(self, Session { ..old self, tick: @tick, is_paused: @is_paused })
   claim if @phase == :playback { @is_paused != old @is_paused } else { identical(self, old self) }
   claim @tick
-    == if @phase == :playback and old @is_paused and old @is_at_end() { 0 } else { old @tick }
+    == if @phase == :playback and old @is_paused and old @is_at_end() {
+      @recording.start
+    } else {
+      old @tick
+    }
 
   if @phase != :playback { return }
-  if @is_paused and @is_at_end() { @tick = 0 }
+  if @is_paused and @is_at_end() { @tick = @recording.start }
   @is_paused = not @is_paused
 }
 
 pub fn Session.seek(edit self, tick: Int) {
   claim identical(self, Session { ..old self, tick: @tick })
   claim if @phase != :playback { @tick == old @tick }
-  claim if @phase == :playback and 0 <= tick < @recording.samples.size { @tick == tick }
+  claim if @phase == :playback and @recording.start <= tick < @recording.end() { @tick == tick }
 
-  if @phase == :playback { @tick = tick.clamp(0, @recording.samples.size - 1) }
+  if @phase == :playback { @tick = tick.clamp(@recording.start, @recording.end() - 1) }
 }

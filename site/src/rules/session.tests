@@ -8,9 +8,9 @@ fn Session.run(edit self, ticks: Int, controls: Controls = Controls()) {
   for _ in 0..ticks { @advance(controls) }
 }
 
-fn in_the_frame() -> Controls {
+fn in_the_frame(x: F64 = 345.0) -> Controls {
   var controls = Controls()
-  controls.aim_at(point(345.0, 200.0))
+  controls.aim_at(point(x, 200.0))
   controls
 }
 
@@ -111,6 +111,48 @@ test "each take is kept, and any can be chosen except while shooting" {
   session.play_take(1)
   session.run(500)
   expect (session.take_number, session.tick, session.slate_number()) == (1, 20, 3)
+}
+
+test "a pickup records nothing of its countdown, and plays back from where it began" {
+  // The eighth line's passage starts at tick 1673.
+  var session = Session(terrace.scene(), in_the_frame(x: 470.0))
+  session.roll(line: 7)
+  expect session.tick == 1493 and session.sample().intruder == :pole
+  session.run(179)
+  expect session.phase == :slate
+  session.run(427)
+  expect (session.phase, session.tick, session.recording.samples.size) == (:rolling, 2099, 427)
+  session.run(82)
+  expect (session.phase, session.tick) == (:playback, 1673)
+
+  report = grading.report(session.recording)
+  expect report.verdict == :pickup and report.marks[7].score > 0
+  expect report.marks[..7]
+    == List.filled(7, grading.Mark { score: 0, grade: :lost, fault: :absent })
+
+  session.seek(0)
+  expect session.tick == 1673
+  session.run(500)
+  session.play_or_pause()
+  expect session.tick == 1673
+}
+
+test "a dip spoils a pickup, and is listed at the scene's own ticks" {
+  var session = Session(terrace.scene(), in_the_frame())
+  session.roll(line: 1)
+  session.run(189, controls: in_the_frame())
+  session.cut()
+  expect grading.report(session.recording).verdict == :spoiled
+  expect session.recording.dips() == [recording.Dip { intruder: :pole, start: 254, end: 264 }]
+}
+
+test "a rehearsal starts a second before its passage, and nothing starts from beyond the script" {
+  var session = Session(terrace.scene(), Controls())
+  session.roll(line: 8)
+  session.rehearse(line: 8)
+  expect session.phase == :ready
+  session.rehearse(line: 3)
+  expect (session.phase, session.tick) == (:rehearsal, 667)
 }
 
 type Step = rehearse | roll | cut | pause | choose(u8) | seek(Int) | wait(ticks: u8, dips: Bool)

@@ -8,6 +8,7 @@ import ../rules/grading { Report, Stars, Verdict }
 pub table headline(verdict: Verdict) -> Str {
   :spoiled   => "Spoiled"
   :cut_short => "Cut short"
+  :pickup    => "Pickup"
   :clean(0)  => "Clean, but unusable"
   :clean(1)  => "Usable"
   :clean(2)  => "Print it"
@@ -20,6 +21,7 @@ expect [0, 1, 2, 3].map(stars => headline(:clean(stars)))
 table remark(verdict: Verdict) -> Str {
   :spoiled   => "“Very moving. Who played the microphone?”"
   :cut_short => "“Who said cut? I say cut.”"
+  :pickup    => "“We can cut that in.”"
   :clean(0)  => "“Lovely picture. What were they saying?”"
   :clean(1)  => "“We can fix it in the mix.”"
   :clean(2)  => "“Good. One more, for safety?”"
