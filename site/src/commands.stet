@@ -20,6 +20,12 @@ pub const all: List<Command<Order>> = [
 var listener = shortcuts.Listener()
 
 pub fn press(event: KeyEvent) {
+  if numbered_line(event) is some(line) and line < game.scene.lines.size {
+    event.prevent_default()
+    if event.shift { game.rehearse(line: line) } else { game.roll(line: line) }
+    return
+  }
+
   order = @listener.press(event, all) else return
 
   // A held key goes on twisting, but does anything else just once.
@@ -33,4 +39,12 @@ pub fn press(event: KeyEvent) {
     :twist_right => hands.twist(1)
     :mute => headphones.toggle_mute()
   }
+}
+
+// The keys 1 to 9 and then 0 stand for the lines. What they type with Shift depends on the
+// keyboard, so they're known by their place on it.
+fn numbered_line(event: KeyEvent) -> Size? {
+  if event.ctrl or event.alt or event.meta or event.repeat { return none }
+  digit = try event.code.strip_prefix("Digit")
+  ["1", "2", "3", "4", "5", "6", "7", "8", "9", "0"].find(digit)
 }

@@ -3,7 +3,7 @@ import ./hands
 import ./headphones
 import ./rules/boom { Controls }
 import ./rules/clock { tick_seconds }
-import ./rules/grading { Mark }
+import ./rules/grading { Grade, Mark }
 import ./rules/recording { Dip }
 import ./rules/session { Session }
 import ./scenes/program { Title }
@@ -44,6 +44,12 @@ pub live marks: List<Mark> = if @report is some(report) {
   []
 }
 
+// How well each word of a line came through.
+pub fn word_grades(index: Size) -> List<Grade> {
+  (it, line) = (@session.recording, @scene.lines[index])
+  line.speech.words.map(word => grading.word_grade(it.samples, line, word, first: it.start))
+}
+
 // The scenes that have been left, each with its takes.
 var set_aside = Map<Title, Session>()
 
@@ -55,13 +61,13 @@ pub fn choose(next: Title) {
   @session = @set_aside.swap_remove(next) else Session(@scene, hands.controls)
 }
 
-pub fn rehearse() {
-  @session.rehearse()
+pub fn rehearse(line: Size = 0) {
+  @session.rehearse(line: line)
   take_the_floor()
 }
 
-pub fn roll() {
-  @session.roll()
+pub fn roll(line: Size = 0) {
+  @session.roll(line: line)
   take_the_floor()
 }
 
@@ -75,6 +81,9 @@ fn take_the_floor() {
   @has_begun = true
   Window.focus("stage")
   headphones.plug_in()
+
+  // On a phone, the script's buttons are a long way below.
+  Window.scroll_into_view("stage")
 }
 
 pub fn play_take(number: Int) {

@@ -14,6 +14,7 @@ pub data Mix {
   rumble: Percent = 0,
   is_audible: Bool = false,
   has_slate: Bool = false,
+  action_tick: Int = 0,
 }
 
 pub fn mix_of(session: Session) -> Mix {
@@ -25,7 +26,7 @@ pub fn mix_of(session: Session) -> Mix {
   claim result.is_audible
     == (session.phase is :rehearsal | :slate | :rolling
       or (session.phase == :playback and not session.is_paused))
-  claim result.has_slate == (session.phase == :slate)
+  claim result.has_slate == (session.phase == :slate) and result.action_tick == session.action_tick
 
   (scene, tick, sample) = (session.recording.scene, session.tick, session.sample())
   Mix {
@@ -39,6 +40,7 @@ pub fn mix_of(session: Session) -> Mix {
       :playback => not session.is_paused
     },
     has_slate: session.phase == :slate,
+    action_tick: session.action_tick,
   }
 }
 

@@ -93,11 +93,11 @@ fn Mixer.next(edit self) -> F64 {
 
   // The creak is there for small loudspeakers, which can't play the thud.
   handling = (@thud.low_pass(air) * 4.0 + @creak.low_pass(air) * 0.9) * @rumble
-  slate = if @mix.has_slate { slate_sound(@time, air) } else { 0.0 }
+  slate = if @mix.has_slate { slate_sound(@time - seconds_at(@mix.action_tick), air) } else { 0.0 }
   (direct + echo + handling + slate + air * 0.0012).tanh() * 0.8 * @volume
 }
 
-// A pip for each second of the countdown, and then the clap.
+// A pip for each second of the countdown, and then the clap. `time` is 0 at "Action!".
 fn slate_sound(time: F64, air: F64) -> F64 {
   (since_pip, since_clap) = (time.floor_mod(1.0), time + clap_lead)
   if since_clap >= 0.0 { return air * (-since_clap * 55.0).exp() }

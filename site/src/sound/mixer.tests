@@ -2,6 +2,7 @@ import ../rules/boom { Controls }
 import ../rules/geometry { point }
 import ../rules/hearing { Percent }
 import ../rules/session { Session }
+import ../rules/speech
 import ../scenes/program { Title }
 import ../scenes/terrace
 import ./listening { loudness, rate, strength }
@@ -265,8 +266,8 @@ test "a whisper has to be caught from closer than a murmur" {
 
 // The ticks before "Action!" at which a loud sound begins.
 fn knocks(take session: Session) -> List<Int> {
-  var mixer = Mixer(terrace.scene(), rate), ticks = List<Int>(), was_loud = false
-  while session.tick < 0 {
+  var mixer = Mixer(session.recording.scene, rate), ticks = List<Int>(), was_loud = false
+  while session.tick < session.action_tick {
     mixer.follow(mix_of(session))
     is_loud = loudness(mixer.play_tick()) > 0.02
     if is_loud and not was_loud { ticks.push(session.tick) }
@@ -283,6 +284,14 @@ test "the slate pips and claps before a take, but not before a rehearsal" {
   expect knocks(session) == []
   session.roll()
   expect knocks(session) == [-180, -120, -60, -9]
+}
+
+test "a pickup's slate counts down to its own passage" {
+  // Only the slate is to be heard, so the lines are given no syllables.
+  lines = terrace.scene().lines.map(line => scene.Line { ..line, speech: speech.speak("", 0.0) })
+  var session = Session(Scene { ..terrace.scene(), lines }, Controls())
+  session.roll(line: 3)
+  expect knocks(session) == [547, 607, 667, 718]
 }
 
 test "the sound stops when playback is paused, or when the frames stop coming" {

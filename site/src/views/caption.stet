@@ -2,18 +2,19 @@
 // silence.
 import ../game
 import ../rules/clock { seconds_at }
-import ../rules/grading
 
 pub view Caption() {
-  line = game.cue else return
+  cue = game.cue_index else return
+  line = game.scene.lines[cue]
 
   if game.tick < line.start { return }
+
+  grades = if game.phase == :playback { game.word_grades(cue) } else { [] }
+
   <p class="caption {line.role.name}">
     for index, word in line.speech.words key index {
-      if game.phase == :playback {
-        <span class={grading.word_grade(game.session.recording.samples, line, word).name}>
-          "{word.text} "
-        </span>
+      if grades.get(index) is some(grade) {
+        <span class={grade.name}>"{word.text} "</span>
       } else {
         <span class.unsaid={seconds_at(game.tick) < word.start}>"{word.text} "</span>
       }

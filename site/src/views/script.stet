@@ -1,6 +1,8 @@
 // The scene's lines, which collect their grades as a take goes by.
+import icons { Icon }
+
 import ../game
-import ../rules/grading { Grade, Mark }
+import ../rules/grading { Mark }
 import ../rules/scene { Line }
 
 pub view Script() {
@@ -17,14 +19,41 @@ view Row(index: Size, line: Line) {
 
   <li class={line.role.name} aria-current={@is_current}>
     <div class="heading">
+      <span class="count">{index + 1}</span>
       <strong>{game.scene.actor(line.role).name}</strong>
       <i>{line.delivery.direction}</i>
       if @mark is some(mark) { <Stamp mark={mark}/> }
     </div>
     <p>
-      if @mark is none { {line.text} } else { <GradedWords line={line}/> }
+      if @mark is none { {line.text} } else { <GradedWords index={index} line={line}/> }
     </p>
+    <Starts index={index}/>
   </li>
+}
+
+view Starts(index: Size) {
+  (rehearse, roll) = ("Rehearse from line {index + 1}", "Roll from line {index + 1}")
+
+  <div class="starts">
+    <button
+      class="ghost icon"
+      aria-label={rehearse}
+      title={rehearse}
+      disabled={game.is_shooting}
+      on.click={game.rehearse(line: index)}
+    >
+      <Icon name={icons.footprints}/>
+    </button>
+    <button
+      class="ghost icon"
+      aria-label={roll}
+      title={roll}
+      disabled={game.is_shooting}
+      on.click={game.roll(line: index)}
+    >
+      <Icon name={icons.clapperboard}/>
+    </button>
+  </div>
 }
 
 view Stamp(mark: Mark) {
@@ -33,11 +62,10 @@ view Stamp(mark: Mark) {
 }
 
 // The words that were missed are faded, as they were for the ear.
-pub view GradedWords(line: Line) {
-  live grades: List<Grade> =
-    line.speech.words.map(word => grading.word_grade(game.session.recording.samples, line, word))
+pub view GradedWords(index: Size, line: Line) {
+  live grades = game.word_grades(index)
 
-  for index, word in line.speech.words key index {
-    <span class="word {@grades[index].name}">"{word.text} "</span>
+  for i, word in line.speech.words key i {
+    <span class="word {@grades[i].name}">"{word.text} "</span>
   }
 }

@@ -92,3 +92,6 @@
 @media (prefers-reduced-motion: reduce) {
   .shout { animation: none; }
 }
+
+/* When the stage is scrolled to, the buttons above it and the meters below it come too. */
+.stage { scroll-margin-block: 3.25rem 2.75rem; }

@@ -59,7 +59,7 @@ pub view Stage() {
       :slate => <Slate/>
       :playback => <Projection/>
       :wrap => <p class="shout">"Cut!"</p>
-      :rolling if game.tick < 45 => <p class="shout">"Action!"</p>
+      :rolling if game.session.recording.samples.size <= 45 => <p class="shout">"Action!"</p>
       else => {}
     }
     if game.phase is :rehearsal | :rolling | :playback { <Caption/> }
@@ -91,12 +91,14 @@ view Projection() {
 }
 
 view Slate() {
+  live ticks_left = game.session.action_tick - game.tick
+
   <div class="slate">
-    <div class="stick" class.shut={seconds_at(game.tick) >= -clap_lead}></div>
+    <div class="stick" class.shut={seconds_at(@ticks_left) <= clap_lead}></div>
     <div class="board">
       <span>{game.title.label}</span>
       <span>"Take {game.session.slate_number()}"</span>
-      <strong>{(-game.tick).ceil_div(ticks_a_second)}</strong>
+      <strong>{@ticks_left.ceil_div(ticks_a_second)}</strong>
     </div>
   </div>
 }

@@ -61,9 +61,9 @@ view Waveform(index: Size, line: Line) {
 }
 
 fn caught_bars(line: Line) -> Text {
-  samples = game.session.recording.samples
+  caught = game.session.recording
   line.speech.syllables
-    .filter_map(it => samples.get(middle(it)).map(sample => bar(it, sample.clarity(line))))
+    .filter_map(it => caught.sample_at(middle(it)).map(sample => bar(it, sample.clarity(line))))
     .join("")
 }
 

@@ -36,8 +36,13 @@ pub view VerdictCard(report: Report) {
     </div>
     <p class="remark">{remark(report.verdict)}</p>
     <p class="score">
-      "Take {game.session.take_number} · sound {report.score()} out of 100"
-      if progress.best_of(game.title) is some(best) { " · best {best.score}" }
+      "Take {game.session.take_number}"
+      if game.session.recording.is_pickup() {
+        " · from line {report.marks.count(mark => mark.fault == :absent) + 1}"
+      } else {
+        " · sound {report.score()} out of 100"
+        if progress.best_of(game.title) is some(best) { " · best {best.score}" }
+      }
     </p>
   </div>
 }
