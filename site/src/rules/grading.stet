@@ -34,6 +34,7 @@ pub table Fault | label: Str {
   rumble        | "pole rumble"
   cut           | "cut before its end"
   absent        | "not in this take"
+  uncovered     | "no clean take"
 }
 
 pub data Mark { score: Percent, grade: Grade, fault: Fault? }
@@ -123,7 +124,7 @@ spec fn cost(fault: Fault, heard: [Sample], line: Line) -> Int {
     :aim => 100 * heard.size - heard.sum(it => it.placement(line.role).brightness())
     :rumble => 100 * heard.size - heard.sum(it => steadiness(it.rumble))
     :cut => 100 * (line.end - line.start - heard.size)
-    :absent => 0
+    :absent | :uncovered => 0
   }
 }
 
@@ -168,7 +169,14 @@ pub fn word_grade(samples: [Sample], line: Line, word: Word, first: Size = 0) ->
 }
 
 pub type Stars = Int where 0 <= it <= 3
-pub type Verdict = spoiled | cut_short | pickup | clean(stars: Stars)
+
+// Only an edit can be unfinished, and a finished one is clean.
+pub type Verdict =
+  | spoiled
+  | cut_short
+  | pickup
+  | unfinished(covered: Size, lines: Size)
+  | clean(stars: Stars)
 
 // `marks` has one for each line of the scene, in the script's order.
 pub data Report { marks: List<Mark>, verdict: Verdict }
@@ -200,13 +208,13 @@ pub fn report(it: Take) -> Report {
 }
 
 // A take is as good as its worst line: three stars for crisp, down to none for lost.
-fn stars_for(marks: [Mark]) -> Stars {
+pub fn stars_for(marks: [Mark]) -> Stars {
   claim is_worst_grade(result, marks)
 
   marks.map(each => Int(each.grade)).min() else 3
 }
 
-spec fn is_worst_grade(stars: Int, marks: [Mark]) -> Bool {
+pub spec fn is_worst_grade(stars: Int, marks: [Mark]) -> Bool {
   marks.all(each => Int(each.grade) >= stars)
     and (stars == 3 or marks.any(each => Int(each.grade) == stars))
 }

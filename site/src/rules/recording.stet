@@ -124,6 +124,20 @@ pub fn Take.is_spoiled(self) -> Bool {
   @samples.any(it => it.intruder is not none)
 }
 
+// It recorded all of a line's passage, with no dip anywhere in that.
+pub fn Take.covers(self, index: Size) -> Bool {
+  claim result == every tick in @scene.passage_start(index)..@scene.passage_end(index) {
+    @start <= tick < @end() and not is_in_shot(@scene, tick, @samples[tick - @start].pose)
+  }
+
+  for tick in @scene.passage_start(index)..@scene.passage_end(index) {
+    it = @sample_at(tick) else return false
+    if it.intruder is not none { return false }
+  }
+
+  true
+}
+
 // An unbroken stay in the frame, from the tick `start` up to the tick `end`.
 pub data Dip { intruder: Intruder, start: Size, end: Size }
 

@@ -55,6 +55,22 @@ pub fn Scene.passage_start(self, index: Size) -> Size {
   if index == 0 { 0 } else { @lines[index - 1].end }
 }
 
+pub fn Scene.passage_end(self, index: Size) -> Size {
+  if index + 1 == @lines.size { @ticks } else { @lines[index].end }
+}
+
+// The line whose passage a tick is in.
+pub fn Scene.passage_at(self, tick: Int) -> Size? {
+  claim (result is none) == @lines.is_empty()
+  claim if result is some(index) {
+    index < @lines.size
+      and if 0 <= tick < @ticks { @passage_start(index) <= tick < @passage_end(index) }
+  }
+
+  if @lines.is_empty() { return none }
+  @cue_at(tick) else (@lines.size - 1)
+}
+
 pub fn Scene.has_passage(self, index: Size) -> Bool {
   (index == 0 or index < @lines.size) and @passage_start(index) < @ticks
 }

@@ -5,27 +5,29 @@ import ../game
 import ../progress
 import ../rules/grading { Report, Stars, Verdict }
 
-pub table headline(verdict: Verdict) -> Str {
-  :spoiled   => "Spoiled"
-  :cut_short => "Cut short"
-  :pickup    => "Pickup"
-  :clean(0)  => "Clean, but unusable"
-  :clean(1)  => "Usable"
-  :clean(2)  => "Print it"
-  :clean(_)  => "Perfect"
+pub table headline(verdict: Verdict) -> Text {
+  :spoiled                    => "Spoiled"
+  :cut_short                  => "Cut short"
+  :pickup                     => "Pickup"
+  :unfinished(covered, lines) => "{covered} of {lines} lines"
+  :clean(0)                   => "Clean, but unusable"
+  :clean(1)                   => "Usable"
+  :clean(2)                   => "Print it"
+  :clean(_)                   => "Perfect"
 }
 
 expect [0, 1, 2, 3].map(stars => headline(:clean(stars)))
   == ["Clean, but unusable", "Usable", "Print it", "Perfect"]
 
 table remark(verdict: Verdict) -> Str {
-  :spoiled   => "“Very moving. Who played the microphone?”"
-  :cut_short => "“Who said cut? I say cut.”"
-  :pickup    => "“We can cut that in.”"
-  :clean(0)  => "“Lovely picture. What were they saying?”"
-  :clean(1)  => "“We can fix it in the mix.”"
-  :clean(2)  => "“Good. One more, for safety?”"
-  :clean(_)  => "“I could hear their hearts beating.”"
+  :spoiled          => "“Very moving. Who played the microphone?”"
+  :cut_short        => "“Who said cut? I say cut.”"
+  :pickup           => "“We can cut that in.”"
+  :unfinished(_, _) => "“I can't cut what you haven't shot.”"
+  :clean(0)         => "“Lovely picture. What were they saying?”"
+  :clean(1)         => "“We can fix it in the mix.”"
+  :clean(2)         => "“Good. One more, for safety?”"
+  :clean(_)         => "“I could hear their hearts beating.”"
 }
 
 pub view VerdictCard(report: Report) {
