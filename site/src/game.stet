@@ -4,7 +4,7 @@ import ./headphones
 import ./rules/boom { Controls }
 import ./rules/clock { tick_seconds }
 import ./rules/grading { Grade, Mark }
-import ./rules/recording { Dip }
+import ./rules/recording { Dip, Take }
 import ./rules/session { Session }
 import ./scenes/program { Title }
 
@@ -21,19 +21,28 @@ pub live is_shooting = @session.is_shooting()
 pub live is_playing_back = @phase == :playback and not @session.is_paused
 pub live has_recording = @phase is :rolling | :wrap | :playback
 pub live takes = @session.rushes.takes
+pub live edit_report = @session.rushes.edit_report()
+pub live is_showing_edit = @session.is_showing_edit()
 pub live sample = @session.sample()
 
 // The line that's being spoken, or else the next one.
 pub live cue_index = @scene.cue_at(@tick)
 pub live cue = @cue_index.map(index => @scene.lines[index])
 
-pub live report = if @session.has_finished_take() {
+// The report on the take that's chosen, or on the edit.
+pub live report = if @is_showing_edit {
+  some(@edit_report)
+} else if @session.has_finished_take() {
   some(grading.report(@session.recording))
 } else {
   none
 }
 
-pub live dips: List<Dip> = if @has_recording { @session.recording.dips() } else { [] }
+pub live dips: List<Dip> = if @has_recording and not @is_showing_edit {
+  @session.recording.dips()
+} else {
+  []
+}
 
 // The marks that are known so far, from the first line on.
 pub live marks: List<Mark> = if @report is some(report) {
@@ -44,9 +53,16 @@ pub live marks: List<Mark> = if @report is some(report) {
   []
 }
 
+// The take that a line is seen and heard from. The edit may have none.
+pub fn take_of(index: Size) -> Take? {
+  if not @is_showing_edit { return @session.recording }
+  @takes[try @session.rushes.sources[index]]
+}
+
 // How well each word of a line came through.
 pub fn word_grades(index: Size) -> List<Grade> {
-  (it, line) = (@session.recording, @scene.lines[index])
+  line = @scene.lines[index]
+  it = take_of(index) else return line.speech.words.map(_ => Grade.lost)
   line.speech.words.map(word => grading.word_grade(it.samples, line, word, first: it.start))
 }
 
@@ -88,6 +104,11 @@ fn take_the_floor() {
 
 pub fn play_take(number: Int) {
   @session.play_take(number)
+  take_the_floor()
+}
+
+pub fn play_edit() {
+  @session.play_edit()
   take_the_floor()
 }
 

@@ -28,6 +28,15 @@ pub fn point(tab: BrowserTab, x: F64, y: F64) {
   tab.point_at(css("#stage"), x * scale, y * scale)
 }
 
+// Rolls from a line, and rests the boom at a place from the start of the countdown.
+pub fn roll_at(tab: BrowserTab, line: Int, x: F64, y: F64, flips: Bool = false) {
+  tab.click("Roll from line {line}")
+  point(tab, x, y)
+  if flips { tab.press("f") }
+}
+
+pub fn choose_edit(tab: BrowserTab) { tab.click(css(".takes button", showing: "The edit")) }
+
 // The numbers in an attribute such as "translate(1 2) rotate(3)".
 pub fn numbers(tab: BrowserTab, selector: Str, attribute: Str) -> List<F64> {
   text = tab.attribute(css(selector), attribute) else panic("{selector} has no {attribute}")

@@ -14,9 +14,9 @@ var earned: List<(Title, Report)> = []
 pub fn best_of(title: Title) -> Best? { @saved.value.scenes.get(title.name) }
 
 task keep_best {
-  restart on game.report
+  restart on game.title, game.takes.size
 
-  report = game.report else return
+  report = grading.report(game.takes.last() else return)
   title = game.title
   if not @earned.has((title, report)) { @earned.push((title, report)) }
   @saved.change(it => it.note(title.name, report))

@@ -1,4 +1,4 @@
-// The work on one scene: rehearsing it, shooting takes and playing them back.
+// The work on one scene: rehearsing it, shooting takes, and playing back those and the edit.
 import ./boom { Boom, Controls }
 import ./clock { ticks_a_second }
 import ./recording { Sample, Take }
@@ -28,13 +28,16 @@ pub type Session {
   // The take that's rolling, or else the one that's chosen, and its number.
   pub readonly recording: Take,
   pub readonly take_number: Size = 0,
+
+  // The edit has been chosen in that take's place.
+  pub readonly is_edit_chosen: Bool = false,
   pub readonly is_paused: Bool = false,
   boom: Boom,
   wrap_left: Int = 0,
 }
   claim if @phase == :slate { @tick < @action_tick < @recording.scene.ticks }
   claim if @phase == :rolling { @tick == @recording.end() - 1 }
-  claim if @phase is :rolling | :wrap | :playback { @recording.start <= @tick < @recording.end() }
+  claim if @phase is :rolling | :wrap | :playback { @first_tick() <= @tick < @end_tick() }
   claim @recording.scene.ticks > 0 and identical(@recording.scene, @rushes.scene)
 
   // Every take is kept as soon as it stops rolling, and it's a kept one that's played back.
@@ -45,6 +48,10 @@ pub type Session {
   } else {
     1 <= @take_number <= @rushes.takes.size
       and identical(@recording, @rushes.takes[@take_number - 1])
+  }
+
+  claim if @is_edit_chosen {
+    @phase is :rehearsal | :slate | :playback and @take_number > 0
   }
 
   // A take is never out of the player's reach: the crew only waits if there's none to play back.
@@ -69,19 +76,33 @@ pub fn Session.has_finished_take(self) -> Bool { @phase is :wrap | :playback }
 // The number of the take that's being shot, or else of the next one.
 pub fn Session.slate_number(self) -> Int { @rushes.takes.size + 1 }
 
+// Playback runs from the first of these up to the second.
+pub fn Session.first_tick(self) -> Size {
+  if @is_edit_chosen { 0 } else { @recording.start }
+}
+
+pub fn Session.end_tick(self) -> Size {
+  if @is_edit_chosen { @rushes.scene.ticks } else { @recording.end() }
+}
+
+pub fn Session.is_showing_edit(self) -> Bool { @phase == :playback and @is_edit_chosen }
+
 // What's to be seen and heard now. Until "Cut!" that comes from the boom as it is, and afterward
-// it's just what was recorded at this tick.
-pub fn Session.sample(self) -> Sample {
-  claim recording.is_faithful(@recording.scene, @tick, result)
-  claim if @phase is :rolling | :wrap | :playback {
-    identical(result, @recording.samples[@tick - @recording.start])
+// it's just what was recorded at this tick. It's none where the edit has a passage missing.
+pub fn Session.sample(self) -> Sample? {
+  claim if result is some(it) { recording.is_faithful(@recording.scene, @tick, it) }
+  claim if @is_showing_edit() {
+    identical(result, @rushes.edit_at(@tick)) and result?.intruder is none
+  } else if @phase is :rolling | :wrap | :playback {
+    result is some(it) and identical(it, @recording.samples[@tick - @recording.start])
   }
 
   claim if @phase is not (:wrap | :playback) {
-    identical(result.pose, @boom.pose()) and result.rumble == @boom.rumble()
+    result is some(it) and identical(it.pose, @boom.pose()) and it.rumble == @boom.rumble()
   }
 
   match @phase {
+    :playback if @is_edit_chosen => @rushes.edit_at(@tick)
     :rolling | :wrap | :playback => @recording.samples[@tick - @recording.start]
     :ready | :rehearsal | :slate =>
       recording.sample(@recording.scene, @tick, @boom.pose(), @boom.rumble())
@@ -148,7 +169,7 @@ fn Session.wrap(edit self) {
 // Everything stops. If there's a take, it's wound back and waits to be played.
 pub fn Session.stand_by(edit self) {
   claim identical(@recording, old @recording) and @rushes.goes_on_from(old @rushes)
-  claim @phase == :ready or (@phase == :playback and @is_paused and @tick == @recording.start)
+  claim @phase == :ready or (@phase == :playback and @is_paused and @tick == @first_tick())
 
   if @phase == :rolling { @wrap() }
   if @recording.samples.is_empty() {
@@ -156,7 +177,7 @@ pub fn Session.stand_by(edit self) {
     @tick = -waiting_ticks
   } else {
     @phase = :playback
-    @tick = @recording.start
+    @tick = @first_tick()
     @is_paused = true
   }
 }
@@ -167,15 +188,36 @@ pub fn Session.play_take(edit self, number: Int) {
   claim if old @is_shooting() or not (1 <= number <= @rushes.takes.size) {
     identical(self, old self)
   } else {
-    @take_number == number and @phase == :playback and @tick == @recording.start and not @is_paused
+    @take_number == number and not @is_edit_chosen and @is_playing_from(@recording.start)
   }
 
   if @is_shooting() or not (1 <= number <= @rushes.takes.size) { return }
   @recording = @rushes.takes[number - 1]
   @take_number = number
+  @is_edit_chosen = false
   @phase = :playback
   @tick = @recording.start
   @is_paused = false
+}
+
+// A scene has an edit once it has a take, and it's chosen in the same way.
+pub fn Session.play_edit(edit self) {
+  claim identical(@rushes, old @rushes)
+  claim if old @is_shooting() or @rushes.takes.is_empty() {
+    identical(self, old self)
+  } else {
+    @is_edit_chosen and @is_playing_from(0) and @end_tick() == @rushes.scene.ticks
+  }
+
+  if @is_shooting() or @rushes.takes.is_empty() { return }
+  @phase = :playback
+  @is_edit_chosen = true
+  @tick = 0
+  @is_paused = false
+}
+
+spec fn Session.is_playing_from(self, tick: Int) -> Bool {
+  @phase == :playback and @tick == tick and not @is_paused
 }
 
 pub fn Session.advance(edit self, controls: Controls) {
@@ -199,6 +241,8 @@ pub fn Session.advance(edit self, controls: Controls) {
     @recording.goes_on_from(old @recording)
   }
 
+  // A new take is the one that's played back, and nothing else changes what's chosen.
+  claim @is_edit_chosen == (old @is_edit_chosen and @phase != :rolling)
   claim if old @phase == :slate { @tick == old @tick + 1 and @action_tick == old @action_tick }
 
   // A take runs a tick at a time to the end of its scene, even if it's spoiled, and then it's over.
@@ -209,10 +253,10 @@ pub fn Session.advance(edit self, controls: Controls) {
   claim if old @phase == :rolling and old @recording.is_complete() { @phase == :wrap }
 
   // Playback starts at the take's first tick and skips none, so it passes through every dip.
-  claim if old @phase != :playback and @phase == :playback { @tick == @recording.start }
+  claim if old @phase != :playback and @phase == :playback { @tick == @first_tick() }
   claim if old @phase == :wrap and @phase == :playback { not @is_paused }
   claim if old @phase == :playback and not old @is_paused {
-    @phase == :playback and @tick == min(old @tick + 1, @recording.end() - 1)
+    @phase == :playback and @tick == min(old @tick + 1, @end_tick() - 1)
   }
 
   claim if old @phase == :playback and old @is_paused {
@@ -229,6 +273,7 @@ pub fn Session.advance(edit self, controls: Controls) {
       if @phase == :slate {
         @recording = Take(@recording.scene, start: @action_tick)
         @take_number = @rushes.takes.size + 1
+        @is_edit_chosen = false
       }
 
       @recording.record(@boom.pose(), @boom.rumble())
@@ -247,10 +292,15 @@ pub fn Session.advance(edit self, controls: Controls) {
 }
 
 // Which picture a frame shows.
-pub data Position { phase: Phase, take_number: Size, tick: Int }
+pub data Position { phase: Phase, take_number: Size, is_edit_chosen: Bool, tick: Int }
 
 pub fn Session.position(self) -> Position {
-  Position { phase: @phase, take_number: @take_number, tick: @tick }
+  Position {
+    phase: @phase,
+    take_number: @take_number,
+    is_edit_chosen: @is_edit_chosen,
+    tick: @tick,
+  }
 }
 
 // Moves on from one frame to the next, given the controls at each tick between them. `drawn` is
@@ -264,14 +314,14 @@ pub fn Session.advance_frame(edit self, drawn: Position, ticks: [Controls]) {
     resumed
   }
 
-  claim if @phase == :playback {
+  claim if @phase == :playback and not @is_edit_chosen {
     every tick in first_unseen..@tick { not @recording.has_new_intruder_at(tick) }
   }
 
   // Nothing else holds it back.
   claim if old @phase == :playback and not old @is_paused {
-    @tick == min(old @tick + ticks.size, @recording.end() - 1)
-      or (@tick >= first_unseen and @recording.has_new_intruder_at(@tick))
+    @tick == min(old @tick + ticks.size, @end_tick() - 1)
+      or (not @is_edit_chosen and @tick >= first_unseen and @recording.has_new_intruder_at(@tick))
   }
 
   // A take gets every tick at any frame rate, and keeps those that it has.
@@ -283,13 +333,13 @@ pub fn Session.advance_frame(edit self, drawn: Position, ticks: [Controls]) {
   if @position() != drawn and @is_at_dip() { return }
   for passed, controls in ticks {
     invariant @rushes.goes_on_from(old @rushes)
-    invariant if @phase == :playback {
+    invariant if @phase == :playback and not @is_edit_chosen {
       every tick in first_unseen..=@tick { not @recording.has_new_intruder_at(tick) }
     }
 
     invariant if old @phase == :playback and not old @is_paused {
       @phase == :playback
-        and @tick == min(old @tick + passed, @recording.end() - 1)
+        and @tick == min(old @tick + passed, @end_tick() - 1)
         and (not @is_paused or @is_at_end())
     }
 
@@ -305,10 +355,10 @@ pub fn Session.advance_frame(edit self, drawn: Position, ticks: [Controls]) {
 }
 
 fn Session.is_at_dip(self) -> Bool {
-  @phase == :playback and @recording.has_new_intruder_at(@tick)
+  @phase == :playback and not @is_edit_chosen and @recording.has_new_intruder_at(@tick)
 }
 
-fn Session.is_at_end(self) -> Bool { @tick + 1 >= @recording.end() }
+fn Session.is_at_end(self) -> Bool { @tick + 1 >= @end_tick() }
 
 // Playing from the end starts again.
 pub fn Session.play_or_pause(edit self) {
@@ -316,20 +366,20 @@ pub fn Session.play_or_pause(edit self) {
   claim if @phase == :playback { @is_paused != old @is_paused } else { identical(self, old self) }
   claim @tick
     == if @phase == :playback and old @is_paused and old @is_at_end() {
-      @recording.start
+      @first_tick()
     } else {
       old @tick
     }
 
   if @phase != :playback { return }
-  if @is_paused and @is_at_end() { @tick = @recording.start }
+  if @is_paused and @is_at_end() { @tick = @first_tick() }
   @is_paused = not @is_paused
 }
 
 pub fn Session.seek(edit self, tick: Int) {
   claim identical(self, Session { ..old self, tick: @tick })
   claim if @phase != :playback { @tick == old @tick }
-  claim if @phase == :playback and @recording.start <= tick < @recording.end() { @tick == tick }
+  claim if @phase == :playback and @first_tick() <= tick < @end_tick() { @tick == tick }
 
-  if @phase == :playback { @tick = tick.clamp(@recording.start, @recording.end() - 1) }
+  if @phase == :playback { @tick = tick.clamp(@first_tick(), @end_tick() - 1) }
 }

@@ -33,7 +33,7 @@ test "a dip in rehearsal or under the slate doesn't spoil the take" {
   var session = short_session()
   session.rehearse()
   session.run(150, controls: in_the_frame())
-  expect session.sample().intruder == :pole
+  expect session.sample()?.intruder == :pole
   session.roll()
   session.run(20, controls: in_the_frame())
   session.run(270)
@@ -71,12 +71,12 @@ test "a dip that's over within a frame of the start is drawn, and again on a rep
 
   frame = List.filled(15, Controls())
   while session.phase != :playback { session.advance_frame(session.position(), frame) }
-  expect session.sample().intruder == :pole
+  expect session.sample()?.intruder == :pole
   while not session.is_paused { session.advance_frame(session.position(), frame) }
   drawn = session.position()
   session.play_or_pause()
   session.advance_frame(drawn, frame)
-  expect session.sample().intruder == :pole
+  expect session.sample()?.intruder == :pole
   session.advance_frame(session.position(), frame)
   expect session.tick == 15
 }
@@ -93,7 +93,7 @@ test "a dip at a take's first tick is drawn when it's chosen in place of one tha
   drawn = session.position()
   session.play_take(1)
   session.advance_frame(drawn, List.filled(15, Controls()))
-  expect session.sample().intruder == :pole
+  expect session.sample()?.intruder == :pole
 }
 
 test "each take is kept, and any can be chosen except while shooting" {
@@ -117,7 +117,7 @@ test "a pickup records nothing of its countdown, and plays back from where it be
   // The eighth line's passage starts at tick 1673.
   var session = Session(terrace.scene(), in_the_frame(x: 470.0))
   session.roll(line: 7)
-  expect session.tick == 1493 and session.sample().intruder == :pole
+  expect session.tick == 1493 and session.sample()?.intruder == :pole
   session.run(179)
   expect session.phase == :slate
   session.run(427)
@@ -155,16 +155,53 @@ test "a rehearsal starts a second before its passage, and nothing starts from be
   expect (session.phase, session.tick) == (:rehearsal, 667)
 }
 
-type Step = rehearse | roll | cut | pause | choose(u8) | seek(Int) | wait(ticks: u8, dips: Bool)
+test "the edit plays from end to end whichever take was last, until a new one is rolled" {
+  var session = Session(terrace.scene(), in_the_frame())
+  session.play_edit()
+  expect session.phase == :ready
+  session.roll(line: 1)
+  session.run(189, controls: in_the_frame())
+  session.play_edit()
+  expect session.phase == :rolling
+  session.cut()
+
+  // The take's dip isn't in the edit, so it doesn't hold it up.
+  session.play_edit()
+  session.advance_frame(session.position(), List.filled(300, Controls()))
+  expect session.tick == 300 and session.sample() is none
+  session.run(2000)
+  expect (session.tick, session.is_paused) == (2099, true)
+
+  session.rehearse(line: 7)
+  session.cut()
+  expect session.is_showing_edit() and session.tick == 0
+  session.roll()
+  session.run(180)
+  expect not session.is_edit_chosen and session.take_number == 2
+}
+
+type Step =
+  | rehearse(u8)
+  | roll(u8)
+  | cut
+  | pause
+  | choose(u8)
+  | choose_edit
+  | seek(Int)
+  | wait(ticks: u8, dips: Bool)
 
 test "whatever the player does, there's something to show and a grade for each line" (
   steps: List<Step>,
 ) {
-  var session = short_session()
+  // The scene has eight lines, each of which is twelve ticks long.
+  said = terrace.scene().lines[0]
+  lines = List.filled_by(8, i => scene.Line { ..said, start: 12 * i, end: 12 * i + 12 })
+  var session = Session(Scene { ..terrace.scene(), lines, ticks: 100 }, Controls())
   for step in steps {
     match step {
-      :rehearse => session.rehearse()
-      :roll => session.roll()
+      :rehearse(line) => session.rehearse(line: line % 9)
+      :roll(line) => session.roll(line: line % 9)
+      :choose_edit => session.play_edit()
       :cut => session.cut()
       :pause => session.play_or_pause()
       :choose(number) => session.play_take(number % 4)
@@ -173,7 +210,13 @@ test "whatever the player does, there's something to show and a grade for each l
         session.run(ticks, controls: if dips { in_the_frame() } else { Controls() })
     }
 
-    expect session.sample().pose.mount.x.is_finite()
+    expect match session.sample() {
+      some(it) => it.pose.mount.x.is_finite()
+      none =>
+        session.is_showing_edit() and session.rushes.edit_report().verdict is :unfinished(_, _)
+    }
+
+    expect session.rushes.edit_report().marks.size == 8
     expect grading.report(session.recording).marks.size == 8
   }
 }

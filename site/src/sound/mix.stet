@@ -20,15 +20,17 @@ pub data Mix {
 pub fn mix_of(session: Session) -> Mix {
   // The sound is that of the session's sample. In playback, that's the one that was recorded.
   claim result.tick == session.tick
-  claim is_heard_in(result, session.recording.scene, session.sample())
+  claim if session.sample() is some(sample) { is_heard_in(result, session.recording.scene, sample) }
 
-  // The player hears a rehearsal, a take and its playback, and silence at any other time.
+  // The player hears a rehearsal, a take and its playback, and silence at any other time, or
+  // where the edit has a passage missing.
   claim result.is_audible
     == (session.phase is :rehearsal | :slate | :rolling
-      or (session.phase == :playback and not session.is_paused))
+      or (session.phase == :playback and not session.is_paused and session.sample() is not none))
   claim result.has_slate == (session.phase == :slate) and result.action_tick == session.action_tick
 
-  (scene, tick, sample) = (session.recording.scene, session.tick, session.sample())
+  (scene, tick) = (session.recording.scene, session.tick)
+  sample = session.sample() else return Mix { tick, action_tick: session.action_tick }
   Mix {
     tick,
     first: channel(sample, :first, delivery_at(scene, :first, tick)),

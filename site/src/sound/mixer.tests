@@ -190,6 +190,35 @@ test "a rehearsal and a take are heard, and playback repeats the take sample for
   expect listen_along(edit session, held(610.0, 30.0, 6)) == caught
 }
 
+test "the edit has each passage's own sound, and is silent where one is missing" {
+  // The first take has the first line, and the second the third. The second line has none.
+  var session = Session(terrace.scene(), Controls()), caught = List<Mix>()
+  for (line, until, controls) in [(0, 300, held(278.0, 100.0, 0)), (2, 730, held(500.0, 60.0, 4))] {
+    session.roll(line: line)
+    while session.tick < until {
+      session.advance(controls)
+      if session.phase == :rolling { caught.push(mix_of(session)) }
+    }
+
+    session.cut()
+  }
+
+  session.play_edit()
+  var mixer = Mixer(terrace.scene(), rate)
+  for tick in 0..727 {
+    mix = mix_of(session)
+    mixer.follow(mix)
+    heard = loudness(mixer.play_tick())
+    if tick < 254 or tick >= 510 {
+      expect caught.any(it => it == Mix { ..mix, action_tick: it.action_tick }) and heard > 0.0001
+    } else if tick > 264 {
+      expect heard < 0.00001
+    }
+
+    session.advance(Controls())
+  }
+}
+
 test "a hurried move adds a rumble" {
   steady = held(278.0, 100.0, 0)
   hurried = playback(shoot(held(560.0, 100.0, 0), steady))
@@ -261,7 +290,7 @@ test "a whisper has to be caught from closer than a murmur" {
   var session = Session(terrace.scene(), Controls())
   session.rehearse()
   while session.tick < 1800 { session.advance(Controls()) }
-  expect mix_of(session).second.level == 4400 / session.sample().second.distance
+  expect mix_of(session).second.level == 4400 / (session.sample()?.second.distance else 1)
 }
 
 // The ticks before "Action!" at which a loud sound begins.

@@ -7,18 +7,19 @@ import ../rules/geometry { floor_y, point }
 import ../rules/grading { Grade }
 import ../rules/hearing { Delivery, sweet_spot_degrees }
 import ../rules/marks
+import ../rules/recording { Sample }
 import ../rules/scene { Line, Role }
 
-pub view Guides() {
+pub view Guides(sample: Sample) {
   for role in Role.all {
     <g class={role.name}>
       if game.has_begun and game.phase is :ready | :rehearsal { <Marks role={role}/> }
       if game.phase == :rehearsal { <Destination role={role}/> }
     </g>
   }
-  <Pickup/>
+  <Pickup sample={sample}/>
   if game.cue is some(line) and game.tick > line.start - 3 * ticks_a_second / 2 {
-    <Speaker line={line}/>
+    <Speaker line={line} sample={sample}/>
   }
   <circle class="aim" cx={hands.controls.aim.x} cy={hands.controls.aim.y} r="3"/>
 }
@@ -49,8 +50,8 @@ view Destination(role: Role) {
 }
 
 // The cone in which the next line would be caught in full.
-view Pickup() {
-  microphone = game.sample.pose.microphone()
+view Pickup(sample: Sample) {
+  microphone = sample.pose.microphone()
   reach = F64((game.cue?.delivery else Delivery.murmur).reach)
   left = microphone.axis.rotated(F64(sweet_spot_degrees)) * reach
   right = microphone.axis.rotated(-F64(sweet_spot_degrees)) * reach
@@ -62,7 +63,7 @@ view Pickup() {
 }
 
 // A ring round whoever speaks next, which closes in until they do, and then shows how they sound.
-view Speaker(line: Line) {
+view Speaker(line: Line, sample: Sample) {
   actor = game.scene.actor(line.role)
   head = actor.spine(actor.stance(seconds_at(game.tick))).head
 
@@ -70,7 +71,7 @@ view Speaker(line: Line) {
     radius = 19.0 + F64(line.start - game.tick) / 5.0
     <circle class="cue {line.role.name}" cx={head.x} cy={head.y} r={radius}/>
   } else {
-    grade = Grade.of(game.sample.clarity(line))
+    grade = Grade.of(sample.clarity(line))
     <circle class="voice {grade.name}" cx={head.x} cy={head.y} r="19"/>
   }
 }

@@ -2,35 +2,46 @@
 import ../game
 import ../rules/grading { Grade }
 import ../rules/hearing { Percent, steadiness }
+import ../rules/recording { Sample }
 
 pub view Meters() {
+  <div class="meters">
+    if game.sample is some(sample) {
+      <Readings sample={sample}/>
+    } else {
+      for label in ["Level", "Tone", "Rumble"] {
+        <Meter label={label} note="no sound" value={0} grade={:lost}/>
+      }
+    }
+  </div>
+}
+
+view Readings(sample: Sample) {
   // Between lines, the meters are for whoever speaks next.
   line = game.cue else (game.scene.lines.last() else return)
-  placement = game.sample.placement(line.role)
+  placement = sample.placement(line.role)
   name = game.scene.actor(line.role).name
   (level, brightness, rumble) =
-    (placement.level(line.delivery), placement.brightness(), game.sample.rumble)
+    (placement.level(line.delivery), placement.brightness(), sample.rumble)
 
-  <div class="meters">
-    <Meter
-      label="Level"
-      note="{placement.distance} cm from {name}"
-      value={level}
-      grade={Grade.of(level)}
-    />
-    <Meter
-      label="Tone"
-      note="{placement.off_axis}° off aim"
-      value={brightness}
-      grade={Grade.of(brightness)}
-    />
-    <Meter
-      label="Rumble"
-      note={describe(rumble)}
-      value={rumble}
-      grade={Grade.of(steadiness(rumble))}
-    />
-  </div>
+  <Meter
+    label="Level"
+    note="{placement.distance} cm from {name}"
+    value={level}
+    grade={Grade.of(level)}
+  />
+  <Meter
+    label="Tone"
+    note="{placement.off_axis}° off aim"
+    value={brightness}
+    grade={Grade.of(brightness)}
+  />
+  <Meter
+    label="Rumble"
+    note={describe(rumble)}
+    value={rumble}
+    grade={Grade.of(steadiness(rumble))}
+  />
 }
 
 table describe(rumble: Percent) -> Str {

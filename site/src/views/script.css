@@ -19,6 +19,8 @@ strong { color: var(--tint); font-size: 0.72rem; letter-spacing: 0.08em; text-tr
 i { flex: 1; min-width: 0; overflow: hidden; text-overflow: ellipsis; }
 i, .count, .fault { color: var(--muted-foreground); font-size: 0.75rem; }
 
+.source { font-size: 0.75rem; }
+
 .grade {
   padding: 0 0.45rem;
   border-radius: 3px;

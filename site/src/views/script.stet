@@ -22,6 +22,9 @@ view Row(index: Size, line: Line) {
       <span class="count">{index + 1}</span>
       <strong>{game.scene.actor(line.role).name}</strong>
       <i>{line.delivery.direction}</i>
+      if game.is_showing_edit and game.session.rushes.sources[index] is some(source) {
+        <small class="source">"Take {source + 1}"</small>
+      }
       if @mark is some(mark) { <Stamp mark={mark}/> }
     </div>
     <p>

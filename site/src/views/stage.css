@@ -18,6 +18,17 @@
 .playback { cursor: pointer; }
 .vignette { position: absolute; inset: 0; background: radial-gradient(closest-corner, #ffd9a012 55%, #12081c70); }
 
+.missing {
+  display: grid;
+  place-content: center;
+  margin: 0;
+  background: #0b0912;
+  color: #f7e7c1;
+  font: italic 700 6cqw var(--font-heading);
+  outline: 0.5cqw double #f7e7c180;
+  outline-offset: -4cqw;
+}
+
 .alarm-tag {
   position: absolute;
   right: 2%;

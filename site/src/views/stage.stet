@@ -37,23 +37,27 @@ pub view Stage() {
       hands.turn_wheel(event)
     }
   >
-    <svg
-      class="picture"
-      viewBox="{@seen.left()} {@seen.top} {@seen.width} {@seen.height()}"
-      aria-hidden="true"
-    >
-      <World
-        title={game.title}
-        scene={game.scene}
-        tick={game.tick}
-        pose={game.sample.pose}
-        is_rolling={game.is_shooting}
-      />
-      if not @is_playback {
-        <Viewfinder/>
-        <Guides/>
-      }
-    </svg>
+    if game.sample is some(sample) {
+      <svg
+        class="picture"
+        viewBox="{@seen.left()} {@seen.top} {@seen.width} {@seen.height()}"
+        aria-hidden="true"
+      >
+        <World
+          title={game.title}
+          scene={game.scene}
+          tick={game.tick}
+          pose={sample.pose}
+          is_rolling={game.is_shooting}
+        />
+        if not @is_playback {
+          <Viewfinder/>
+          <Guides sample={sample}/>
+        }
+      </svg>
+    } else {
+      <p class="picture missing">"Scene missing"</p>
+    }
     match game.phase {
       :ready if not game.has_begun => <Welcome/>
       :slate => <Slate/>
@@ -62,7 +66,7 @@ pub view Stage() {
       :rolling if game.session.recording.samples.size <= 45 => <p class="shout">"Action!"</p>
       else => {}
     }
-    if game.phase is :rehearsal | :rolling | :playback { <Caption/> }
+    if game.phase is :rehearsal | :rolling | :playback and game.sample is not none { <Caption/> }
   </div>
 }
 
@@ -87,7 +91,7 @@ view Welcome() {
 
 view Projection() {
   <div class="vignette"></div>
-  if game.sample.intruder is some(intruder) { <p class="alarm-tag">"{intruder.label} in shot"</p> }
+  if game.sample?.intruder is some(intruder) { <p class="alarm-tag">"{intruder.label} in shot"</p> }
 }
 
 view Slate() {

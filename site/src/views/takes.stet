@@ -1,26 +1,48 @@
-// The scene's takes, any of which can be played back.
+// The scene's edit and its takes, any of which can be played back.
 import ../game
-import ../rules/grading
+import ../rules/grading { Verdict }
 import ../rules/recording { Take }
 import ./verdict { headline }
 
 pub view Takes() {
   if game.takes.is_empty() { return }
   <div class="takes" role="group" aria-label="Takes">
-    for index, it in game.takes key index { <TakeButton number={index + 1} it={it}/> }
+    <Choice
+      label="The edit"
+      verdict={game.edit_report.verdict}
+      is_chosen={game.is_showing_edit}
+      on.choose={game.play_edit()}
+    />
+    for index, it in game.takes key index { <TakeChoice number={index + 1} it={it}/> }
   </div>
 }
 
-view TakeButton(number: Int, it: Take) {
+// The number of the take that's being played back.
+live chosen_number = if game.session.has_finished_take() and not game.is_showing_edit {
+  some(game.session.take_number)
+} else {
+  none
+}
+
+view TakeChoice(number: Size, it: Take) {
   live verdict = grading.report(it).verdict
 
+  <Choice
+    label="Take {number}"
+    verdict={@verdict}
+    is_chosen={@chosen_number == number}
+    on.choose={game.play_take(number)}
+  />
+}
+
+view Choice(label: Str, verdict: Verdict, is_chosen: Bool, on.choose) {
   <button
     class="small"
-    class.spoiled={@verdict == :spoiled}
-    aria-pressed={game.session.has_finished_take() and game.session.take_number == number}
+    class.spoiled={verdict == :spoiled}
+    aria-pressed={is_chosen}
     disabled={game.is_shooting}
-    on.click={game.play_take(number)}
+    on.click={on.choose()}
   >
-    "Take {number} " <small>{headline(@verdict)}</small>
+    "{label} " <small>{headline(verdict)}</small>
   </button>
 }

@@ -22,7 +22,8 @@ fn chosen(tab: BrowserTab) -> List<Text> { tab.texts(css(".takes [aria-pressed=t
 test "every take is listed, and the one that's chosen plays with its own grades and dips" {
   set_time_limit(120s)
   tab = shoot_two_takes()
-  expect tab.texts(css(".takes button")) == ["Take 1 Spoiled", "Take 2 Cut short"]
+  expect tab.texts(css(".takes button"))
+    == ["The edit 1 of 8 lines", "Take 1 Spoiled", "Take 2 Cut short"]
   wait(2s)
   expect chosen(tab) == ["Take 2 Cut short"] and tab.is_visible("Pause")
   expect microphone(tab).1 == 100 and tab.count(css(".dip, .dips button")) == 0
@@ -45,7 +46,7 @@ test "no take can be chosen while shooting, and each scene keeps its own until a
   tab.click("Roll take 3")
   expect tab.is_disabled("Take 1 Spoiled")
   wait(4s)
-  expect tab.is_disabled("Take 1 Spoiled") and chosen(tab) == []
+  expect tab.count(css(".takes button:enabled")) == 0 and chosen(tab) == []
   tab.click("Cut")
   tab.click(css("[role=tab]", showing: "The Last Train"))
   expect tab.count(css(".takes button")) == 0

@@ -56,12 +56,12 @@ view Waveform(index: Size, line: Line) {
 
   <path class="said {line.role.name}" d={@said}/>
   if game.has_recording {
-    <path class="caught {@grade?.name else line.role.name}" d={caught_bars(line)}/>
+    <path class="caught {@grade?.name else line.role.name}" d={caught_bars(index, line)}/>
   }
 }
 
-fn caught_bars(line: Line) -> Text {
-  caught = game.session.recording
+fn caught_bars(index: Size, line: Line) -> Text {
+  caught = game.take_of(index) else return ""
   line.speech.syllables
     .filter_map(it => caught.sample_at(middle(it)).map(sample => bar(it, sample.clarity(line))))
     .join("")

@@ -11,6 +11,7 @@ live status = match game.phase {
   :slate => "Quiet, please. Get the microphone just above the frame."
   :rolling if @is_spoiled => "That was in shot, so this take is spoiled. Play on, or cut."
   :rolling => "Rolling. Catch every line."
+  :playback if game.is_showing_edit => "The edit: each line from its best take with no dip."
   :wrap | :playback => "Playback: the camera's picture, and the sound that you caught."
 }
 

@@ -38,15 +38,24 @@ pub view VerdictCard(report: Report) {
     </div>
     <p class="remark">{remark(report.verdict)}</p>
     <p class="score">
-      "Take {game.session.take_number}"
-      if game.session.recording.is_pickup() {
-        " · from line {report.marks.count(mark => mark.fault == :absent) + 1}"
-      } else {
-        " · sound {report.score()} out of 100"
-        if progress.best_of(game.title) is some(best) { " · best {best.score}" }
-      }
+      if game.is_showing_edit { <EditScore report={report}/> } else { <TakeScore report={report}/> }
     </p>
   </div>
+}
+
+view TakeScore(report: Report) {
+  "Take {game.session.take_number}"
+  if game.session.recording.is_pickup() {
+    " · from line {report.marks.count(mark => mark.fault == :absent) + 1}"
+  } else {
+    " · sound {report.score()} out of 100"
+    if progress.best_of(game.title) is some(best) { " · best {best.score}" }
+  }
+}
+
+view EditScore(report: Report) {
+  "The edit"
+  if report.verdict is :clean(_) { " · sound {report.score()} out of 100" }
 }
 
 pub view StarRow(stars: Stars) {

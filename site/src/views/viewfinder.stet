@@ -7,7 +7,7 @@ const warning_ticks = 3 * ticks_a_second / 2
 
 pub view Viewfinder() {
   live frame = game.scene.frame_at(game.tick)
-  live intruder = game.sample.intruder
+  live intruder = game.sample?.intruder
 
   <g class="viewfinder" class.alarm={@intruder is not none}>
     <path class="outside" d="M0 0H{stage_width}V{stage_height}H0Z {outline(@frame)}"/>
