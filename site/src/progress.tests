@@ -131,6 +131,31 @@ fn bests_of(ferry: Best, terrace: Best) -> Bests {
   Bests { scenes: Map.of([("ferry", ferry), ("terrace", terrace)], it => it) }
 }
 
+test "an edit is saved unwatched, and each scene ends with the better of two tabs' edits" {
+  set_time_limit(120s)
+  (station, ferry) = (roll_idle_take(:station), roll_idle_take(:ferry))
+  wait(42s)
+  ours = Best { stars: 0, score: shown_score(ferry) }
+  expect stored_edits(ferry).scenes.get("ferry") == ours
+  expect stored_edits(ferry).scenes.get("station")?.score == shown_score(station)
+
+  station.close()
+  takes = saved_bests(ferry)
+  (worse, starred) = (Best { ..ours, score: 1 }, Best { stars: 2, score: 1 })
+  for (theirs, expected) in [(worse, ours), (starred, starred)] {
+    ferry.store(:local, "best-edits", json.encode(bests_of(ferry: theirs, terrace: theirs)))
+    expect stored_edits(ferry) == bests_of(ferry: expected, terrace: theirs)
+  }
+
+  helpers.choose_edit(ferry)
+  expect ferry.texts(css(".best-edit")) == ["Best edit: 2 stars, sound 1"]
+  expect saved_bests(ferry) == takes and ferry.count(css(".earned")) == 0
+}
+
+fn stored_edits(tab: BrowserTab) -> Bests {
+  json.decode<Bests>(tab.stored(:local, "best-edits") else panic("no edit is saved"))
+}
+
 test "saved stars that make no sense are ignored" {
   tab = open_game()
   tab.store(:local, "bests", `{"scenes":{"ferry":{"stars":3,"score":90}}}`)

@@ -1,4 +1,4 @@
-// The best clean take of each scene, which is kept between visits.
+// The best clean take of each scene, or its best finished edit, which is kept between visits.
 import json { Json }
 
 import ./grading { Report, Stars }
@@ -15,7 +15,8 @@ pub Bests is Json
 fn Best.beats(self, other: Best) -> Bool { (@stars, @score) > (other.stars, other.score) }
 
 pub fn Bests.note(edit self, scene: Str, report: Report) {
-  // Only a whole, clean take is kept, and no star that's been earned is ever lost.
+  // Only a whole, clean take or a finished edit is kept, and no star that's been earned is ever
+  // lost.
   claim if report.verdict is not :clean(_) { identical(self, old self) }
   claim if report.verdict is :clean(stars) {
     @scenes.get(scene) is some(now) and now.stars >= stars

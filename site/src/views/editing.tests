@@ -64,6 +64,13 @@ test "cases 1 to 5: six takes are cut together, each passage with its own take's
   tab.click("Pause")
   expect [250, 260, 730, 1480, 1490].map(tick => microphone_at(tab, tick))
     == [(350, 105, -30), (385, 105, 30), (470, 115, 30), (470, 120, 30), (470, 115, -30)]
+
+  // Take 2 is the best take, and watching the edit hasn't lent it a star.
+  expect tab.texts(css(".best-edit")) == ["Best edit: 1 star, sound 83"]
+  tab.reload()
+  expect tab.count(css(".takes button")) == 0 and tab.count(css(".earned")) == 0
+  expect tab.texts(css(".best-edit")) == ["Best edit: 1 star, sound 83"]
+  expect tab.stored(:local, "bests") == `{"scenes":{"terrace":{"stars":0,"score":44}}}`
 }
 
 test "case 6: a passage with no clean take plays as a card" {
@@ -75,6 +82,8 @@ test "case 6: a passage with no clean take plays as a card" {
   expect verdict(tab) == ["6 of 8 lines", "The edit"] and tab.count(css(".verdict .stars")) == 0
   expect tab.texts(css("li:is(:nth-child(4), :nth-child(5)) :is(.source, .fault, .grade)"))
     == ["no clean take", "Lost 0", "no clean take", "Lost 0"]
+
+  expect tab.stored(:local, "best-edits") is none and tab.count(css(".best-edit")) == 0
 
   // It plays on into the card, which leaves the stage and the meters their size.
   tab.type("Playback position", "720")

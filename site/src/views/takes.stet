@@ -2,19 +2,23 @@
 import ../game
 import ../rules/grading { Verdict }
 import ../rules/recording { Take }
-import ./verdict { headline }
+import ./verdict { BestEdit, headline }
 
 pub view Takes() {
-  if game.takes.is_empty() { return }
-  <div class="takes" role="group" aria-label="Takes">
-    <Choice
-      label="The edit"
-      verdict={game.edit_report.verdict}
-      is_chosen={game.is_showing_edit}
-      on.choose={game.play_edit()}
-    />
-    for index, it in game.takes key index { <TakeChoice number={index + 1} it={it}/> }
-  </div>
+  // Until there's a take, all that's left of the edit is the best from an earlier visit.
+  if game.takes.is_empty() {
+    <BestEdit/>
+  } else {
+    <div class="takes" role="group" aria-label="Takes">
+      <Choice
+        label="The edit"
+        verdict={game.edit_report.verdict}
+        is_chosen={game.is_showing_edit}
+        on.choose={game.play_edit()}
+      />
+      for index, it in game.takes key index { <TakeChoice number={index + 1} it={it}/> }
+    </div>
+  }
 }
 
 // The number of the take that's being played back.

@@ -40,6 +40,7 @@ pub view VerdictCard(report: Report) {
     <p class="score">
       if game.is_showing_edit { <EditScore report={report}/> } else { <TakeScore report={report}/> }
     </p>
+    if game.is_showing_edit { <BestEdit/> }
   </div>
 }
 
@@ -56,6 +57,12 @@ view TakeScore(report: Report) {
 view EditScore(report: Report) {
   "The edit"
   if report.verdict is :clean(_) { " · sound {report.score()} out of 100" }
+}
+
+pub view BestEdit() {
+  best = progress.best_edit_of(game.title) else return
+
+  <p class="best-edit">"Best edit: {best.stars.with_noun("star", "stars")}, sound {best.score}"</p>
 }
 
 pub view StarRow(stars: Stars) {
