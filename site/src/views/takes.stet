@@ -16,7 +16,9 @@ pub view Takes() {
         is_chosen={game.is_showing_edit}
         on.choose={game.play_edit()}
       />
-      for index, it in game.takes key index { <TakeChoice number={index + 1} it={it}/> }
+
+      // A long list scrolls, so the latest take comes first.
+      for index, it in reverse game.takes key index { <TakeChoice number={index + 1} it={it}/> }
     </div>
   }
 }

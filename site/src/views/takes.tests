@@ -23,7 +23,7 @@ test "every take is listed, and the one that's chosen plays with its own grades 
   set_time_limit(120s)
   tab = shoot_two_takes()
   expect tab.texts(css(".takes button"))
-    == ["The edit 1 of 8 lines", "Take 1 Spoiled", "Take 2 Cut short"]
+    == ["The edit 1 of 8 lines", "Take 2 Cut short", "Take 1 Spoiled"]
   wait(2s)
   expect chosen(tab) == ["Take 2 Cut short"] and tab.is_visible("Pause")
   expect microphone(tab).1 == 100 and tab.count(css(".dip, .dips button")) == 0
