@@ -108,12 +108,15 @@ fn mark(samples: [Sample], line: Line, first: Size = 0) -> Mark {
   average = score(samples, first, line, line.start, line.end)
   grade = Grade.of(average)
 
-  // If no fault cost anything, the line is crisp. Without this step the search is slow.
-  prove grade == :crisp or cost(worst_fault(samples, first, line), heard, line) > 0
+  proof a_faultless_line_is_crisp(heard, line)
   Mark {
     score: average,
     grade,
-    fault: if grade == :crisp { none } else { worst_fault(samples, first, line) },
+    fault: if grade == :crisp {
+      none
+    } else {
+      worst_fault(recorded(samples, first, line.start, line.end), line)
+    },
   }
 }
 
@@ -125,6 +128,13 @@ spec fn cost(fault: Fault, heard: [Sample], line: Line) -> Int {
     :rumble => 100 * heard.size - heard.sum(it => steadiness(it.rumble))
     :cut => 100 * (line.end - line.start - heard.size)
     :absent | :uncovered => 0
+  }
+}
+
+// So a line that's marked down has a fault that cost it something.
+proof fn a_faultless_line_is_crisp(heard: [Sample], line: Line) {
+  claim if every fault: Fault { cost(fault, heard, line) <= 0 } {
+    heard.sum(it => it.clarity(line)) >= 85 * (line.end - line.start)
   }
 }
 
@@ -148,10 +158,7 @@ pub proof fn a_stamp_is_final(so_far: Take, finished: Take) {
   claim every i, stamp in marks_so_far(so_far) { stamp == report(finished).marks[i] }
 }
 
-fn worst_fault(samples: [Sample], first: Size, line: Line) -> Fault {
-  proved require first <= line.start
-
-  heard = recorded(samples, first, line.start, line.end)
+fn worst_fault(heard: [Sample], line: Line) -> Fault {
   level = heard.sum(it => it.placement(line.role).level(line.delivery))
   brightness = heard.sum(it => it.placement(line.role).brightness())
   quiet = heard.sum(it => steadiness(it.rumble))

@@ -71,6 +71,7 @@ pub type Take {
 
 pub fn Take.new(take scene: Scene, start: Size = 0) -> Take {
   proved require start <= scene.ticks
+  claim identical(result.scene, scene) and result.start == start and result.samples.is_empty()
 
   Take { scene, start, samples: [] }
 }

@@ -176,8 +176,8 @@ pub fn Session.stand_by(edit self) {
     @phase = :ready
     @tick = -waiting_ticks
   } else {
-    @phase = :playback
     @tick = @first_tick()
+    @phase = :playback
     @is_paused = true
   }
 }
@@ -263,12 +263,17 @@ pub fn Session.advance(edit self, controls: Controls) {
     @phase == :playback and @is_paused and @tick == old @tick
   }
 
+  if @phase == :rolling and @recording.is_complete() {
+    @wrap()
+    @boom.advance(controls)
+    return
+  }
+
   @boom.advance(controls)
   match @phase {
     :ready => @tick = if @tick < -1 { @tick + 1 } else { -waiting_ticks }
     :rehearsal => if @tick + 1 < @recording.scene.ticks { @tick += 1 } else { @cut() }
     :slate if @tick + 1 < @action_tick => @tick += 1
-    :rolling if @recording.is_complete() => @wrap()
     :slate | :rolling => {
       if @phase == :slate {
         @recording = Take(@recording.scene, start: @action_tick)
