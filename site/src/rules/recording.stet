@@ -127,6 +127,7 @@ pub fn Take.is_spoiled(self) -> Bool {
 
 // It recorded all of a line's passage, with no dip anywhere in that.
 pub fn Take.covers(self, index: Size) -> Bool {
+  proved require index < @scene.lines.size
   claim result == every tick in @scene.passage_start(index)..@scene.passage_end(index) {
     @start <= tick < @end() and not is_in_shot(@scene, tick, @samples[tick - @start].pose)
   }

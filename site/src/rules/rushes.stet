@@ -1,7 +1,7 @@
 // Every take that's been shot of a scene, and the edit that's cut together from them.
 import ./grading { Mark, Report, mark_in }
 import ./recording { Sample, Take }
-import ./scene { Scene }
+import ./scene { Line, Scene }
 
 // The takes are in the order that they were shot, so take 1 is the first. For each line, `sources`
 // has the index of the take that the edit uses for its passage.
@@ -12,21 +12,21 @@ pub type Rushes {
 }
   claim every it in @takes { identical(it.scene, @scene) and not it.samples.is_empty() }
   claim @sources.size == @scene.lines.size
-  claim every line, source in @sources { is_best_source(source, @takes, line) }
+  claim every line, source in @sources { is_best_source(source, @takes, line, @scene.lines[line]) }
 
 // It's the covering take with the highest score for the line, and the earliest on a tie. It's none
 // only if no take covers the passage.
-spec fn is_best_source(source: Size?, takes: [Take], line: Size) -> Bool {
+spec fn is_best_source(source: Size?, takes: [Take], line: Size, said: Line) -> Bool {
   best = source else return every it in takes { not it.covers(line) }
   best < takes.size and takes[best].covers(line) and every index, it in takes {
     if it.covers(line) {
-      score_of(it, line) < score_of(takes[best], line)
-        or (score_of(it, line) == score_of(takes[best], line) and index >= best)
+      score_of(it, said) < score_of(takes[best], said)
+        or (score_of(it, said) == score_of(takes[best], said) and index >= best)
     }
   }
 }
 
-fn score_of(it: Take, line: Size) -> Int { mark_in(it, it.scene.lines[line]).score }
+fn score_of(it: Take, line: Line) -> Int { mark_in(it, line).score }
 
 pub fn Rushes.new(take scene: Scene) -> Rushes {
   claim identical(result.scene, scene) and result.takes.is_empty()
@@ -55,9 +55,11 @@ pub fn Rushes.keep(edit self, take it: Take) {
 }
 
 fn Rushes.is_bettered_by(self, it: Take, line: Size) -> Bool {
+  proved require identical(it.scene, @scene) and line < @sources.size
+
   if not it.covers(line) { return false }
   source = @sources[line] else return true
-  score_of(it, line) > score_of(@takes[source], line)
+  score_of(it, @scene.lines[line]) > score_of(@takes[source], @scene.lines[line])
 }
 
 // What the edit plays at a tick. It's none for the "Scene missing" card.

@@ -75,6 +75,17 @@ pub fn Scene.has_passage(self, index: Size) -> Bool {
   (index == 0 or index < @lines.size) and @passage_start(index) < @ticks
 }
 
+// The passages follow one another from the scene's start to its end, and each can be started from.
+pub proof fn passages_fill_the_scene(scene: Scene, index: Size) {
+  require index < scene.lines.size
+  claim scene.passage_start(0) == 0 and scene.passage_end(scene.lines.size - 1) == scene.ticks
+  claim if index + 1 < scene.lines.size {
+    scene.passage_end(index) == scene.lines[index].end == scene.passage_start(index + 1)
+  }
+
+  claim if scene.lines.all(line => line.end < scene.ticks) { scene.has_passage(index) }
+}
+
 pub fn Scene.syllable_at(self, role: Role, tick: Int) -> Syllable? {
   spoken = try @lines.first_where(line => line.role == role and line.is_spoken_at(tick))
   spoken.speech.syllable_at(seconds_at(tick))
