@@ -158,6 +158,27 @@ async function aTakeIsHeardLiveAndInPlayback(openPage) {
   assert(isSilent(heard.wrap) && isSilent(heard.paused), "a cut and a pause are silent");
 }
 
+// The only take is a pickup of Vera's first line, whose passage runs from 4.2 seconds to 8.5.
+async function theEditIsHeardOnlyWhereItHasATake(openPage) {
+  const heard = await record(openPage, async ({ click, play }) => {
+    await click("Roll from line 2");
+    await play(4);
+    const vera = await play(4.5);
+    await click("Cut");
+    await play(0.3);
+    await click("The edit");
+    const missingFirst = await play(4.1);
+    await play(1.1);
+    const veraAgain = await play(3.2);
+    await play(0.4);
+    return { vera, missingFirst, veraAgain, missingThird: await play(4) };
+  });
+
+  console.log(heard);
+  assert(isVoiceOf(heard.vera, 208) && isVoiceOf(heard.veraAgain, 208), "a pickup is heard live and in the edit");
+  assert(isSilent(heard.missingFirst) && isSilent(heard.missingThird), "a missing passage is silent");
+}
+
 // The first to speak are Anton at 112 Hz, Mabel at 188 and Tomas at 100.
 async function eachSceneHasItsOwnVoices(openPage) {
   const heard = await record(openPage, async ({ click, play }) => {
@@ -218,6 +239,7 @@ async function withoutSoundThePageSaysSoAndPlaysOn(openPage) {
 
 await withChromium(async (openPage) => {
   await aTakeIsHeardLiveAndInPlayback(openPage);
+  await theEditIsHeardOnlyWhereItHasATake(openPage);
   await eachSceneHasItsOwnVoices(openPage);
   await theSoundStopsAndComesBack(openPage);
   await withoutSoundThePageSaysSoAndPlaysOn(openPage);
