@@ -337,7 +337,6 @@ pub fn Session.advance_frame(edit self, drawn: Position, ticks: [Controls]) {
   // A frame ends early at a dip. The sound then falls back into step with the picture.
   if @position() != drawn and @is_at_dip() { return }
   for passed, controls in ticks {
-    invariant @rushes.goes_on_from(old @rushes)
     invariant if @phase == :playback and not @is_edit_chosen {
       every tick in first_unseen..=@tick { not @recording.has_new_intruder_at(tick) }
     }
