@@ -7,6 +7,7 @@ is synthesized as you play, so wear headphones.
 1. **Rehearse** to see the actors' marks and the camera's moves, and to try the boom.
 2. **Roll** a take. Stay close to whoever is speaking, point at their mouth, and don't hurry.
 3. **Watch the playback** through the camera, with the sound that you caught and every dip.
+4. **Shoot a pickup** from any line that went wrong, and **watch the edit** of your best passages.
 
 | To | Mouse | Touch | Keys |
 |-|-|-|-|
@@ -14,6 +15,8 @@ is synthesized as you play, so wear headphones.
 | Flip the microphone to the other side | Click | A second finger | Space or F |
 | Twist it a notch | Scroll | Buttons | A and D |
 | Rehearse, roll, cut, mute | Buttons | Buttons | H, R, Esc, M |
+| Roll from a line | Its button in the script | The same | 1 to 9, and 0 for line 10 |
+| Rehearse from a line | Its button in the script | The same | Shift and its number |
 
 It's written in Stet, whose pages are experimental. It has only been tried in Chromium. The sound
 needs https or localhost, and without that the page says so and plays in silence.
@@ -56,13 +59,13 @@ counts as part of the pole.
 - Proved: a take is spoiled exactly when, at some tick, one of the two covers a point of the frame.
   Each piece of them is measured as a row of discs from end to end, in whole millimeters. Bad sound
   or an early cut can't spoil a take, and nothing from a rehearsal or the countdown gets into one.
-- Proved: the list of dips has every spoiled tick and no other, and an unbroken dip is listed once.
-  It's blamed on the pole if that's in the frame, and otherwise on the shadow.
+- Proved: the list of dips has every spoiled tick and no other, and an unbroken stay in the frame
+  is listed once. It's blamed on the pole if that was in at any moment, and otherwise on the shadow.
 - Only tested: the shape of the pole, where the frame, the lamp and the shadow are at each tick, and
   turning those into millimeters. The discs are 4 mm thinner all round, so a graze goes to the
   player. Page tests compare the alarm with the pole, the shadow and the frame as they're drawn,
   live and in playback, and under a lamp that moves. They also check, in several windows, that the
-  stage doesn't move under the pointer.
+  stage doesn't move under the pointer, and that it fits a sideways phone along with the meters.
 
 **What is heard depends on the microphone's real distance and direction from each speaker.** The
 actors and the boom share one upright plane, so the distance in the picture is the real one.
@@ -71,13 +74,14 @@ actors and the boom share one upright plane, so the distance in the picture is t
   right angle away. Coming closer, aiming better or rumbling less never makes it less clear.
 - Proved: the level and tone that are worked out for the synthesizer come from where the microphone
   is at that tick, and in playback from where it was. They're marked as audible in a rehearsal, the
-  countdown, a take and a playback that isn't paused, and at no other time.
+  countdown, a take and a playback that isn't paused, but not on a "Scene missing" card or at any
+  other time.
 - Only tested: measuring the distance and the angles, that hurrying makes a rumble, and the sound
   itself. The tests measure each actor's loudness and spectrum, near and far, and that every line
   sounds at the ticks that it's graded on. test/loudspeakers.mjs listens to the built page in
-  Chromium, on a stepped clock, for each scene's own voices, for playback and for muting.
-  slow/listen.mjs listens in real time, and the gate doesn't run it. Nobody has judged the sound by
-  ear yet. The rumble is 3 dB quieter for each doubling of the device's sample rate.
+  Chromium, on a stepped clock, for each scene's own voices, for playback, for the edit and for
+  muting. slow/listen.mjs listens in real time, and the gate doesn't run it. Nobody has judged the
+  sound by ear yet. The rumble is 3 dB quieter for each doubling of the device's sample rate.
 
 **Every scripted line gets exactly one grade.**
 - Proved: a take's report has one grade for each line, in order, even if the take was spoiled or cut
@@ -85,20 +89,35 @@ actors and the boom share one upright plane, so the distance in the picture is t
   counts as silence, and the grades change at the scores below. A grade that's stamped during a take
   is its own line's, and is the one that the report gives. Every line that isn't crisp is given a
   fault, which is the one that cost it the most.
-- Proved: a whole, clean take gets just the stars that its worst line earns. Only such a take is
-  kept as a best, with its own stars and score, and just when it beats the last. It changes no other
-  scene's best, so a later take never takes a star away.
-- Only tested: the grades of single words, and that the page saves a best under the right scene.
-  Two tabs keep each other's bests, and an open tab saves its own again if the other's save drops
-  them. A simple robot also plays each scene, to show that three stars can be had.
+- Proved: so has a pickup's, where a line that starts before the pickup does is Lost 0, "not in this
+  take". So has the edit's, where a line has the grade from its passage's take, or is Lost 0, "no
+  clean take".
+- Proved: a whole, clean take or a finished edit gets just the stars that its worst line earns, and
+  nothing else gets any. Only those are kept as a best, with their own stars and score, and just
+  when they beat the last. That changes no other scene's best, so no star is ever taken away.
+- Only tested: the grades of single words, that a pickup shows no score, and that the page saves a
+  best under the right scene and keeps edits apart from takes. Two tabs keep each other's bests, and
+  an open tab saves its own again if the other's save drops them. A simple robot also plays each
+  scene, to show that three stars can be had.
 
 **Playback presents what was caught, including every dip.**
-- Proved: what a take has recorded is never changed or lost until the next one's "Action!", and
-  cutting a rehearsal or a countdown leads back to it. Playback starts at the first tick, and steps
-  through each one just as it was recorded. A slow screen can't draw them all, but however slow it
-  is, playback stops for a frame at the start of each dip.
+- Proved: a take is kept as soon as it stops rolling, under the next number, and is never changed or
+  lost after that. Any can be chosen, except while shooting. Playback starts at the take's first
+  tick, and steps through each one just as it was recorded. A slow screen can't draw them all, but
+  however slow it is, playback stops for a frame at the start of each dip.
 - Only tested: that the page draws that frame, through the camera, and that it sounds as the take
-  did, even after a pause. So is keeping a scene's take while another scene is chosen.
+  did, even after a pause. So is keeping a scene's takes while another scene is chosen.
+
+**The edit never shows a dip, and shooting more never makes it worse.**
+- Proved: each passage comes from the covering take with the highest score for its line, the
+  earliest on a tie, and is missing only if no take covers it. The edit is finished just when none
+  is missing.
+- Proved: at each tick the edit has just what that take caught at that tick, with neither the pole
+  nor its shadow in the frame, or else nothing if the passage is missing.
+- Proved: more takes never lower a line's score in the edit, or cost it a passage.
+- Only tested: that the page draws that tick or the card, and shows each line's take, words and
+  waveform. The synthesizer takes a few hundredths of a second to glide from one take's level to the
+  next, or into the card's silence, and its echo rings on across a join.
 
 ## Choices where the brief is silent
 
@@ -113,6 +132,12 @@ actors and the boom share one upright plane, so the distance in the picture is t
 - A spoiled take runs on until it's cut. One that's cut short earns no stars, and one that's cut
   during the countdown isn't counted.
 - Lines are stamped during a take in the script's order, each once it and those before it are over.
+- The list has the edit and then the takes, latest first. Choosing one ends a rehearsal, and a
+  rehearsal or a canceled countdown leads back to the one that was chosen.
+- A rehearsal starts a second before its passage. The Rehearse and Roll buttons above the stage, and
+  H and R, always start from the first line.
+- An edit is saved as a best as soon as it's finished, even if it isn't watched. While a scene has no
+  takes, as after a reload, its best edit is shown in the list's place.
 - Takes last until a reload. Only the stars and score of each scene's best take and best edit are
   kept in the browser.
 - A take waits while its tab is hidden.
@@ -121,7 +146,7 @@ actors and the boom share one upright plane, so the distance in the picture is t
 
 | In site/src | |
 |-|-|
-| rules/ | The boom, the frame, the hearing, the grades and the session, with their claims |
+| rules/ | The boom, the frame, the hearing, the grades, the edit and the session, with their claims |
 | scenes/ | Each scene's script and moves |
 | sound/ | The voices and the mixer, which run on the audio thread |
 | picture/ | The SVG drawings of the studio, the sets and the people |
@@ -129,5 +154,7 @@ actors and the boom share one upright plane, so the distance in the picture is t
 | game, hands, headphones, commands, progress | The state, the input, the sound's output and the saving |
 
 The page uses Stet's look, icons, tabs, dialog and shortcuts. It leaves out extra/data_table, because
-the script is a list that's read in order, with nothing to sort or filter. It leaves out toasts,
-because a notice has to stay beside the stage and not cover it.
+the script is a list that's read in order and the takes are a row of buttons, with nothing to sort or
+filter. The takes aren't tabs or a menu, because none is chosen during a rehearsal, and their
+verdicts have to stay in view. It leaves out toasts, because a notice has to stay beside the stage
+and not cover it.
