@@ -230,7 +230,11 @@ pub fn Session.advance(edit self, controls: Controls) {
 
   // The kept takes never change, and one is added only when it has rolled to the scene's end.
   claim @rushes.goes_on_from(old @rushes)
-  claim if not (old @phase == :rolling and @phase == :wrap) { identical(@rushes, old @rushes) }
+  claim if old @phase == :rolling and @phase == :wrap {
+    @take_number == old @take_number == @rushes.takes.size
+  } else {
+    identical(@rushes, old @rushes)
+  }
 
   // "Action!" starts a new take of the scene, and after that it's only added to.
   claim if old @phase == :slate and @phase == :rolling {
