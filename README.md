@@ -17,6 +17,7 @@ is synthesized as you play, so wear headphones.
 | Rehearse, roll, cut, mute | Buttons | Buttons | H, R, Esc, M |
 | Roll from a line | Its button in the script | The same | 1 to 9, and 0 for line 10 |
 | Rehearse from a line | Its button in the script | The same | Shift and its number |
+| Skip the waits in playback | The switch by the tape | The same | S |
 
 It's written in Stet, whose pages are experimental. It has only been tried in Chromium. The sound
 needs https or localhost, and without that the page says so and plays in silence.
@@ -25,6 +26,12 @@ needs https or localhost, and without that the page says so and plays in silence
     stet prove && stet test --scripts   # the tests need Node 22.15 or later, and Chromium
     stet build && slow/listen.mjs       # listens to the built page in real time, for a minute or so
     stet release                        # writes the site to site/dist
+
+## A question for the owner
+
+**Should "Skip waits" skip a dip that falls in a wait?** By its ticket's ranges it would, but SPEC.md
+says that playback includes every accidental dip, so for now the dip is played. Just its own ticks
+are kept, with no lead-in, and the rest of that wait is skipped.
 
 ## Takes, pickups and the edit
 
@@ -38,6 +45,8 @@ needs https or localhost, and without that the page says so and plays in silence
   until it's cut or the scene ends, and plays back from where it began. Earlier lines are Lost 0,
   "not in this take". A dip spoils it, and otherwise it's headed "Pickup". It has no stars or overall
   score, and is never a best take.
+- **The countdown's guides.** All through a countdown, the ring, the meters, the script's highlight
+  and the microphone's cone are for the line that's rolled from.
 - **The edit.** Each scene that has a take has an edit. A take covers a passage if it recorded all of
   it, with no dip in it, even if it was spoiled elsewhere or cut short. Each passage has the picture
   and sound of the covering take with the highest score for its line, the earliest on a tie. One
@@ -48,6 +57,18 @@ needs https or localhost, and without that the page says so and plays in silence
 - **Dips.** Each unbroken stay in the frame is listed once, as Boom if the pole was in at any moment,
   and otherwise as Shadow.
 - **On a phone that's held sideways,** the whole stage and the meters fit the screen during a take.
+
+## Skipping the waits
+
+- **The switch** starts off, can be flipped at any time, and holds for all scenes until a reload. It
+  affects only playback, and never changes a take, a grade, a verdict, a best or the edit's takes.
+- **What's played.** With it on, a take, a pickup or the edit plays each line and 15 ticks on each
+  side, as far as it has them, and every dip. Only a line that the take has some of counts, and a
+  take with none plays whole. In the edit every line counts, even one that plays as the card.
+- **The jumps.** The sound jumps with the picture, and the tape and the clock show the scene's own
+  time. When only a wait is left, playback jumps to the end and stops, and Play starts it again.
+- **Seeking.** While it's paused, any moment can be seen. Playing from inside a wait skips the rest
+  of that wait.
 
 ## The rules that it keeps
 
@@ -136,6 +157,10 @@ actors and the boom share one upright plane, so the distance in the picture is t
   rehearsal or a canceled countdown leads back to the one that was chosen.
 - A rehearsal starts a second before its passage. The Rehearse and Roll buttons above the stage, and
   H and R, always start from the first line.
+- The ring appears a second and a half before its line, in a countdown as at any other time. So the
+  early part of a countdown, or all of it, has no ring.
+- With "Skip waits" on, seeking into a wait during playback skips the rest of it at once. So a dip's
+  button leaves out as much of its run-up as is a wait.
 - An edit is saved as a best as soon as it's finished, even if it isn't watched. While a scene has no
   takes, as after a reload, its best edit is shown in the list's place.
 - Takes last until a reload. Only the stars and score of each scene's best take and best edit are
