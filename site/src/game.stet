@@ -25,8 +25,8 @@ pub live edit_report = @session.rushes.edit_report()
 pub live is_showing_edit = @session.is_showing_edit()
 pub live sample = @session.sample()
 
-// The line that's being spoken, or else the next one.
-pub live cue_index = @scene.cue_at(@tick)
+// The line that the guides are for.
+pub live cue_index = @session.cue()
 pub live cue = @cue_index.map(index => @scene.lines[index])
 
 // The report on the take that's chosen, or on the edit.

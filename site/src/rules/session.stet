@@ -87,6 +87,12 @@ pub fn Session.end_tick(self) -> Size {
 
 pub fn Session.is_showing_edit(self) -> Bool { @phase == :playback and @is_edit_chosen }
 
+// The line that's being spoken, or else the next one. A countdown may show the end of earlier
+// lines, but the player has to get ready for the one that's rolled from.
+pub fn Session.cue(self) -> Size? {
+  @rushes.scene.cue_at(if @phase == :slate { @action_tick } else { @tick })
+}
+
 // What's to be seen and heard now. Until "Cut!" that comes from the boom as it is, and afterward
 // it's just what was recorded at this tick. It's none where the edit has a passage missing.
 pub fn Session.sample(self) -> Sample? {

@@ -1,3 +1,4 @@
+import ../scenes/program { Title }
 import ../scenes/terrace
 import ./geometry { point }
 import ./grading
@@ -135,6 +136,26 @@ test "a pickup records nothing of its countdown, and plays back from where it be
   session.run(500)
   session.play_or_pause()
   expect session.tick == 1673
+}
+
+test "all through a countdown, the cue is the line that's rolled from" (title: Title) {
+  scene = title.scene()
+  for line in 0..scene.lines.size {
+    var session = Session(scene, Controls())
+    session.roll(line: line)
+    while session.phase == :slate {
+      expect session.cue() == line
+      session.run(1)
+    }
+
+    expect session.cue() == line
+  }
+}
+
+test "a rehearsal's lead-in still cues the line that's being spoken" {
+  var session = Session(terrace.scene(), Controls())
+  session.rehearse(line: 3)
+  expect session.cue() == 2
 }
 
 test "a dip spoils a pickup, and is listed at the scene's own ticks" {

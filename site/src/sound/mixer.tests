@@ -323,6 +323,24 @@ test "a pickup's slate counts down to its own passage" {
   expect knocks(session) == [547, 607, 667, 718]
 }
 
+test "the line before a pickup is still heard in its countdown, with its own reach" {
+  // Rosa calls out line 8 up to tick 1632, and Tomas whispers line 9.
+  var session = Session(Title.ferry.scene(), Controls()), heard = List<F64>()
+  var mixer = Mixer(session.recording.scene, rate)
+  session.roll(line: 8)
+  while session.tick < 1560 {
+    mixer.follow(mix_of(session))
+    samples = mixer.play_tick()
+
+    // This lies between two of the slate's pips.
+    if session.tick > 1530 { heard.extend(samples) }
+    session.advance(Controls())
+  }
+
+  expect loudness(heard) > 0.01
+  expect mix_of(session).second.level == 8000 / (session.sample()?.second.distance else 1)
+}
+
 test "the sound stops when playback is paused, or when the frames stop coming" {
   var session = shoot(Controls(), Controls()), mixer = Mixer(terrace.scene(), rate)
   session.seek(100)
