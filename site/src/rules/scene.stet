@@ -86,6 +86,22 @@ pub proof fn passages_fill_the_scene(scene: Scene, index: Size) {
   claim if scene.lines.all(line => line.end < scene.ticks) { scene.has_passage(index) }
 }
 
+// This many ticks on each side of a line aren't part of a wait.
+const line_margin = 15
+
+// Whether a tick is in a wait, for a playback that runs from `first` up to `end`. Only the lines
+// that it has some of count, and one that has none has no waits.
+pub fn Scene.is_wait(self, tick: Int, first: Int, end: Int) -> Bool {
+  var has_line = false
+  for line in @lines {
+    if line.end <= first or end <= line.start { continue }
+    if line.start - line_margin <= tick < line.end + line_margin { return false }
+    has_line = true
+  }
+
+  has_line
+}
+
 pub fn Scene.syllable_at(self, role: Role, tick: Int) -> Syllable? {
   spoken = try @lines.first_where(line => line.role == role and line.is_spoken_at(tick))
   spoken.speech.syllable_at(seconds_at(tick))

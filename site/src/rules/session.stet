@@ -32,6 +32,9 @@ pub type Session {
   // The edit has been chosen in that take's place.
   pub readonly is_edit_chosen: Bool = false,
   pub readonly is_paused: Bool = false,
+
+  // The "Skip waits" switch.
+  pub readonly is_skipping: Bool = false,
   boom: Boom,
   wrap_left: Int = 0,
 }
@@ -204,6 +207,7 @@ pub fn Session.play_take(edit self, number: Int) {
   @phase = :playback
   @tick = @recording.start
   @is_paused = false
+  @skip_wait()
 }
 
 // A scene has an edit once it has a take, and it's chosen in the same way.
@@ -220,10 +224,36 @@ pub fn Session.play_edit(edit self) {
   @is_edit_chosen = true
   @tick = 0
   @is_paused = false
+  @skip_wait()
 }
 
-spec fn Session.is_playing_from(self, tick: Int) -> Bool {
-  @phase == :playback and @tick == tick and not @is_paused
+// Playback is at the first tick from `from` on that it doesn't skip. If there's none, it has
+// stopped at the end.
+spec fn Session.is_playing_from(self, from: Int) -> Bool {
+  @phase == :playback
+    and from <= @tick
+    and (every tick in from..@tick { @skips(tick) })
+    and @is_paused == @skips(@tick)
+    and (not @is_paused or @is_at_end())
+}
+
+// Whether playback jumps over a tick. It has to present every dip, so it plays one even in a wait.
+fn Session.skips(self, tick: Int) -> Bool {
+  @is_skipping
+    and @rushes.scene.is_wait(tick, @first_tick(), @end_tick())
+    and (@is_edit_chosen or @recording.sample_at(tick)?.intruder is none)
+}
+
+// If playback is running in a wait, it jumps over the rest of it.
+fn Session.skip_wait(edit self) {
+  if @phase != :playback or @is_paused or not @skips(@tick) { return }
+  while @skips(@tick) and not @is_at_end() { @tick += 1 }
+  @is_paused = @skips(@tick)
+}
+
+pub fn Session.set_skipping(edit self, is_on: Bool) {
+  @is_skipping = is_on
+  @skip_wait()
 }
 
 pub fn Session.advance(edit self, controls: Controls) {
@@ -262,11 +292,18 @@ pub fn Session.advance(edit self, controls: Controls) {
 
   claim if old @phase == :rolling and old @recording.is_complete() { @phase == :wrap }
 
-  // Playback starts at the take's first tick and skips none, so it passes through every dip.
-  claim if old @phase != :playback and @phase == :playback { @tick == @first_tick() }
-  claim if old @phase == :wrap and @phase == :playback { not @is_paused }
+  // Playback starts at the take's first tick and skips only waits, so it passes through every dip.
+  claim if old @phase == :rehearsal and @phase == :playback { @tick == @first_tick() }
+  claim if old @phase is not (:rehearsal | :playback) and @phase == :playback {
+    @is_playing_from(@first_tick()) and not @is_paused
+  }
+
   claim if old @phase == :playback and not old @is_paused {
-    @phase == :playback and @tick == min(old @tick + 1, @end_tick() - 1)
+    if old @is_at_end() {
+      @phase == :playback and @is_paused and @tick == old @tick
+    } else {
+      @is_playing_from(old @tick + 1)
+    }
   }
 
   claim if old @phase == :playback and old @is_paused {
@@ -304,6 +341,8 @@ pub fn Session.advance(edit self, controls: Controls) {
     :playback if @is_paused => {}
     :playback => if @is_at_end() { @is_paused = true } else { @tick += 1 }
   }
+
+  @skip_wait()
 }
 
 // Which picture a frame shows.
@@ -335,7 +374,7 @@ pub fn Session.advance_frame(edit self, drawn: Position, ticks: [Controls]) {
 
   // Nothing else holds it back.
   claim if old @phase == :playback and not old @is_paused {
-    @tick == min(old @tick + ticks.size, @end_tick() - 1)
+    @has_played(old @tick, ticks.size)
       or (not @is_edit_chosen and @tick >= first_unseen and @recording.has_new_intruder_at(@tick))
   }
 
@@ -352,9 +391,7 @@ pub fn Session.advance_frame(edit self, drawn: Position, ticks: [Controls]) {
     }
 
     invariant if old @phase == :playback and not old @is_paused {
-      @phase == :playback
-        and @tick == min(old @tick + passed, @end_tick() - 1)
-        and (not @is_paused or @is_at_end())
+      @phase == :playback and @has_played(old @tick, passed) and (not @is_paused or @is_at_end())
     }
 
     invariant if old @phase != :slate {
@@ -368,6 +405,14 @@ pub fn Session.advance_frame(edit self, drawn: Position, ticks: [Controls]) {
   }
 }
 
+// Since the tick `from`, playback has gone through this many ticks, not counting those that it
+// skips, or else through fewer to its end.
+spec fn Session.has_played(self, from: Int, count: Int) -> Bool {
+  if not @is_skipping { return @tick == min(from + count, @end_tick() - 1) }
+  played = range_list(from + 1, @tick + 1).count(tick => not @skips(tick))
+  from <= @tick and (played == count or (played < count and @is_at_end()))
+}
+
 fn Session.is_at_dip(self) -> Bool {
   @phase == :playback and not @is_edit_chosen and @recording.has_new_intruder_at(@tick)
 }
@@ -377,23 +422,30 @@ fn Session.is_at_end(self) -> Bool { @tick + 1 >= @end_tick() }
 // Playing from the end starts again.
 pub fn Session.play_or_pause(edit self) {
   claim identical(self, Session { ..old self, tick: @tick, is_paused: @is_paused })
-  claim if @phase == :playback { @is_paused != old @is_paused } else { identical(self, old self) }
-  claim @tick
-    == if @phase == :playback and old @is_paused and old @is_at_end() {
-      @first_tick()
-    } else {
-      old @tick
-    }
+  claim if @phase != :playback {
+    identical(self, old self)
+  } else if old @is_paused {
+    @is_playing_from(if old @is_at_end() { @first_tick() } else { old @tick })
+  } else {
+    @is_paused and @tick == old @tick
+  }
 
   if @phase != :playback { return }
   if @is_paused and @is_at_end() { @tick = @first_tick() }
   @is_paused = not @is_paused
+  @skip_wait()
 }
 
 pub fn Session.seek(edit self, tick: Int) {
-  claim identical(self, Session { ..old self, tick: @tick })
-  claim if @phase != :playback { @tick == old @tick }
-  claim if @phase == :playback and @first_tick() <= tick < @end_tick() { @tick == tick }
+  claim identical(self, Session { ..old self, tick: @tick, is_paused: @is_paused })
+  claim if @phase != :playback { identical(self, old self) }
+  claim if old @is_paused or not @is_skipping { @is_paused == old @is_paused }
+
+  // While it's paused, even a wait can be seen.
+  claim if @phase == :playback and @first_tick() <= tick < @end_tick() {
+    if old @is_paused { @tick == tick } else { @is_playing_from(tick) }
+  }
 
   if @phase == :playback { @tick = tick.clamp(@first_tick(), @end_tick() - 1) }
+  @skip_wait()
 }

@@ -209,6 +209,7 @@ type Step =
   | choose(u8)
   | choose_edit
   | seek(Int)
+  | skip(Bool)
   | wait(ticks: u8, dips: Bool)
 
 test "whatever the player does, there's something to show and a grade for each line" (
@@ -227,6 +228,7 @@ test "whatever the player does, there's something to show and a grade for each l
       :pause => session.play_or_pause()
       :choose(number) => session.play_take(number % 4)
       :seek(tick) => session.seek(tick)
+      :skip(is_on) => session.set_skipping(is_on)
       :wait(ticks, dips) =>
         session.run(ticks, controls: if dips { in_the_frame() } else { Controls() })
     }
