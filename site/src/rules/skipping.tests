@@ -3,6 +3,7 @@ import ../scenes/terrace
 import ./boom { Controls }
 import ./geometry { point }
 import ./grading
+import ./scene { Line, Scene }
 import ./session { Session }
 
 fn at(x: F64, y: F64) -> Controls {
@@ -131,4 +132,95 @@ test "a dip in a wait is played, but doesn't hold up the edit" {
   expect watch(edit session) == [dips[0], (81, 269), dips[1], (333, 525), dips[2]]
   session.play_edit()
   expect watch(edit session) == every_line
+}
+
+// Three short lines, with gaps on both sides of two margins' length.
+fn short_scene(gaps: [u8; 4]) -> Scene {
+  said = terrace.scene().lines[0]
+  var lines = List<Line>(), tick = 0
+  for gap in gaps[..3] {
+    tick += Int(gap % 50) + 5
+    lines.push(Line { ..said, start: tick - 5, end: tick })
+  }
+
+  Scene { ..terrace.scene(), lines, ticks: tick + Int(gaps[3] % 50) + 1 }
+}
+
+// The ticks that the ticket says are played, with those of the dips.
+fn modeled_ticks(session: Session) -> List<Int> {
+  (it, is_edit) = (session.recording, session.is_edit_chosen)
+  (first, size) = if is_edit { (0, it.scene.ticks) } else { (it.start, it.samples.size) }
+  had = List.filled_by(size, i => first + i)
+  lines = it.scene.lines.filter(line => had.any(tick => line.start <= tick < line.end))
+  if lines.is_empty() { return had }
+  var kept = Set<Int>()
+  for line in lines {
+    for tick in line.start - 15..line.end + 15 { kept.add(tick) }
+  }
+
+  for dip in it.dips() {
+    for tick in dip.start..dip.end {
+      if not is_edit { kept.add(tick) }
+    }
+  }
+
+  had.filter(tick => kept.has(tick))
+}
+
+test "playback matches a slow model, and draws every dip at any frame rate" (
+  gaps: [u8; 4],
+  line: u8,
+  length: u8,
+  dip: u8,
+  is_edit: Bool,
+  frame: u8,
+) {
+  var session = Session(short_scene(gaps), at(350.0, 105.0))
+  session.set_skipping(true)
+  session.roll(line: line % 3)
+  while session.phase != :playback {
+    is_low = 0 <= session.tick - Int(dip) + 30 < 15
+    session.advance(at(350.0, if is_low { 160.0 } else { 105.0 }))
+    if session.recording.samples.size > length { session.cut() }
+  }
+
+  if is_edit { session.play_edit() }
+  var slow = copy session, drawn = Set.of([session.tick])
+  played = watch(edit session).flat_map(((from, end)) => List.filled_by(end - from, i => from + i))
+  expect played == modeled_ticks(session) and session.tick == session.end_tick() - 1
+
+  while not slow.is_paused {
+    slow.advance_frame(slow.position(), List.filled(frame % 15 + 1, Controls()))
+    drawn.add(slow.tick)
+  }
+
+  expect drawn.all(tick => played.has(tick) or tick == session.tick)
+  expect is_edit or slow.recording.dips().all(it => drawn.has(it.start))
+}
+
+type Step = roll(u8) | rehearse(u8) | cut | choose_edit | wait(ticks: u8, dips: Bool)
+
+test "however the switch is flipped, the same is shot and rehearsed" (
+  gaps: [u8; 4],
+  steps: List<(Step, Bool)>,
+) {
+  var pair = List.filled(2, Session(short_scene(gaps), Controls()))
+  for (step, is_on) in steps {
+    pair[1].set_skipping(is_on)
+    for edit session in pair {
+      match step {
+        :roll(line) => session.roll(line: line % 3)
+        :rehearse(line) => session.rehearse(line: line % 3)
+        :cut => session.cut()
+        :choose_edit => session.play_edit()
+        :wait(ticks, dips) => for _ in 0..ticks {
+          session.advance(at(350.0, if dips { 160.0 } else { 105.0 }))
+        }
+      }
+    }
+
+    expect pair[0].rushes == pair[1].rushes and pair[0].recording == pair[1].recording
+    expect pair[0].phase == pair[1].phase
+    expect pair[0].phase == :playback or pair[0].tick == pair[1].tick
+  }
 }
