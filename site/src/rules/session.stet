@@ -35,6 +35,9 @@ pub type Session {
 
   // The "Skip waits" switch.
   pub readonly is_skipping: Bool = false,
+
+  // How many waits have been jumped over, by which the sound knows to jump too.
+  pub readonly jumps: Int = 0,
   boom: Boom,
   wrap_left: Int = 0,
 }
@@ -249,6 +252,7 @@ fn Session.skip_wait(edit self) {
   if @phase != :playback or @is_paused or not @skips(@tick) { return }
   while @skips(@tick) and not @is_at_end() { @tick += 1 }
   @is_paused = @skips(@tick)
+  @jumps += 1
 }
 
 pub fn Session.set_skipping(edit self, is_on: Bool) {
@@ -421,7 +425,7 @@ fn Session.is_at_end(self) -> Bool { @tick + 1 >= @end_tick() }
 
 // Playing from the end starts again.
 pub fn Session.play_or_pause(edit self) {
-  claim identical(self, Session { ..old self, tick: @tick, is_paused: @is_paused })
+  claim identical(self, Session { ..old self, tick: @tick, is_paused: @is_paused, jumps: @jumps })
   claim if @phase != :playback {
     identical(self, old self)
   } else if old @is_paused {
@@ -437,7 +441,7 @@ pub fn Session.play_or_pause(edit self) {
 }
 
 pub fn Session.seek(edit self, tick: Int) {
-  claim identical(self, Session { ..old self, tick: @tick, is_paused: @is_paused })
+  claim identical(self, Session { ..old self, tick: @tick, is_paused: @is_paused, jumps: @jumps })
   claim if @phase != :playback { identical(self, old self) }
   claim if old @is_paused or not @is_skipping { @is_paused == old @is_paused }
 

@@ -9,6 +9,7 @@ pub data Channel { level: Percent = 0, brightness: Percent = 0 }
 
 pub data Mix {
   tick: Int = 0,
+  jumps: Int = 0,
   first: Channel = Channel {},
   second: Channel = Channel {},
   rumble: Percent = 0,
@@ -19,7 +20,7 @@ pub data Mix {
 
 pub fn mix_of(session: Session) -> Mix {
   // The sound is that of the session's sample. In playback, that's the one that was recorded.
-  claim result.tick == session.tick
+  claim result.tick == session.tick and result.jumps == session.jumps
   claim if session.sample() is some(sample) { is_heard_in(result, session.recording.scene, sample) }
 
   // The player hears a rehearsal, a take and its playback, and silence at any other time, or
@@ -29,10 +30,11 @@ pub fn mix_of(session: Session) -> Mix {
       or (session.phase == :playback and not session.is_paused and session.sample() is not none))
   claim result.has_slate == (session.phase == :slate) and result.action_tick == session.action_tick
 
-  (scene, tick) = (session.recording.scene, session.tick)
-  sample = session.sample() else return Mix { tick, action_tick: session.action_tick }
+  (scene, tick, jumps) = (session.recording.scene, session.tick, session.jumps)
+  sample = session.sample() else return Mix { tick, jumps, action_tick: session.action_tick }
   Mix {
     tick,
+    jumps,
     first: channel(sample, :first, delivery_at(scene, :first, tick)),
     second: channel(sample, :second, delivery_at(scene, :second, tick)),
     rumble: sample.rumble,

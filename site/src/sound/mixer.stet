@@ -50,10 +50,18 @@ pub fn Mixer.new(scene: Scene, rate: F64) -> Mixer {
 }
 
 // The sound keeps its own time between frames. It drifts toward the picture's, or jumps after a
-// seek or a silence.
+// seek, a skipped wait or a silence.
 pub fn Mixer.follow(edit self, mix: Mix) {
   behind = seconds_at(mix.tick) - @time
-  @time += if behind.abs() > 0.15 or not @is_audible() { behind } else { behind * 0.05 }
+  has_skipped = mix.jumps != @mix.jumps
+  @time += if has_skipped or behind.abs() > 0.15 or not @is_audible() {
+    behind
+  } else {
+    behind * 0.05
+  }
+
+  // The last line's echo died away during the wait.
+  if has_skipped { @room = Room(@rate) }
   @mix = mix
   @unattended = 0.0
 }

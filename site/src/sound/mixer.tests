@@ -219,6 +219,56 @@ test "the edit has each passage's own sound, and is silent where one is missing"
   }
 }
 
+test "the sound jumps with the picture, however little of a wait is skipped" {
+  var session = shoot(Controls(), Controls()), mixer = Mixer(terrace.scene(), rate)
+  session.seek(each(0, 70, 75, 79))
+  mixer.follow(mix_of(session))
+  _ = mixer.play_tick()
+  session.set_skipping(true)
+  mixer.follow(mix_of(session))
+  expect session.tick == 81 and mixer.time.is_near(seconds_at(81), 0.001)
+}
+
+// The mix and the loudness at each tick that's played.
+fn hear_out(take session: Session) -> Map<Int, (Mix, F64)> {
+  var mixer = Mixer(session.recording.scene, rate), heard = Map<Int, (Mix, F64)>()
+  while not session.is_paused {
+    mixer.follow(mix_of(session))
+    heard[session.tick] = (mix_of(session), loudness(mixer.play_tick()))
+    session.advance(Controls())
+  }
+
+  heard
+}
+
+test "with the waits skipped, each moment sounds as it did" (title: Title) {
+  set_time_limit(120s)
+  var session = Session(title.scene(), Controls())
+  session.roll()
+  while session.phase != :playback {
+    session.advance(Controls())
+    if session.tick == 750 { session.cut() }
+  }
+
+  whole = hear_out(session)
+  session.set_skipping(true)
+  skipped = hear_out(session)
+  for tick, (mix, level) in skipped {
+    expect Mix { ..mix, jumps: 0 } == whole[tick].0
+
+    // Where there was only hiss, no echo is carried over a jump.
+    if whole[tick].1 < 0.0006 { expect level < 0.00065 }
+  }
+
+  for line in title.scene().lines[..3] {
+    ticks = List.filled_by(line.end - line.start, i => line.start + i)
+    expect (ticks.sum(tick => skipped[tick].1) / ticks.sum(tick => whole[tick].1)).is_near(
+      1.0,
+      0.02,
+    )
+  }
+}
+
 test "a hurried move adds a rumble" {
   steady = held(278.0, 100.0, 0)
   hurried = playback(shoot(held(560.0, 100.0, 0), steady))
