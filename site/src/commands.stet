@@ -5,7 +5,7 @@ import ./game
 import ./hands
 import ./headphones
 
-pub type Order = rehearse | roll | cut | flip | twist_left | twist_right | mute
+pub type Order = rehearse | roll | cut | flip | twist_left | twist_right | skip_waits | mute
 
 pub const all: List<Command<Order>> = [
   Command { id: :flip, label: "Flip the microphone", keys: "f" },
@@ -14,6 +14,7 @@ pub const all: List<Command<Order>> = [
   Command { id: :rehearse, label: "Rehearse", keys: "h" },
   Command { id: :roll, label: "Roll a take", keys: "r" },
   Command { id: :cut, label: "Cut", keys: "escape" },
+  Command { id: :skip_waits, label: "Skip waits on or off", keys: "s" },
   Command { id: :mute, label: "Sound on or off", keys: "m" },
 ]
 
@@ -37,6 +38,7 @@ pub fn press(event: KeyEvent) {
     :flip => hands.flip()
     :twist_left => hands.twist(-1)
     :twist_right => hands.twist(1)
+    :skip_waits => game.toggle_skipping()
     :mute => headphones.toggle_mute()
   }
 }

@@ -51,12 +51,18 @@ test "the keys do nothing behind the help, and Escape only closes it" {
   expect tab.count(role(:dialog)) == 0 and tab.has_text(css(".toolbar"), "Rehearsal.")
 }
 
-test "the help explains pickups and the edit, and opens at its top" {
+test "the help explains pickups, the edit and skipping, and opens at its top" {
   tab = open_game()
   tab.resize(844, 390)
   tab.click("How to play")
   expect helpers.is_on_screen(tab, css("dialog h2"), 844, 390)
-  for words in ["Shoot a pickup", "The edit uses each line's best take", "A line's number rolls"] {
+  for words in [
+    "Shoot a pickup",
+    "The edit uses each line's best take",
+    "A line's number rolls",
+    "Skip waits to compare",
+    "Skip waits on or off",
+  ] {
     expect tab.has_text(role(:dialog), words)
   }
 }

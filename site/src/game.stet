@@ -19,6 +19,7 @@ pub live phase = @session.phase
 pub live tick = @session.tick
 pub live is_shooting = @session.is_shooting()
 pub live is_playing_back = @phase == :playback and not @session.is_paused
+pub live is_skipping = @session.is_skipping
 pub live has_recording = @phase is :rolling | :wrap | :playback
 pub live takes = @session.rushes.takes
 pub live edit_report = @session.rushes.edit_report()
@@ -74,7 +75,11 @@ pub fn choose(next: Title) {
   @session.stand_by()
   @set_aside[@title] = @session
   @title = next
+
+  // The switch holds for all scenes.
+  was_skipping = @is_skipping
   @session = @set_aside.swap_remove(next) else Session(@scene, hands.controls)
+  @session.set_skipping(was_skipping)
 }
 
 pub fn rehearse(line: Size = 0) {
@@ -118,6 +123,8 @@ pub fn play_or_pause() {
 }
 
 pub fn seek(to: Int) { @session.seek(to) }
+
+pub fn toggle_skipping() { @session.set_skipping(not @is_skipping) }
 
 pub fn play_from(start: Int) {
   @session.seek(start)

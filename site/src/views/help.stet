@@ -50,6 +50,10 @@ pub view Help() {
           <b>"The edit joins your best work."</b>
           " Takes are kept until you reload. The edit uses each line's best take that has no dip from the end of the line before to the end of its own, even if it was spoiled elsewhere. Once it has every line it earns stars, but those on a scene's tab need one whole, clean take."
         </li>
+        <li>
+          <b>"Skip waits to compare takes sooner."</b>
+          " With that switch on, playback jumps over the silence around the lines, but still shows every dip. It's beside the tape, and changes no grade."
+        </li>
       </ul>
       <p>
         "On the stage, the arrow keys swing the boom, and Space flips the microphone or pauses playback. A line's number rolls from it, with 0 for line 10, and Shift with the number rehearses from it."

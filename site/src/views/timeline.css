@@ -1,7 +1,9 @@
-.timeline { display: flex; align-items: center; gap: 0.75rem; }
+.timeline { display: flex; flex-wrap: wrap; align-items: center; gap: 0.4rem 0.75rem; }
+label { margin-left: auto; white-space: nowrap; }
 .timecode { color: var(--muted-foreground); font-variant-numeric: tabular-nums; white-space: nowrap; }
 
-.tape { position: relative; flex: 1; min-width: 0; border-radius: 6px; background: var(--panel); }
+/* Where the tape would be too short to seek along, the switch goes below it. */
+.tape { position: relative; flex: 1 1 9rem; min-width: 0; border-radius: 6px; background: var(--panel); }
 .tape:has(:focus-visible) { outline: 2px solid var(--primary); }
 .tape svg { display: block; width: 100%; height: 3rem; }
 
