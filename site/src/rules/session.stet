@@ -96,6 +96,16 @@ pub fn Session.is_showing_edit(self) -> Bool { @phase == :playback and @is_edit_
 // The line that's being spoken, or else the next one. A countdown may show the end of earlier
 // lines, but the player has to get ready for the one that's rolled from.
 pub fn Session.cue(self) -> Size? {
+  spec lines = @rushes.scene.lines
+  claim every index, line in lines {
+    if @phase == :slate
+        and @action_tick == @rushes.scene.passage_start(index)
+        and @action_tick < line.end
+        and lines[..index].all(earlier => earlier.end <= @action_tick) {
+      result == index
+    }
+  }
+
   @rushes.scene.cue_at(if @phase == :slate { @action_tick } else { @tick })
 }
 
@@ -242,6 +252,26 @@ spec fn Session.is_playing_from(self, from: Int) -> Bool {
 
 // Whether playback jumps over a tick. It has to present every dip, so it plays one even in a wait.
 fn Session.skips(self, tick: Int) -> Bool {
+  // No part of a line is ever lost, and nor is any part of a take's dips.
+  claim if result and @first_tick() <= tick < @end_tick() {
+    every line in @rushes.scene.lines { not line.is_spoken_at(tick) }
+  }
+
+  claim if result and not @is_edit_chosen and @recording.sample_at(tick) is some(it) {
+    not recording.is_in_shot(@recording.scene, tick, it.pose)
+  }
+
+  // Any other tick of a wait is skipped, if the switch is on.
+  claim if result {
+    @is_skipping and @rushes.scene.is_wait(tick, @first_tick(), @end_tick())
+  }
+
+  claim if @is_skipping and @rushes.scene.is_wait(tick, @first_tick(), @end_tick()) and not result {
+    not @is_edit_chosen
+      and @recording.sample_at(tick) is some(it)
+      and recording.is_in_shot(@recording.scene, tick, it.pose)
+  }
+
   @is_skipping
     and @rushes.scene.is_wait(tick, @first_tick(), @end_tick())
     and (@is_edit_chosen or @recording.sample_at(tick)?.intruder is none)
@@ -249,13 +279,43 @@ fn Session.skips(self, tick: Int) -> Bool {
 
 // If playback is running in a wait, it jumps over the rest of it.
 fn Session.skip_wait(edit self) {
+  claim identical(self, Session { ..old self, tick: @tick, is_paused: @is_paused, jumps: @jumps })
+  claim if @phase == :playback and not old @is_paused and @skips(old @tick) {
+    @is_playing_from(old @tick) and @jumps == old @jumps + 1
+  } else {
+    identical(self, old self)
+  }
+
+  // There's always something to play.
+  claim if old @tick == @first_tick() { @is_paused == old @is_paused }
+
   if @phase != :playback or @is_paused or not @skips(@tick) { return }
+  prove any line in @rushes.scene.lines {
+    line.start < @end_tick()
+      and @first_tick() < line.end
+      and not @skips(max(line.start, @first_tick()))
+  }
+
   while @skips(@tick) and not @is_at_end() { @tick += 1 }
   @is_paused = @skips(@tick)
   @jumps += 1
 }
 
 pub fn Session.set_skipping(edit self, is_on: Bool) {
+  // The switch moves nothing but a playback that's running. The takes and the edit stay as they
+  // are.
+  claim if @phase == :playback and not old @is_paused {
+    @is_playing_from(old @tick) and identical(self, Session {
+      ..old self,
+      is_skipping: is_on,
+      tick: @tick,
+      is_paused: @is_paused,
+      jumps: @jumps,
+    })
+  } else {
+    identical(self, Session { ..old self, is_skipping: is_on })
+  }
+
   @is_skipping = is_on
   @skip_wait()
 }
@@ -287,6 +347,7 @@ pub fn Session.advance(edit self, controls: Controls) {
 
   // A new take is the one that's played back, and nothing else changes what's chosen.
   claim @is_edit_chosen == (old @is_edit_chosen and @phase != :rolling)
+  claim @is_skipping == old @is_skipping
   claim if old @phase == :slate { @tick == old @tick + 1 and @action_tick == old @action_tick }
 
   // A take runs a tick at a time to the end of its scene, even if it's spoiled, and then it's over.
@@ -378,7 +439,7 @@ pub fn Session.advance_frame(edit self, drawn: Position, ticks: [Controls]) {
 
   // Nothing else holds it back.
   claim if old @phase == :playback and not old @is_paused {
-    @has_played(old @tick, ticks.size)
+    @has_played(old self, ticks.size)
       or (not @is_edit_chosen and @tick >= first_unseen and @recording.has_new_intruder_at(@tick))
   }
 
@@ -395,7 +456,15 @@ pub fn Session.advance_frame(edit self, drawn: Position, ticks: [Controls]) {
     }
 
     invariant if old @phase == :playback and not old @is_paused {
-      @phase == :playback and @has_played(old @tick, passed) and (not @is_paused or @is_at_end())
+      identical(self, Session {
+        ..old self,
+        tick: @tick,
+        is_paused: @is_paused,
+        jumps: @jumps,
+        boom: @boom,
+      })
+        and @has_played(old self, passed)
+        and (not @is_paused or @is_at_end())
     }
 
     invariant if old @phase != :slate {
@@ -404,17 +473,36 @@ pub fn Session.advance_frame(edit self, drawn: Position, ticks: [Controls]) {
         and (@phase != :rolling or (old @phase == :rolling and @tick == old @tick + passed))
     }
 
+    spec before = @tick
     @advance(controls)
+    proof if old @phase == :playback and not old @is_paused {
+      a_wait_counts_for_nothing(old self, before, @tick)
+    }
+
     if @is_at_dip() { return }
   }
 }
 
-// Since the tick `from`, playback has gone through this many ticks, not counting those that it
-// skips, or else through fewer to its end.
-spec fn Session.has_played(self, from: Int, count: Int) -> Bool {
-  if not @is_skipping { return @tick == min(from + count, @end_tick() - 1) }
-  played = range_list(from + 1, @tick + 1).count(tick => not @skips(tick))
-  from <= @tick and (played == count or (played < count and @is_at_end()))
+// Playback has gone on from `start` by this many ticks, not counting those that it skips, or else
+// by fewer to its end.
+spec fn Session.has_played(self, start: Session, count: Int) -> Bool {
+  if not start.is_skipping { return @tick == min(start.tick + count, @end_tick() - 1) }
+  played = start.played_up_to(@tick)
+  start.tick <= @tick and (played == count or (played < count and @is_at_end()))
+}
+
+// How many of the ticks after this one, up to and with `last`, aren't skipped.
+spec fn Session.played_up_to(self, last: Int) -> Int {
+  range_list(@tick + 1, last + 1).count(tick => 0 <= tick < @end_tick() and not @skips(tick))
+}
+
+proof fn a_wait_counts_for_nothing(start: Session, from: Int, to: Int) {
+  require 0 <= start.tick <= from <= to < start.end_tick()
+  require every tick in from + 1..to { start.skips(tick) }
+  claim start.played_up_to(to)
+    == start.played_up_to(from) + if from == to or start.skips(to) { 0 } else { 1 }
+
+  if from < to { a_wait_counts_for_nothing(start, from, to - 1) }
 }
 
 fn Session.is_at_dip(self) -> Bool {
@@ -452,4 +540,19 @@ pub fn Session.seek(edit self, tick: Int) {
 
   if @phase == :playback { @tick = tick.clamp(@first_tick(), @end_tick() - 1) }
   @skip_wait()
+}
+
+// Whichever way the switch is set, a tick records and keeps the same. The grades, the verdicts, the
+// bests and the edit are all worked out from that.
+pub proof fn skipping_changes_no_take(session: Session, is_on: Bool, controls: Controls) {
+  spec (plain, flipped) = (advanced(session, none, controls), advanced(session, is_on, controls))
+  claim identical(plain.recording, flipped.recording) and identical(plain.rushes, flipped.rushes)
+  claim plain.phase == flipped.phase and (plain.phase == :playback or plain.tick == flipped.tick)
+}
+
+fn advanced(session: Session, switch: Bool?, controls: Controls) -> Session {
+  var next = session
+  if switch is some(is_on) { next.set_skipping(is_on) }
+  next.advance(controls)
+  next
 }

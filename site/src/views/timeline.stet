@@ -48,7 +48,12 @@ pub view Timeline() {
     </div>
     <span class="timecode">"{@elapsed} / {timecode(game.scene.ticks)}"</span>
     <label>
-      <input type="checkbox" role="switch" checked={game.is_skipping} on.change={game.toggle_skipping()}/>
+      <input
+        type="checkbox"
+        role="switch"
+        checked={game.is_skipping}
+        on.change={game.toggle_skipping()}
+      />
       "Skip waits"
     </label>
   </div>
