@@ -179,6 +179,33 @@ async function theEditIsHeardOnlyWhereItHasATake(openPage) {
   assert(isSilent(heard.missingFirst) && isSilent(heard.missingThird), "a missing passage is silent");
 }
 
+// Without its waits, playback has 1.35 to 4.5 seconds of the scene, and then 5.55 to 8.75.
+async function theSoundSkipsTheWaits(openPage) {
+  const heard = await record(openPage, async ({ inPage, click, play }) => {
+    await inPage(`document.querySelector("[role=switch]").click()`);
+    await click("Roll take");
+    await play(4.4);
+    const anton = await play(3.1);
+    await play(1.1);
+    const vera = await play(3.2);
+    await play(1);
+    await click("Cut");
+    await play(0.3);
+    await click("Take 1");
+    const [antonAgain, veraAgain] = [await play(3.1), await play(3.2)];
+    await play(0.4);
+    return { anton, vera, antonAgain, veraAgain, stopped: await play(0.5) };
+  });
+
+  console.log(heard);
+  assert(isVoiceOf(heard.antonAgain, 112) && isVoiceOf(heard.veraAgain, 208), "one line follows the other");
+  for (const [live, played] of [[heard.anton, heard.antonAgain], [heard.vera, heard.veraAgain]]) {
+    assert(Math.abs(played.loudness / live.loudness - 1) < 0.02, "each line is as it was caught");
+  }
+
+  assert(isSilent(heard.stopped), "playback stops after the last line");
+}
+
 // The first to speak are Anton at 112 Hz, Mabel at 188 and Tomas at 100.
 async function eachSceneHasItsOwnVoices(openPage) {
   const heard = await record(openPage, async ({ click, play }) => {
@@ -240,6 +267,7 @@ async function withoutSoundThePageSaysSoAndPlaysOn(openPage) {
 await withChromium(async (openPage) => {
   await aTakeIsHeardLiveAndInPlayback(openPage);
   await theEditIsHeardOnlyWhereItHasATake(openPage);
+  await theSoundSkipsTheWaits(openPage);
   await eachSceneHasItsOwnVoices(openPage);
   await theSoundStopsAndComesBack(openPage);
   await withoutSoundThePageSaysSoAndPlaysOn(openPage);
