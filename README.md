@@ -100,9 +100,10 @@ actors and the boom share one upright plane, so the distance in the picture is t
 - Only tested: measuring the distance and the angles, that hurrying makes a rumble, and the sound
   itself. The tests measure each actor's loudness and spectrum, near and far, and that every line
   sounds at the ticks that it's graded on. test/loudspeakers.mjs listens to the built page in
-  Chromium, on a stepped clock, for each scene's own voices, for playback, for the edit and for
-  muting. slow/listen.mjs listens in real time, and the gate doesn't run it. Nobody has judged the
-  sound by ear yet. The rumble is 3 dB quieter for each doubling of the device's sample rate.
+  Chromium, on a stepped clock, for each scene's own voices, for playback, for the edit, for skipped
+  waits and for muting. slow/listen.mjs listens in real time, and the gate doesn't run it. Nobody
+  has judged the sound by ear yet. The rumble is 3 dB quieter for each doubling of the device's
+  sample rate.
 
 **Every scripted line gets exactly one grade.**
 - Proved: a take's report has one grade for each line, in order, even if the take was spoiled or cut
@@ -124,10 +125,21 @@ actors and the boom share one upright plane, so the distance in the picture is t
 **Playback presents what was caught, including every dip.**
 - Proved: a take is kept as soon as it stops rolling, under the next number, and is never changed or
   lost after that. Any can be chosen, except while shooting. Playback starts at the take's first
-  tick, and steps through each one just as it was recorded. A slow screen can't draw them all, but
-  however slow it is, playback stops for a frame at the start of each dip.
+  tick, and steps through each one just as it was recorded, apart from the waits if they're being
+  skipped. A slow screen can't draw them all, but however slow it is, and however the switch is set,
+  playback stops for a frame at the start of each dip.
 - Only tested: that the page draws that frame, through the camera, and that it sounds as the take
   did, even after a pause. So is keeping a scene's takes while another scene is chosen.
+
+**Skipping the waits loses no part of a line or a dip, and changes no take.**
+- Proved: playback skips just the ticks that "What's played" leaves out, and none with the switch
+  off. No line is spoken at a skipped tick, and a take has neither the pole nor its shadow in the
+  frame there. The rest play in order, at their own speed, each with what was caught at that tick.
+- Proved: flipping the switch moves nothing but a playback that's running. A tick records and keeps
+  the same whichever way it's set, and the grades, verdicts and edit are worked out from that alone.
+- Only tested: that the synthesizer jumps with the picture, that the bests stay as they are, and
+  that the switch holds across scenes. At a jump the last line's echo is dropped, and the levels and
+  the rumble take a few hundredths of a second to glide to those that were caught.
 
 **The edit never shows a dip, and shooting more never makes it worse.**
 - Proved: each passage comes from the covering take with the highest score for its line, the
