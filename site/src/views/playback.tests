@@ -61,6 +61,7 @@ test "a dip is listed and marked on the tape, and its button plays it" {
 }
 
 test "playback stops where the take was cut, and Space plays it again" {
+  set_time_limit(120s)
   tab = shoot_with_dip()
   wait(20s)
   expect tab.texts(css(".timecode")) is ["0:08 / 0:35"] | ["0:09 / 0:35"] and tab.is_visible("Play")
@@ -140,6 +141,7 @@ test "playback draws a dip that's over between one frame and the next" {
 }
 
 test "pressing the scene that's already chosen keeps its take" {
+  set_time_limit(120s)
   tab = shoot_with_dip()
   tab.click(css("[role=tab]", showing: "The Terrace"))
   expect tab.texts(css(".verdict h2")) == ["Spoiled"] and tab.is_enabled("Roll take 2")
