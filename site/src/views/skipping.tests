@@ -93,6 +93,7 @@ test "cases 3 and 4: a pickup plays its own lines, and the edit plays the cards 
 
 test "a dip in a wait is still drawn, and its button plays it" {
   set_time_limit(120s)
+
   // The microphone bounces into the frame between the first two lines.
   tab = open_game(frames_a_second: 4)
   tab.press("s")
