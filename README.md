@@ -72,31 +72,34 @@ are kept, with no lead-in, and the rest of that wait is skipped.
 
 ## The rules that it keeps
 
-The proofs cover the rules and what's worked out for the synthesizer. They stop at the page: what it
-passes to the rules, draws, plays and saves is only tested. No rule rests on a check at run time.
+A tick is a sixtieth of a second, and a dip is a stay of the pole or its shadow in the frame.
+
+The proofs cover the rules, given where the boom is at each tick. How the boom swings is only tested.
+So is the page: what it passes to the rules, and what it draws, plays and saves. No rule rests on a
+check at run time.
 
 **A take is spoiled only if the pole or its shadow enters the camera's frame.** The microphone
 counts as part of the pole.
-- Proved: a take is spoiled exactly when, at some tick, one of the two covers a point of the frame.
-  Each piece of them is measured as a row of discs from end to end, in whole millimeters. Bad sound
-  or an early cut can't spoil a take, and nothing from a rehearsal or the countdown gets into one.
+- Proved: a take is spoiled exactly when, at some tick, one of the two is measured as in the frame.
+  They're measured a little thinner than they're drawn, so a graze of up to 8 mm may not count, in a
+  take or in the edit. Bad sound or an early cut can't spoil a take, and nothing from a rehearsal or
+  the countdown gets into one.
 - Proved: the list of dips has every spoiled tick and no other, and an unbroken stay in the frame
   is listed once. It's blamed on the pole if that was in at any moment, and otherwise on the shadow.
 - Only tested: the shape of the pole, where the frame, the lamp and the shadow are at each tick, and
-  turning those into millimeters. The discs are 4 mm thinner all round, so a graze goes to the
-  player. Page tests compare the alarm with the pole, the shadow and the frame as they're drawn,
-  live and in playback, and under a lamp that moves. They also check, in several windows, that the
-  stage doesn't move under the pointer, and that it fits a sideways phone along with the meters.
+  the size of a graze. Page tests compare the alarm with the pole, the shadow and the frame as
+  they're drawn, live and in playback, and under a lamp that moves. They also check, in several
+  windows, that the stage doesn't move under the pointer, and that it fits a sideways phone along
+  with the meters.
 
 **What is heard depends on the microphone's real distance and direction from each speaker.** The
 actors and the boom share one upright plane, so the distance in the picture is the real one.
 - Proved: a voice is at full level just when it's within reach, and beyond that it halves as the
   distance doubles. It's bright when the microphone points at the face, and dull when it points a
   right angle away. Coming closer, aiming better or rumbling less never makes it less clear.
-- Proved: the level and tone that are worked out for the synthesizer come from where the microphone
-  is at that tick, and in playback from where it was. They're marked as audible in a rehearsal, the
-  countdown, a take and a playback that isn't paused, but not on a "Scene missing" card or at any
-  other time.
+- Proved: the synthesizer's level and tone are worked out from where the microphone is at that tick,
+  and in playback from where it was. The rules ask for sound in a rehearsal, a countdown, a take and
+  a playback that isn't paused. They ask for silence on a "Scene missing" card and at any other time.
 - Only tested: measuring the distance and the angles, that hurrying makes a rumble, and the sound
   itself. The tests measure each actor's loudness and spectrum, near and far, and that every line
   sounds at the ticks that it's graded on. test/loudspeakers.mjs listens to the built page in
@@ -108,38 +111,41 @@ actors and the boom share one upright plane, so the distance in the picture is t
 **Every scripted line gets exactly one grade.**
 - Proved: a take's report has one grade for each line, in order, even if the take was spoiled or cut
   short. A line's score is its own speaker's average clarity, where a tick that wasn't recorded
-  counts as silence, and the grades change at the scores below. A grade that's stamped during a take
-  is its own line's, and is the one that the report gives. Every line that isn't crisp is given a
-  fault, which is the one that cost it the most.
-- Proved: so has a pickup's, where a line that starts before the pickup does is Lost 0, "not in this
-  take". So has the edit's, where a line has the grade from its passage's take, or is Lost 0, "no
-  clean take".
+  counts as silence. The score sets the grade, as under "Choices where the brief is silent". A grade
+  that's stamped during a take is the one that the report gives that line. A recorded line that isn't
+  crisp is given the fault that cost it the most.
+- Proved: a pickup and the edit also have one grade for each line. A line from before a pickup began
+  is Lost 0, "not in this take". In the edit, a line has its grade from the take that's used for it,
+  or else is Lost 0, "no clean take".
 - Proved: a whole, clean take or a finished edit gets just the stars that its worst line earns, and
-  nothing else gets any. Only those are kept as a best, with their own stars and score, and just
-  when they beat the last. That changes no other scene's best, so no star is ever taken away.
+  nothing else gets any. Only such a take or edit becomes a scene's best, and just when it has more
+  stars than the best so far, or as many and a higher score. No other scene's best changes, and
+  shooting never takes a star away.
 - Only tested: the grades of single words, that a pickup shows no score, and that the page saves a
   best under the right scene and keeps edits apart from takes. Two tabs keep each other's bests, and
   an open tab saves its own again if the other's save drops them. A simple robot also plays each
   scene, to show that three stars can be had.
 
 **Playback presents what was caught, including every dip.**
-- Proved: a take is kept as soon as it stops rolling, under the next number, and is never changed or
-  lost after that. Any can be chosen, except while shooting. Playback starts at the take's first
-  tick, and steps through each one just as it was recorded, apart from the waits if they're being
-  skipped. A slow screen can't draw them all, but however slow it is, and however the switch is set,
-  playback stops for a frame at the start of each dip.
-- Only tested: that the page draws that frame, through the camera, and that it sounds as the take
-  did, even after a pause. So is keeping a scene's takes while another scene is chosen.
+- Proved: a take is kept as soon as it stops rolling, under the next number, and stays unchanged
+  until a reload. Any take can be chosen, except while shooting.
+- Proved: playback goes through a take from its start, tick by tick, just as it was recorded, apart
+  from any waits that are being skipped. A slow screen can't draw every tick, but playback always
+  stops for a frame at the start of each dip, with "Skip waits" on or off.
+- Only tested: that the page draws that frame, through the camera, that playback sounds as the take
+  did, even after a pause, and that a scene keeps its takes while another scene is chosen.
 
 **Skipping the waits loses no part of a line or a dip, and changes no take.**
 - Proved: playback skips just the ticks that "What's played" leaves out, and none with the switch
   off. No line is spoken at a skipped tick, and a take has neither the pole nor its shadow in the
   frame there. The rest play in order, at their own speed, each with what was caught at that tick.
-- Proved: flipping the switch moves nothing but a playback that's running. A tick records and keeps
-  the same whichever way it's set, and the grades, verdicts and edit are worked out from that alone.
-- Only tested: that the synthesizer jumps with the picture, that the bests stay as they are, and
-  that the switch holds across scenes. At a jump the last line's echo is dropped, and the levels and
-  the rumble take a few hundredths of a second to glide to those that were caught.
+- Proved: flipping the switch moves nothing but a playback that's running. It changes no take that's
+  been shot, and so no grade, verdict or edit. While shooting, it doesn't change what the next tick
+  records.
+- Only tested: that a whole take comes out the same with the switch on or off, that the bests stay as
+  they are, that the switch holds across scenes, and that the sound jumps with the picture. At a jump
+  the last line's echo is dropped, and the levels and the rumble take a few hundredths of a second to
+  glide to those that were caught.
 
 **The edit never shows a dip, and shooting more never makes it worse.**
 - Proved: each passage comes from the covering take with the highest score for its line, the
