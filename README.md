@@ -70,6 +70,13 @@ are kept, with no lead-in, and the rest of that wait is skipped.
 - **Seeking.** While it's paused, any moment can be seen. Playing from inside a wait skips the rest
   of that wait.
 
+## The controls, and what stays in view
+
+- **Taps.** A tap on a button, a tab or the switch acts once, whether or not another finger is on the
+  screen, and a finger that holds the boom keeps it. A swipe that starts on one presses nothing.
+
+All of this is only tested, in Chromium, with phones and touches emulated.
+
 ## The rules that it keeps
 
 A tick is a sixtieth of a second, and a dip is a stay of the pole or its shadow in the frame.
@@ -194,7 +201,7 @@ actors and the boom share one upright plane, so the distance in the picture is t
 | sound/ | The voices and the mixer, which run on the audio thread |
 | picture/ | The SVG drawings of the studio, the sets and the people |
 | views/ | The rest of the page |
-| game, hands, headphones, commands, progress | The state, the input, the sound's output and the saving |
+| game, hands, taps, commands, headphones, progress | The state, the input, the sound's output and the saving |
 
 The page uses Stet's look, icons, tabs, dialog and shortcuts. It leaves out extra/data_table, because
 the script is a list that's read in order and the takes are a row of buttons, with nothing to sort or

@@ -5,6 +5,7 @@ import widgets/tabs
 import ./commands
 import ./game
 import ./headphones
+import ./taps
 import ./views/call_sheet { CallSheet }
 import ./views/grip { Grip }
 import ./views/help { Help }
@@ -17,7 +18,7 @@ import ./views/toolbar { Toolbar }
 import ./views/verdict { VerdictCard }
 
 view Page() {
-  <div class="page dark" on.keydown={commands.press(event)}>
+  <div class="page dark" on.keydown={commands.press(event)} on.mount={taps.listen()}>
     <header>
       <h1>"Just Out of Shot"</h1>
       <CallSheet/>

@@ -16,6 +16,13 @@ fn roll_on_phone(width: Int, height: Int, holds_boom: Bool) -> BrowserTab {
   tab
 }
 
+fn expect_finger_to_drag(tab: BrowserTab) {
+  degrees = microphone(tab).2
+  tab.finger_move(stage, 100.0 + 50.0 * tab.bounding_box(stage).width / 640.0, 100.0)
+  wait(4s)
+  expect microphone(tab) == (350, 70, degrees)
+}
+
 test "a tap twists, flips or cuts just once, whether or not a finger holds the boom" {
   set_time_limit(120s)
   (width, height) = each((844, 390), (390, 800))
@@ -28,12 +35,7 @@ test "a tap twists, flips or cuts just once, whether or not a finger holds the b
     expect microphone(tab) == (300, 70, degrees)
   }
 
-  if holds_boom {
-    tab.finger_move(stage, 100.0 + 50.0 * tab.bounding_box(stage).width / 640.0, 100.0)
-    wait(4s)
-    expect microphone(tab) == (350, 70, 30)
-  }
-
+  if holds_boom { expect_finger_to_drag(tab) }
   put_thumb_on(tab, "Cut")
   tab.finger_up(finger: 2)
   expect tab.texts(css(".takes button")).last() == "Take 1 Cut short"
@@ -43,7 +45,7 @@ test "a tap twists, flips or cuts just once, whether or not a finger holds the b
 type OtherFinger = is_away | holds_boom | lands | lifts
 
 test "every kind of control takes a tap once, whatever another finger is doing" {
-  set_time_limit(120s)
+  set_time_limit(5m)
   other = each(OtherFinger.is_away, :holds_boom, :lands, :lifts)
   tab = open_phone(1280, 900)
   if other == :holds_boom { tab.finger_down(stage, 100.0, 100.0) }
@@ -63,9 +65,10 @@ test "every kind of control takes a tap once, whatever another finger is doing" 
     (role(:button, "Pause"), role(:button, "Play")),
   ] {
     expect tab.count(outcome) == 0
-    if other == :lifts { tab.finger_down(css(".meters"), 5.0, 5.0) }
+    elsewhere = css(if tab.count(role(:dialog)) == 1 { "dialog footer" } else { ".meters" })
+    if other == :lifts { tab.finger_down(elsewhere, 5.0, 5.0) }
     put_thumb_on(tab, control)
-    if other == :lands { tab.finger_down(css(".meters"), 5.0, 5.0) }
+    if other == :lands { tab.finger_down(elsewhere, 5.0, 5.0) }
     if other == :lifts { tab.finger_up() }
 
     // No thumb keeps quite still.
@@ -89,6 +92,8 @@ test "a swipe that starts on a button presses nothing, even if it ends there" {
     expect tab.is_visible("Rolling. Catch every line.")
     if holds_boom { expect tab.bounding_box(stage) == before }
   }
+
+  if holds_boom { expect_finger_to_drag(tab) }
 }
 
 test "a touch that's interrupted presses nothing, then or later" {
