@@ -10,7 +10,15 @@ import { setTimeout as sleep } from "node:timers/promises";
 
 const site = process.env.SITE ?? "site/tmp/site";
 
+// While it's down, it answers 503, and counts those answers.
+export const host = { isDown: false, refusals: 0 };
+
 function serve(request, response) {
+  if (host.isDown) {
+    host.refusals++;
+    return response.writeHead(503).end();
+  }
+
   const path = request.url === "/" ? "/index.html" : normalize(request.url);
   response.setHeader("content-type", path.endsWith(".html") ? "text/html" : "text/javascript");
   try {

@@ -4,7 +4,7 @@
 // context, so the sound doesn't depend on the machine keeping up.
 import assert from "node:assert/strict";
 
-import { withChromium } from "./chromium.mjs";
+import { host, withChromium } from "./chromium.mjs";
 
 // This runs in the page. It takes over its frames and its audio clock.
 function takeOverTime() {
@@ -13,20 +13,26 @@ function takeOverTime() {
   const [rate, frameLength, tapeLength] = [25_600, 2560, 25_600 * 60];
   const wanted = [];
   let [frames, rendered, loading] = [0, 0, 0];
-  let audio, node, tape;
+  const contexts = [];
+  let audio, node;
   let isRunning = true;
 
   window.requestAnimationFrame = (callback) => wanted.push(callback);
   window.AudioContext = class extends OfflineAudioContext {
+    recorded = 0;
+    isClosed = false;
+
     constructor() {
       super(1, tapeLength, rate);
-      audio = this;
+      contexts.push((audio = this));
       const addModule = this.audioWorklet.addModule.bind(this.audioWorklet);
       this.audioWorklet.addModule = (url) => (loading++, addModule(url).finally(() => loading--));
     }
 
     get state() { return isRunning ? "running" : "suspended"; }
     async resume() { isRunning = true; }
+    async close() { this.isClosed = true; }
+    render() { this.tape ? super.resume() : (this.tape = this.startRendering()); }
   };
 
   // The audio thread answers each message, which shows when it has caught up with a frame.
@@ -47,8 +53,6 @@ function takeOverTime() {
     while (loading > 0 || node?.unanswered > 0);
   }
 
-  const render = () => tape ? OfflineAudioContext.prototype.resume.call(audio) : (tape = audio.startRendering());
-
   window.studio = {
     // Lets time pass, and gives the stretch of the tape that was recorded meanwhile.
     async play(seconds) {
@@ -60,8 +64,9 @@ function takeOverTime() {
         await settle();
         if (!audio || !isRunning) continue;
         rendered += frameLength;
-        const stopped = audio.suspend(rendered / rate);
-        render();
+        audio.recorded += frameLength;
+        const stopped = audio.suspend(audio.recorded / rate);
+        audio.render();
         await stopped;
       }
 
@@ -71,10 +76,11 @@ function takeOverTime() {
     // A phone does this for a call.
     interrupt() { isRunning = false; },
 
-    // The tape can only be read once it has run to its end.
+    // Each context's tape can only be read once it has run to its end.
     async finish() {
-      render();
-      return { rate, samples: [...(await tape).getChannelData(0).subarray(0, rendered)] };
+      for (const it of contexts) it.render();
+      const tapes = contexts.map(async (it) => [...(await it.tape).getChannelData(0).subarray(0, it.recorded)]);
+      return { rate, samples: (await Promise.all(tapes)).flat(), open: contexts.filter((it) => !it.isClosed).length };
     },
   };
 }
@@ -86,7 +92,8 @@ async function record(openPage, steps) {
   const play = (seconds) => inPage(`studio.play(${seconds})`);
   await play(0.2);
   const stretches = await steps({ inPage, click, play });
-  const { rate, samples } = await inPage("studio.finish()");
+  const { rate, samples, open } = await inPage("studio.finish()");
+  assert.equal(open, 1, "no audio context is left behind");
   return Object.fromEntries(
     Object.entries(stretches).map(([name, stretch]) => [name, measure(samples.slice(...stretch), rate)]),
   );
@@ -253,6 +260,37 @@ async function theSoundStopsAndComesBack(openPage) {
   assert(isVoiceOf(heard.resumed, 112), "the next press resumes sound that was interrupted");
 }
 
+const didNotLoad = "The sound didn't load. Rehearse, roll or play to try again.";
+const notice = `document.querySelector(".switches [role=status]")?.textContent`;
+
+async function theSoundComesOnceTheServerIsBack(openPage) {
+  const heard = await record(openPage, async ({ inPage, click, play }) => {
+    host.isDown = true;
+    await click("Rehearse");
+    await play(0.5);
+    assert.equal(await inPage(notice), didNotLoad);
+    await click("Roll take");
+    const take = await play(8);
+    assert.equal(await inPage(notice), didNotLoad);
+    await click("Cut");
+    await play(2);
+
+    host.isDown = false;
+    await click("Take 1");
+    const [before, anton] = [await play(1.3), await play(3)];
+    assert.equal(await inPage(notice), undefined);
+    await click("The Last Train");
+    await click("Rehearse");
+    await play(2.5);
+    return { take, before, anton, mabel: await play(1.5) };
+  });
+
+  console.log(heard);
+  assert(isSilent(heard.take), "there's no sound while the server is down");
+  assert(heard.before.loudness < 0.002 && isVoiceOf(heard.anton, 112), "that take's first line is heard");
+  assert(isVoiceOf(heard.mabel, 188), "another scene is heard too");
+}
+
 // The second is what a browser does on a page with no https.
 async function withoutSoundThePageSaysSoAndPlaysOn(openPage) {
   for (const takeAway of [() => delete window.AudioContext, () => delete BaseAudioContext.prototype.audioWorklet]) {
@@ -270,6 +308,7 @@ await withChromium(async (openPage) => {
   await theSoundSkipsTheWaits(openPage);
   await eachSceneHasItsOwnVoices(openPage);
   await theSoundStopsAndComesBack(openPage);
+  await theSoundComesOnceTheServerIsBack(openPage);
   await withoutSoundThePageSaysSoAndPlaysOn(openPage);
   console.log("The loudspeakers play what they should.");
 });
