@@ -1,4 +1,4 @@
-// Opens the built page in Chromium, for the scripts that listen to it.
+// Opens the built page in Chromium, for the scripts that need its real sound.
 import assert from "node:assert/strict";
 import { spawn } from "node:child_process";
 import { once } from "node:events";
@@ -69,8 +69,11 @@ async function openPage(send, url, prepare) {
     while (!(await inPage(`document.querySelector("${selector}") !== null`))) await sleep(20);
   }
 
+  const resize = (width, height) =>
+    send("Emulation.setDeviceMetricsOverride", { width, height, deviceScaleFactor: 1, mobile: false }, sessionId);
+
   await until("#stage");
-  return { inPage, click, until };
+  return { inPage, click, until, resize };
 }
 
 // Calls `steps` with a function that opens the page. It fails if they take over three minutes.

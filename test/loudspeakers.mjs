@@ -291,6 +291,68 @@ async function theSoundComesOnceTheServerIsBack(openPage) {
   assert(isVoiceOf(heard.mabel, 188), "another scene is heard too");
 }
 
+const aimAt = (x, y) => `(({ left, top, width }) => stage.dispatchEvent(new PointerEvent("pointermove", {
+  bubbles: true, clientX: left + ${x} * width / 640, clientY: top + ${y} * width / 640,
+})))(stage.getBoundingClientRect())`;
+
+const playhead = `parseInt(document.querySelector(".playhead").getAttribute("d").slice(1))`;
+
+// The take has a dip in its first passage. Vera's line, from tick 348, is in whatever is started.
+async function whateverStartsTheSceneTriesAgain(openPage) {
+  for (const label of ["Rehearse", "Roll take", "Roll from line 2", "Play", "Take 1", "The edit", "Boom in shot"]) {
+    const heard = await record(openPage, async ({ inPage, click, play }) => {
+      host.isDown = true;
+      await inPage(aimAt(300, 160));
+      await click("Roll take");
+      await play(3.5);
+      await inPage(aimAt(300, 70));
+      await play(8.5);
+      await click("Cut");
+      await play(1.5);
+
+      for (const isDown of [true, true, false]) {
+        assert.equal(await inPage(notice), didNotLoad, label);
+        if (label === "Play") await inPage(`document.querySelector("[aria-label=Pause]")?.click()`);
+        if (label.startsWith("Roll")) await click("Cut");
+        await play(0.1);
+        Object.assign(host, { isDown, refusals: 0 });
+        await click(label);
+        await play(0.2);
+        assert.equal(host.refusals > 0, isDown, `${label} asks for the sound again`);
+      }
+
+      assert.equal(await inPage(notice), undefined, label);
+      await play(1.5);
+      while ((await inPage(playhead)) < 315) await play(0.1);
+      const wait = await play(0.3);
+      await play(0.2);
+      return { wait, vera: await play(2.5) };
+    });
+
+    console.log(label, heard);
+    assert(heard.wait.loudness < 0.002 && isVoiceOf(heard.vera, 208), `${label} brings the sound, in step`);
+  }
+}
+
+async function soundThatWasTurnedOffStaysOff(openPage) {
+  const heard = await record(openPage, async ({ inPage, click, play }) => {
+    await click("Sound is on");
+    for (const isDown of [true, false]) {
+      host.isDown = isDown;
+      await click("Rehearse");
+      await play(2.6);
+      assert.equal(await inPage(notice), isDown ? didNotLoad : undefined);
+    }
+
+    const muted = await play(1);
+    await click("Sound is off");
+    return { muted, unmuted: await play(1) };
+  });
+
+  console.log(heard);
+  assert(isSilent(heard.muted) && isVoiceOf(heard.unmuted, 112), "the sound is off until it's turned on");
+}
+
 // The second is what a browser does on a page with no https.
 async function withoutSoundThePageSaysSoAndPlaysOn(openPage) {
   for (const takeAway of [() => delete window.AudioContext, () => delete BaseAudioContext.prototype.audioWorklet]) {
@@ -309,6 +371,8 @@ await withChromium(async (openPage) => {
   await eachSceneHasItsOwnVoices(openPage);
   await theSoundStopsAndComesBack(openPage);
   await theSoundComesOnceTheServerIsBack(openPage);
+  await whateverStartsTheSceneTriesAgain(openPage);
+  await soundThatWasTurnedOffStaysOff(openPage);
   await withoutSoundThePageSaysSoAndPlaysOn(openPage);
   console.log("The loudspeakers play what they should.");
 });
