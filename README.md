@@ -74,6 +74,10 @@ are kept, with no lead-in, and the rest of that wait is skipped.
 
 - **Taps.** A tap on a button, a tab or the switch acts once, whether or not another finger is on the
   screen, and a finger that holds the boom keeps it. A swipe that starts on one presses nothing.
+- **If the sound fails to download,** the page says so. Rehearsing, rolling, playing, or choosing a
+  take, the edit or a dip tries again, for as long as it fails. The sound then joins in step with
+  the picture, unless it's turned off. That notice, and the one for a browser that can't make the
+  sound, take the title's place, so that the stage doesn't move.
 
 All of this is only tested, in Chromium, with phones and touches emulated.
 
@@ -111,9 +115,9 @@ actors and the boom share one upright plane, so the distance in the picture is t
   itself. The tests measure each actor's loudness and spectrum, near and far, and that every line
   sounds at the ticks that it's graded on. test/loudspeakers.mjs listens to the built page in
   Chromium, on a stepped clock, for each scene's own voices, for playback, for the edit, for skipped
-  waits and for muting. slow/listen.mjs listens in real time, and the gate doesn't run it. Nobody
-  has judged the sound by ear yet. The rumble is 3 dB quieter for each doubling of the device's
-  sample rate.
+  waits, for muting and after a failed download. slow/listen.mjs listens in real time, and the gate
+  doesn't run it. Nobody has judged the sound by ear yet. The rumble is 3 dB quieter for each
+  doubling of the device's sample rate.
 
 **Every scripted line gets exactly one grade.**
 - Proved: a take's report has one grade for each line, in order, even if the take was spoiled or cut

@@ -38,6 +38,7 @@ html, body { background: #0f0e14; }
 }
 
 .page > header {
+  position: relative;
   display: flex;
   flex-wrap: wrap;
   align-items: center;
@@ -48,6 +49,24 @@ html, body { background: #0f0e14; }
 h1 { margin: 0; font: italic 700 1.9rem / 1.2 var(--font-heading); color: #f7e7c1; }
 [role="tab"] .stars { font-size: 0.72rem; }
 .switches { display: flex; align-items: center; margin-left: auto; }
+
+/* The header mustn't change its size, or the stage would move. So a notice about the sound lies in
+   the title's place, and a switch that's of no use still takes up its room. */
+.sound-notice {
+  position: absolute;
+  inset: 0 auto auto 0;
+  display: flex;
+  align-items: center;
+  width: 12.75rem;
+  height: 2.2rem;
+  margin: 0;
+  color: var(--primary);
+  font-size: 0.8rem;
+  line-height: 1.15;
+}
+
+header:has(.sound-notice) h1 { opacity: 0; pointer-events: none; }
+.switches .unused { visibility: hidden; }
 
 .scene {
   display: grid;
@@ -96,6 +115,13 @@ aside {
   h1 { flex: 1; min-width: 0; max-width: max-content; overflow: hidden; font-size: 1.3rem; text-overflow: ellipsis; white-space: nowrap; }
   [role="tablist"] { order: 0; width: auto; }
   [role="tab"] { font-size: 0.9rem; }
+
+  /* Here the title is too short for a notice, but the header's height is fixed. */
+  header:has(.sound-notice) h1 { position: absolute; }
+  header:has(.sound-notice) [role="tab"] { flex-direction: column; gap: 0.1rem; }
+  .switches:has(.sound-notice) { flex: 1; }
+  .sound-notice { position: static; flex: 1; width: auto; font-size: clamp(0.65rem, 1.8vw, 0.8rem); }
+
   .scene { grid-template-columns: minmax(0, 1fr); }
   aside { contain: none; }
 

@@ -29,6 +29,11 @@ function look() {
       return box.left < right && left < box.right && box.top < bottom && top < box.bottom;
     })
     .map((it) => `it's over "${it.textContent}"`);
+  for (const tab of all("[role=tab]")) {
+    const { x, y, width, height } = tab.getBoundingClientRect();
+    if (!tab.contains(document.elementFromPoint(x + width / 2, y + height / 2))) faults.push("a tab is covered");
+  }
+
   if (left < 0 || top < 0 || right > innerWidth || bottom > innerHeight) faults.push("it's cut off");
   return { places, faults };
 }

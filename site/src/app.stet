@@ -49,12 +49,16 @@ view Page() {
 view SoundSwitch() {
   live label = if headphones.is_muted { "Sound is off" } else { "Sound is on" }
 
-  if headphones.is_unavailable {
-    <p class="muted" role="status">"This browser can't make the sound, so go by the meters."</p>
-  } else {
-    <button class="ghost" aria-label={@label} on.click={headphones.toggle_mute()}>
-      <Icon name={if headphones.is_muted { icons.volume_x } else { icons.headphones }}/>
-      <span>{@label}</span>
-    </button>
+  if headphones.trouble is some(trouble) {
+    <p class="sound-notice" role="status">{trouble.notice}</p>
   }
+  <button
+    class="ghost"
+    class.unused={headphones.trouble == :unsupported}
+    aria-label={@label}
+    on.click={headphones.toggle_mute()}
+  >
+    <Icon name={if headphones.is_muted { icons.volume_x } else { icons.headphones }}/>
+    <span>{@label}</span>
+  </button>
 }

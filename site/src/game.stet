@@ -128,7 +128,8 @@ pub fn toggle_skipping() { @session.set_skipping(not @is_skipping) }
 
 pub fn play_from(start: Int) {
   @session.seek(start)
-  if @session.is_paused { play_or_pause() }
+  if @session.is_paused { @session.play_or_pause() }
+  headphones.plug_in()
 }
 
 // A hidden tab gets no frames. The scene waits for the player, so a long gap counts as this.

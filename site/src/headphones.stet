@@ -6,22 +6,40 @@ import ./game
 import ./sound/mix { Mix, mix_of }
 import ./sound/mixer { Mixer }
 
+pub table Trouble | notice: Str {
+  unsupported     | "This browser can't make the sound, so go by the meters."
+  not_loaded      | "The sound didn't load. Rehearse, roll or play to try again."
+}
+
 pub var is_muted = false
-pub var is_unavailable = false
+pub var trouble: Trouble? = none
 
 // A browser allows sound only after a click or a key press, so this is made at the first.
 var context: AudioContext? = none
+var attempts = 0
 
 pub fn toggle_mute() { @is_muted = not @is_muted }
 
 pub fn plug_in() {
   if @context is some(context) {
-    resume(context)
-  } else if window.supports("AudioContext") {
-    @context = AudioContext()
-  } else {
-    @is_unavailable = true
+    if @trouble != :not_loaded { return resume(context) }
+
+    // A context remembers that a download failed, so trying again takes a new one.
+    discard(context)
   }
+
+  if window.supports("AudioContext") {
+    @context = AudioContext()
+    @attempts += 1
+  } else {
+    @trouble = :unsupported
+  }
+}
+
+action discard(audio: AudioContext) {
+  overlap if running
+
+  await audio.close() catch _ {}
 }
 
 // A phone suspends the sound for a call. If it won't resume now, the next press tries again.
@@ -35,15 +53,17 @@ action resume(audio: AudioContext) {
 
 task play {
   run while @context is not none
-  restart on game.title
+  restart on game.title, @attempts
 
   audio = @context else return
   (scene, rate) = (game.scene, audio.sample_rate)
   var (node, mixer) = await sound.keep(audio, () => Mixer(scene, rate), Mixer.fill) else {
-    @is_unavailable = true
+    // With no https, a browser has no audio thread to load it on.
+    @trouble = if audio.supports("audioWorklet") { :not_loaded } else { :unsupported }
     return
   }
 
+  @trouble = none
   node.connect(audio.destination)
   loop {
     _ = await Window.next_frame()
