@@ -34,3 +34,26 @@ test "on a sideways phone, a dip's button shows the dip with the whole picture o
   expect becomes_true(2s, () => tab.is_visible("Boom in shot"))
   expect is_on_screen(tab, stage, width, height)
 }
+
+test "every button in the script's column brings the whole picture into view at once" {
+  set_time_limit(120s)
+  (width, height) = each((844, 390), (568, 320), (390, 560), (900, 520))
+  tab = shoot_dip_on_phone(width, height)
+  kinds = [".takes > :first-child", ".takes > :last-child", ".dips > *", ".starts > *"]
+  expect tab.count(css("aside button")) == tab.count(css(kinds.join(", ")))
+
+  // With the waits skipped, a dip may have no run-up to scroll in. The second press of its button
+  // finds playback paused, by the rehearsal.
+  tab.press("s")
+  for button in kinds[..3] + [
+    "li:last-child .starts > :first-child",
+    ".dips > *",
+    "li:last-child .starts > :last-child",
+  ] {
+    tab.scroll_by(css(".script li:last-child"), 0.0, 2000.0)
+    expect not is_on_screen(tab, stage, width, height)
+    tab.tap(css(button))
+    expect is_on_screen(tab, stage, width, height)
+    tab.press("escape")
+  }
+}
