@@ -78,6 +78,8 @@ are kept, with no lead-in, and the rest of that wait is skipped.
   take, the edit or a dip tries again, for as long as it fails. The sound then joins in step with
   the picture, unless it's turned off. That notice, and the one for a browser that can't make the
   sound, take the title's place, so that the stage doesn't move.
+- **The picture** comes wholly into view for a dip's button, as for a take's or a line's. The Play
+  button scrolls nothing, so that it stays under the finger.
 
 All of this is only tested, in Chromium, with phones and touches emulated.
 

@@ -97,13 +97,17 @@ pub fn cut() {
   Window.focus("stage")
 }
 
-// The keys go to the stage, and the sound starts while the browser still counts this as a press.
+// The keys go to the stage.
 fn take_the_floor() {
   @has_begun = true
   Window.focus("stage")
-  headphones.plug_in()
+  present()
+}
 
-  // On a phone, the script's buttons are a long way below.
+// What has been started has to be heard and seen. The sound starts while the browser still counts
+// this as a press, and on a phone the button may be a long way below the stage.
+fn present() {
+  headphones.plug_in()
   Window.scroll_into_view("stage")
 }
 
@@ -129,7 +133,7 @@ pub fn toggle_skipping() { @session.set_skipping(not @is_skipping) }
 pub fn play_from(start: Int) {
   @session.seek(start)
   if @session.is_paused { @session.play_or_pause() }
-  headphones.plug_in()
+  present()
 }
 
 // A hidden tab gets no frames. The scene waits for the player, so a long gap counts as this.
