@@ -48,3 +48,9 @@ pub fn microphone(tab: BrowserTab) -> (Int, Int, Int) {
   drawn = numbers(tab, ".microphone", "transform").map(it => it.round().to_int_clamped())
   (drawn[0], drawn[1], -drawn[2])
 }
+
+// The tick that the tape shows.
+pub fn playhead(tab: BrowserTab) -> Int {
+  path = tab.attribute(css(".playhead"), "d") else panic("the tape has no playhead")
+  path[1..].cut('-').0.to_int() else panic("{path} has no tick")
+}

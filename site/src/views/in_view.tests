@@ -1,7 +1,7 @@
 // What's on the screen, in windows that are too small for the whole page.
 import test_tabs { BrowserTab, becomes_true, css, wait }
 
-import ../helpers { is_on_screen, open_phone }
+import ../helpers { is_on_screen, open_game, open_phone, playhead }
 
 with test_tabs
 
@@ -56,4 +56,60 @@ test "every button in the script's column brings the whole picture into view at 
     expect is_on_screen(tab, stage, width, height)
     tab.press("escape")
   }
+}
+
+// Whether neither the window nor the script's column hides any of it.
+fn is_in_view(tab: BrowserTab, selector: Str, window_height: Int) -> Bool {
+  (column, box) = (tab.bounding_box(css("aside")), tab.bounding_box(css(selector)))
+  max(0.0, column.y) <= box.y
+    and box.y + box.height <= min(F64(window_height), column.y + column.height)
+}
+
+fn line(number: Int) -> Text { ".script li:nth-child({number})" }
+
+fn wait_for_tick(tab: BrowserTab, tick: Int) {
+  wait(1s * (tick - playhead(tab)) / 60)
+  expect becomes_true(4s, () => playhead(tab) >= tick)
+}
+
+fn choose_ferry(tab: BrowserTab) { tab.click(css("[role=tab]", showing: "The Evening Ferry")) }
+
+test "on a laptop, the script follows a take and a pickup, and then shows the verdict" {
+  set_time_limit(120s)
+  tab = open_game()
+  tab.resize(1366, 650)
+  choose_ferry(tab)
+  before = tab.bounding_box(stage)
+  tab.click("Roll take 1")
+  wait_for_tick(tab, 2000)
+  expect is_in_view(tab, line(10), 650) and is_in_view(tab, "{line(10)} .grade", 650)
+  expect becomes_true(4s, () => tab.is_visible("Cut!")) and is_in_view(tab, ".verdict", 650)
+  wait(2s)
+  wait_for_tick(tab, 1900)
+  expect is_in_view(tab, ".verdict", 650)
+
+  tab.press("9")
+  expect is_in_view(tab, line(8), 650) and is_in_view(tab, line(9), 650)
+  wait_for_tick(tab, 1850)
+  for part in [line(9), "{line(9)} .grade", line(10)] { expect is_in_view(tab, part, 650) }
+  expect tab.bounding_box(stage) == before
+  tab.click("Cut")
+  expect tab.texts(css(".verdict h2")) == ["Pickup"] and is_in_view(tab, ".verdict", 650)
+  expect tab.bounding_box(stage) == before
+}
+
+test "where the script is below the stage, it doesn't follow" {
+  set_time_limit(120s)
+  (width, height) = each((844, 390), (932, 430), (390, 800))
+  tab = open_phone(width, height)
+  choose_ferry(tab)
+  tab.tap("Roll from line 9")
+  before = tab.bounding_box(stage)
+  for tick in [1500, 1850, 2100] {
+    wait_for_tick(tab, tick)
+    expect tab.bounding_box(stage) == before and is_on_screen(tab, stage, width, height)
+    expect is_on_screen(tab, css(".meters"), width, height)
+  }
+
+  expect becomes_true(2s, () => tab.is_visible("Cut!")) and tab.bounding_box(stage) == before
 }

@@ -1,14 +1,9 @@
 // The numbered cases are those of the ticket that asked for "Skip waits".
 import test_tabs { BrowserTab, becomes_true, css, wait }
 
-import ../helpers { choose_edit, is_on_screen, microphone, open_game, open_phone, roll_at }
+import ../helpers { choose_edit, is_on_screen, microphone, open_game, open_phone, playhead, roll_at }
 
 with test_tabs
-
-fn playhead(tab: BrowserTab) -> Int {
-  path = tab.attribute(css(".playhead"), "d") else panic("the tape has no playhead")
-  path[1..].cut('-').0.to_int() else panic("{path} has no tick")
-}
 
 // The tick that each quarter of a second shows, until playback stops.
 fn watch(tab: BrowserTab) -> List<Int> {
