@@ -113,3 +113,47 @@ test "where the script is below the stage, it doesn't follow" {
 
   expect becomes_true(2s, () => tab.is_visible("Cut!")) and tab.bounding_box(stage) == before
 }
+
+// After the last line, none is highlighted.
+fn expect_to_follow(tab: BrowserTab, height: Int) {
+  current = tab.texts(css("li[aria-current=true] .count")).first()?.to_int() else 10
+  for number in max(1, current - 1)..=current { expect is_in_view(tab, line(number), height) }
+}
+
+// The shorter windows don't have room for the whole page, and the header wraps in one.
+test "in any window where it's beside the stage, the script follows whatever is acted" {
+  set_time_limit(5m)
+  (width, height) = each((1366, 650), (1280, 560), (901, 520), (1024, 400))
+  tab = open_game(frames_a_second: 4)
+  tab.resize(width, height)
+  choose_ferry(tab)
+
+  // Each starts with the column scrolled away from its line. The third repeats the second.
+  for (key, scroll, seconds) in [
+    ("7", -900.0, 19),
+    ("shift+0", -900.0, 0),
+    ("shift+0", -900.0, 5),
+    ("h", 900.0, 9),
+    ("r", 900.0, 9),
+  ] {
+    tab.scroll_by(css("aside"), 0.0, scroll)
+    tab.press(key)
+    before = tab.bounding_box(stage)
+    expect_to_follow(tab, height)
+    for _ in 0..seconds {
+      wait(1s)
+      expect_to_follow(tab, height)
+      expect tab.bounding_box(stage) == before
+    }
+
+    if tab.is_enabled("Rehearse") { continue }
+    tab.press("escape")
+    expect is_in_view(tab, ".verdict", height) and tab.bounding_box(stage) == before
+
+    // From then on, the column stays where the player puts it.
+    tab.scroll_by(css("aside"), 0.0, 60.0)
+    placed = tab.bounding_box(css(line(1)))
+    wait(8s)
+    expect tab.bounding_box(css(line(1))) == placed
+  }
+}
