@@ -80,6 +80,11 @@ are kept, with no lead-in, and the rest of that wait is skipped.
   sound, take the title's place, so that the stage doesn't move.
 - **The picture** comes wholly into view for a dip's button, as for a take's or a line's. The Play
   button scrolls nothing, so that it stays under the finger.
+- **The script** follows a rehearsal, a countdown and a take, where it's beside the stage. When one
+  starts, and whenever the highlight moves, that line and the one before it come wholly into view
+  with their grades. After the last line, that line stays in view. When a take ends, its verdict
+  comes into view, and playback scrolls the column no further. Below the stage, it doesn't follow.
+- **The stage** never moves under the pointer or a finger during a take.
 
 All of this is only tested, in Chromium, with phones and touches emulated.
 

@@ -87,9 +87,22 @@ aside {
   background: var(--panel);
 }
 
-/* Beside the stage, a long report scrolls, so that the page keeps its height. */
+/* Beside the stage, a long report scrolls, so that the page keeps its height. The column stays
+   within the window even if the page doesn't, so what it scrolls to is seen. */
 @media (min-width: 901px) {
-  aside { contain: size; grid-auto-rows: max-content; overflow-y: auto; }
+  aside {
+    position: sticky;
+    top: 0;
+    contain: size;
+    max-height: calc(100dvh - 4rem);
+    grid-auto-rows: max-content;
+    overflow-y: auto;
+  }
+}
+
+/* A short window narrows the page, and the header may then take two rows. */
+@media (min-width: 901px) and (max-height: 640px) {
+  aside { max-height: calc(100dvh - 6.5rem); }
 }
 
 @media (max-width: 1150px) {
@@ -123,7 +136,7 @@ aside {
   .sound-notice { position: static; flex: 1; width: auto; font-size: clamp(0.65rem, 1.8vw, 0.8rem); }
 
   .scene { grid-template-columns: minmax(0, 1fr); }
-  aside { contain: none; }
+  aside { position: static; contain: none; max-height: none; }
 
   .floor {
     grid-template:

@@ -3,19 +3,16 @@ import icons { Icon }
 import widgets/tabs
 
 import ./commands
-import ./game
 import ./headphones
 import ./taps
 import ./views/call_sheet { CallSheet }
+import ./views/column { Column }
 import ./views/grip { Grip }
 import ./views/help { Help }
 import ./views/meters { Meters }
-import ./views/script { Script }
 import ./views/stage { Stage }
-import ./views/takes { Takes }
-import ./views/timeline { Dips, Timeline }
+import ./views/timeline { Timeline }
 import ./views/toolbar { Toolbar }
-import ./views/verdict { VerdictCard }
 
 view Page() {
   <div class="page dark" on.keydown={commands.press(event)} on.mount={taps.listen()}>
@@ -33,14 +30,7 @@ view Page() {
           <Timeline/>
           <Grip/>
         </section>
-        <aside>
-          <Takes/>
-          if game.report is some(report) {
-            <VerdictCard report={report}/>
-            <Dips/>
-          }
-          <Script/>
-        </aside>
+        <Column/>
       </tabs.Panel>
     </main>
   </div>

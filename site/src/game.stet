@@ -11,8 +11,9 @@ import ./scenes/program { Title }
 pub var title = Title.terrace
 pub live scene = @title.scene()
 
-// Whether the player has rehearsed or rolled since the page opened.
-pub var has_begun = false
+// How often the player has rehearsed, rolled or chosen a take since the page opened.
+pub var starts = 0
+pub live has_begun = @starts > 0
 
 pub var session = Session(Title.terrace.scene(), Controls())
 pub live phase = @session.phase
@@ -99,7 +100,7 @@ pub fn cut() {
 
 // The keys go to the stage.
 fn take_the_floor() {
-  @has_begun = true
+  @starts += 1
   Window.focus("stage")
   present()
 }
