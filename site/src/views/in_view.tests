@@ -157,3 +157,17 @@ test "in any window where it's beside the stage, the script follows whatever is 
     expect tab.bounding_box(css(line(1))) == placed
   }
 }
+
+test "a key that does nothing in a take doesn't scroll the stage either" {
+  tab = open_game()
+  tab.resize(1280, 420)
+  tab.press("r")
+  wait(4s)
+  tab.scroll_by(css(".meters"), 0.0, 200.0)
+  before = tab.bounding_box(stage)
+  expect before.y < 0.0
+  for key in ["r", "h", "3", "shift+3"] {
+    tab.press(key)
+    expect tab.bounding_box(stage) == before
+  }
+}
