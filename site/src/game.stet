@@ -109,7 +109,9 @@ fn take_the_floor() {
 // this as a press, and on a phone the button may be a long way below the stage.
 fn present() {
   headphones.plug_in()
-  Window.scroll_into_view("stage")
+
+  // A press during a take starts nothing, and mustn't move the stage under the pointer.
+  if @phase != :rolling { Window.scroll_into_view("stage") }
 }
 
 pub fn play_take(number: Int) {
