@@ -17,6 +17,7 @@ is synthesized as you play, so wear headphones.
 | Rehearse, roll, cut, mute | Buttons | Buttons | H, R, Esc, M |
 | Roll from a line | Its button in the script | The same | 1 to 9, and 0 for line 10 |
 | Rehearse from a line | Its button in the script | The same | Shift and its number |
+| Seek in playback | Click or drag on the tape | Tap or drag | Left and Right, on the tape |
 | Skip the waits in playback | The switch by the tape | The same | S |
 
 It's written in Stet, whose pages are experimental. It has only been tried in Chromium. The sound
@@ -84,6 +85,9 @@ are kept, with no lead-in, and the rest of that wait is skipped.
   starts, and whenever the highlight moves, that line and the one before it come wholly into view
   with their grades. After the last line, that line stays in view. When a take ends, its verdict
   comes into view, and playback scrolls the column no further. Below the stage, it doesn't follow.
+- **The tape.** A click or a drag goes to the tick under the pointer. With the focus on it, the arrow
+  keys move by one tick while playback is paused, and by ten while it plays. So every tick can be
+  reached and seen, but a dip that's narrower than a pixel needs the keys or its button.
 - **The stage** never moves under the pointer or a finger during a take.
 
 All of this is only tested, in Chromium, with phones and touches emulated.

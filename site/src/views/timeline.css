@@ -10,6 +10,14 @@ label { margin-left: auto; white-space: nowrap; }
 /* The slider lies unseen over the tape, whose playhead stands in for its thumb. */
 .tape input { position: absolute; inset: 0 -8px; width: calc(100% + 16px); max-width: none; height: 100%; margin: 0; opacity: 0; cursor: pointer; }
 
+/* The slider overhangs by half of this at each end. */
+.tape input::-webkit-slider-thumb { width: 16px; }
+
+/* A press on the thumb would seek nowhere. Only iOS keeps it, having no other way to drag a slider. */
+@supports not (-webkit-touch-callout: none) {
+  .tape input::-webkit-slider-thumb { pointer-events: none; }
+}
+
 .said, .caught { stroke: var(--tint); stroke-width: 7px; }
 .said { opacity: 0.3; }
 .dip { fill: #ff404066; stroke: #ff404099; vector-effect: non-scaling-stroke; }

@@ -33,6 +33,8 @@ pub view Timeline() {
         for index, line in game.scene.lines key index { <Waveform index={index} line={line}/> }
         <path class="playhead" d="M{@position}-100v200"/>
       </svg>
+
+      // A slider rounds. With half a tick's margin, it rounds to the tick under the pointer.
       if @is_playback {
         <input
           type="range"
@@ -40,9 +42,10 @@ pub view Timeline() {
           aria-valuetext={@elapsed}
           min="0"
           max={game.scene.ticks}
-          step="10"
           value={@position}
+          style.margin-left="{50.0 / F64(game.scene.ticks)}%"
           on.input={game.seek(value)}
+          on.keydown={press_key(event)}
         />
       }
     </div>
@@ -57,6 +60,19 @@ pub view Timeline() {
       "Skip waits"
     </label>
   </div>
+}
+
+// A step of one tick would be lost in a playback that's running.
+fn press_key(event: KeyEvent) {
+  if event.ctrl or event.alt or event.meta { return }
+  step = if game.is_playing_back { 10 } else { 1 }
+  match event.key {
+    "ArrowLeft" | "ArrowDown" => game.seek(game.tick - step)
+    "ArrowRight" | "ArrowUp" => game.seek(game.tick + step)
+    else => return
+  }
+
+  event.prevent_default()
 }
 
 view Waveform(index: Size, line: Line) {
