@@ -28,12 +28,6 @@ needs https or localhost, and without that the page says so and plays in silence
     stet build && slow/listen.mjs       # listens to the built page in real time, for a minute or so
     stet release                        # writes the site to site/dist
 
-## A question for the owner
-
-**Should "Skip waits" skip a dip that falls in a wait?** By its ticket's ranges it would, but SPEC.md
-says that playback includes every accidental dip, so for now the dip is played. Just its own ticks
-are kept, with no lead-in, and the rest of that wait is skipped.
-
 ## Takes, pickups and the edit
 
 - **Kept takes.** Each scene keeps all its takes until a reload, listed by number with their
@@ -65,7 +59,8 @@ are kept, with no lead-in, and the rest of that wait is skipped.
   affects only playback, and never changes a take, a grade, a verdict, a best or the edit's takes.
 - **What's played.** With it on, a take, a pickup or the edit plays each line and 15 ticks on each
   side, as far as it has them, and every dip. Only a line that the take has some of counts, and a
-  take with none plays whole. In the edit every line counts, even one that plays as the card.
+  take with none plays whole. In the edit every line counts, even one that plays as the card. A
+  dip in a wait plays just its own ticks, with no lead-in, and the rest of that wait is skipped.
 - **The jumps.** The sound jumps with the picture, and the tape and the clock show the scene's own
   time. When only a wait is left, playback jumps to the end and stops, and Play starts it again.
 - **Seeking.** While it's paused, any moment can be seen. Playing from inside a wait skips the rest
