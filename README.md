@@ -83,7 +83,7 @@ needs https or localhost, and without that the page says so and plays in silence
 - **The tape.** A click or a drag goes to the tick under the pointer. With the focus on it, the arrow
   keys move by one tick while playback is paused, and by ten while it plays. So every tick can be
   reached and seen, but a dip that's narrower than a pixel needs the keys or its button.
-- **The stage** never moves under the pointer or a finger during a take.
+- **The stage** never moves under the pointer or a finger during a take, unless the player scrolls.
 
 All of this is only tested, in Chromium, with phones and touches emulated.
 
