@@ -1,4 +1,3 @@
-// The numbered cases are those of the ticket that asked for the edit.
 import ../scenes/terrace
 import ./boom { Boom, Controls }
 import ./geometry { point }
@@ -35,7 +34,7 @@ fn Rushes.numbers(self) -> List<Int> {
 
 fn Rushes.rating(self) -> (Verdict, Int) { (@edit_report().verdict, @edit_report().score()) }
 
-test "cases 1 to 4: the edit takes each line from the best take that covers it" {
+test "the edit takes each line from the best take that covers it" {
   set_time_limit(120s)
   var rushes = rushes_of([held(at(350.0, 105.0, -2)), held(at(385.0, 105.0, 2))])
   expect rushes.takes.map(it => scores(grading.report(it)))
@@ -61,7 +60,7 @@ test "cases 1 to 4: the edit takes each line from the best take that covers it" 
   expect rushes.numbers() == [1, 2, 1, 4, 2, 3, 5, 3] and rushes.rating() == (:clean(1), 83)
 }
 
-test "case 6: the passages that a dip touches are missing" {
+test "the passages that a dip touches are missing" {
   rushes = rushes_of([held(at(470.0, 120.0, 2))])
   report = rushes.edit_report()
   expect report.verdict == :unfinished(6, 8)
@@ -71,13 +70,13 @@ test "case 6: the passages that a dip touches are missing" {
   }
 }
 
-test "case 7: the last passage runs to the scene's last tick" {
+test "the last passage runs to the scene's last tick" {
   (until, covered) = each((2000, 0), (2099, 0), (2100, 1))
   rushes = rushes_of([held(at(470.0, 100.0, 2), from: 1673, until: until)])
   expect rushes.edit_report().verdict == :unfinished(covered, 8)
 }
 
-test "case 8: a dip between two lines is in the second one's passage" {
+test "a dip between two lines is in the second one's passage" {
   (start, end, numbers) = each(
     (270, 330, [1, 0, 1, 1, 1, 1, 1, 1]),
     (253, 254, [0, 1, 1, 1, 1, 1, 1, 1]),

@@ -1,4 +1,4 @@
-// The numbered cases are those of the ticket that asked for "Skip waits".
+// Which ticks playback plays with "Skip waits" on.
 import ../scenes/terrace
 import ./boom { Controls }
 import ./geometry { point }
@@ -46,7 +46,7 @@ const every_line: List<(Int, Int)> = [
   (1761, 1912),
 ]
 
-test "case 1: a whole take is shot as before, and plays back without its waits" {
+test "a whole take records every tick, and plays back without its waits" {
   var session = shot(at(350.0, 105.0))
   report = grading.report(session.recording)
   expect session.recording.samples.size == 2100 and report.verdict == :clean(0)
@@ -58,7 +58,7 @@ test "case 1: a whole take is shot as before, and plays back without its waits" 
   expect session.tick == 81
 }
 
-test "case 2: a pause shows any tick, and the switch works in the middle of playback" {
+test "a pause shows any tick, and the switch works in the middle of playback" {
   var session = shot(at(350.0, 105.0))
   session.play_or_pause()
   session.seek(300)
@@ -87,7 +87,7 @@ test "seeking into a wait while playing skips the rest of it, and the last leads
   expect (session.tick, session.is_paused) == (2099, true)
 }
 
-test "cases 3 and 4: a pickup counts only its own lines, and the edit counts them all" {
+test "a pickup counts only its own lines, and the edit counts them all" {
   var session = shot(at(470.0, 115.0), line: 6)
   expect watch(edit session) == [(1557, 1688), (1761, 1912)] and session.tick == 2099
   expect session.rushes.edit_report().verdict == :unfinished(2, 8)
@@ -100,7 +100,7 @@ test "cases 3 and 4: a pickup counts only its own lines, and the edit counts the
   }
 }
 
-test "case 5: a take that's cut short keeps what it has of its lines, or else plays whole" {
+test "a take that's cut short keeps what it has of its lines, or else plays whole" {
   (last_tick, runs) = each<(Int, List<(Int, Int)>)>(
     (449, [(81, 269), (333, 450)]),
     (49, [(0, 50)]),
@@ -146,7 +146,7 @@ fn short_scene(gaps: [u8; 4]) -> Scene {
   Scene { ..terrace.scene(), lines, ticks: tick + Int(gaps[3] % 50) + 1 }
 }
 
-// The ticks that the ticket says are played, with those of the dips.
+// The ticks that README.md says are played, with those of the dips.
 fn modeled_ticks(session: Session) -> List<Int> {
   (it, is_edit) = (session.recording, session.is_edit_chosen)
   (first, size) = if is_edit { (0, it.scene.ticks) } else { (it.start, it.samples.size) }

@@ -1,4 +1,4 @@
-// The numbered cases are those of the ticket that asked for the edit.
+// The edit, as the page shows it.
 import test_tabs { BrowserTab, css, wait }
 
 import ../helpers { choose_edit, microphone, open_game, roll_at }
@@ -17,7 +17,7 @@ fn microphone_at(tab: BrowserTab, tick: Int) -> (Int, Int, Int) {
   microphone(tab)
 }
 
-test "cases 1 to 5: six takes are cut together, each passage with its own take's picture" {
+test "six takes are cut together, each passage with its own take's picture" {
   set_time_limit(300s)
   tab = open_game(frames_a_second: 4)
   roll_at(tab, 1, 350.0, 105.0)
@@ -73,7 +73,7 @@ test "cases 1 to 5: six takes are cut together, each passage with its own take's
   expect tab.stored(:local, "bests") == `{"scenes":{"terrace":{"stars":0,"score":44}}}`
 }
 
-test "case 6: a passage with no clean take plays as a card" {
+test "a passage with no clean take plays as a card" {
   set_time_limit(120s)
   tab = open_game(frames_a_second: 4)
   roll_at(tab, 1, 470.0, 120.0, flips: true)
@@ -106,7 +106,7 @@ test "case 6: a passage with no clean take plays as a card" {
   expect tab.texts(css(".timecode")) == ["0:35 / 0:35"] and tab.is_visible("Play")
 }
 
-test "case 7: a countdown and a rehearsal count for nothing, and nor does part of a passage" {
+test "a countdown and a rehearsal count for nothing, and nor does part of a passage" {
   set_time_limit(120s)
   tab = open_game()
   roll_at(tab, 8, 470.0, 150.0)

@@ -26,8 +26,8 @@ test "a ring warns of the next speaker, and then shows how well they're caught" 
   expect numbers(tab, ".voice", "cx")[0].is_near(numbers(tab, ".gown .head", "transform")[0], 0.01)
 }
 
-// Case 7 of the ticket that asked for "Skip waits". The countdown runs from tick 137 up to 317,
-// Rosa's line 2 from 258 up to 317, and Tomas starts at 360.
+// The countdown runs from tick 137 up to 317, Rosa's line 2 from 258 up to 317, and Tomas starts at
+// 360.
 test "a pickup's countdown guides the player to the line that's rolled from" {
   tab = open_game(frames_a_second: 10)
   tab.click(css("[role=tab]", showing: "The Evening Ferry"))

@@ -4,7 +4,6 @@ import ../helpers { is_on_screen, open_game, open_phone }
 
 with test_tabs
 
-// The ticket's case 3, without the takes before it.
 test "a pickup counts down to its passage, and plays back from there with no score" {
   set_time_limit(120s)
   tab = open_game()

@@ -1,7 +1,9 @@
-// The numbered cases are those of the ticket that asked for "Skip waits".
+// The "Skip waits" switch, as the page shows it.
 import test_tabs { BrowserTab, becomes_true, css, wait }
 
-import ../helpers { choose_edit, is_on_screen, microphone, open_game, open_phone, playhead, roll_at }
+import ../helpers {
+  choose_edit, is_on_screen, microphone, open_game, open_phone, playhead, roll_at,
+}
 
 with test_tabs
 
@@ -33,7 +35,7 @@ fn drawn_of(runs: [(Int, Int)]) -> List<Int> {
   List.filled_by(ticks.size.ceil_div(15), frame => ticks[frame * 15])
 }
 
-test "cases 1 and 2: a whole take plays back without its waits, which a pause can still show" {
+test "a whole take plays back without its waits, which a pause can still show" {
   set_time_limit(120s)
   tab = open_game(frames_a_second: 4)
   expect not tab.is_checked("Skip waits")
@@ -68,7 +70,7 @@ test "cases 1 and 2: a whole take plays back without its waits, which a pause ca
     == written
 }
 
-test "cases 3 and 4: a pickup plays its own lines, and the edit plays the cards too" {
+test "a pickup plays its own lines, and the edit plays the cards too" {
   set_time_limit(120s)
   tab = open_game(frames_a_second: 4)
   roll_at(tab, 7, 470.0, 115.0)
@@ -108,7 +110,7 @@ test "a dip in a wait is still drawn, and its button plays it" {
   expect becomes_true(1s, () => tab.texts(css(".alarm-tag")) == ["Boom in shot"])
 }
 
-test "case 6: the switch holds for all scenes until a reload, and a sideways phone still fits" {
+test "the switch holds for all scenes until a reload, and a sideways phone still fits" {
   set_time_limit(120s)
   tab = open_phone(844, 390)
   tab.tap("Skip waits")
