@@ -1,4 +1,5 @@
 import ../scenes/terrace
+import ./fixtures { parked_take }
 import ./geometry { point }
 import ./hearing { Placement }
 import ./pose { Pose }
@@ -8,9 +9,11 @@ const on_mic = Placement { distance: 40, off_axis: 0, off_face: 90 }
 const far = Placement { ..on_mic, distance: 112 }
 const sideways = Placement { ..on_mic, off_axis: 90 }
 
+fn mounted_at(x: F64, y: F64) -> Pose { Pose { mount: point(x, y) } }
+
 // The first actor is heard from `first`, and the second not at all well.
 fn samples(count: Size, first: Placement, rumble: Percent = 0) -> List<Sample> {
-  pose = Pose { mount: point(0.0, 0.0) }
+  pose = mounted_at(0.0, 0.0)
   List.filled(count, Sample { pose, rumble, first, second: sideways, intruder: none })
 }
 
@@ -63,24 +66,18 @@ test "each word is graded on its own" {
     == :muddy
 }
 
-fn parked_take(x: F64, y: F64, ticks: Int) -> Take {
-  var it = Take(terrace.scene())
-  for _ in 0..ticks { it.record(Pose { mount: point(x, y) }, 0) }
-  it
-}
-
 test "a take that's cut at once still grades every line, and isn't spoiled" {
-  result = report(parked_take(300.0, 60.0, 0))
+  result = report(parked_take(mounted_at(300.0, 60.0), until: 0))
   expect result.marks == List.filled(8, Mark { score: 0, grade: :lost, fault: :cut })
   expect result.verdict == :cut_short
 }
 
 test "hopeless sound doesn't spoil a take" {
-  expect report(parked_take(160.0, 30.0, 2100)).verdict == :clean(0)
+  expect report(parked_take(mounted_at(160.0, 30.0))).verdict == :clean(0)
 }
 
 test "a spoiled take's lines are graded like any other's" {
-  result = report(parked_take(310.0, 135.0, 2100))
+  result = report(parked_take(mounted_at(310.0, 135.0)))
   expect result.verdict == :spoiled and result.marks[0].grade != :lost
 }
 
@@ -90,18 +87,17 @@ test "an interruption's mark is never stamped on the line that it interrupts" {
     (Line { ..short_line(), end: 60 }, Line { ..short_line(), role: :second })
   var it = Take(Scene { ..terrace.scene(), lines: [speech, interruption] })
   for _ in 0..59 {
-    it.record(Pose { mount: point(265.0, 100.0) }, 0)
+    it.record(mounted_at(265.0, 100.0), 0)
     expect marks_so_far(it) == []
   }
 
-  it.record(Pose { mount: point(265.0, 100.0) }, 0)
+  it.record(mounted_at(265.0, 100.0), 0)
   expect marks_so_far(it).map(each => each.grade) == [:crisp, :lost]
 }
 
 test "a pickup grades its lines and their words as a whole take does" {
-  (whole, line) = (parked_take(470.0, 100.0, 1000), terrace.scene().lines[3])
-  var pickup = Take(terrace.scene(), start: 727)
-  while pickup.end() < 1000 { pickup.record(Pose { mount: point(470.0, 100.0) }, 0) }
+  (whole, line) = (parked_take(mounted_at(470.0, 100.0), until: 1000), terrace.scene().lines[3])
+  pickup = parked_take(mounted_at(470.0, 100.0), from: 727, until: 1000)
   expect mark_in(pickup, line) == mark_in(whole, line) and mark_in(pickup, line).score > 20
   expect marks_so_far(pickup).map(each => each.fault == :absent) == [true, true, true, false]
   for word in line.speech.words {

@@ -1,23 +1,13 @@
 import ../scenes/terrace
-import ./boom { Boom, Controls }
+import ./boom { Boom, Twist }
+import ./fixtures { aimed_at, parked_take }
 import ./geometry { point }
 import ./grading { Stars, Verdict }
 import ./pose { Pose }
 import ./recording { Dip }
 import ./scene { Line }
 
-fn at(x: F64, y: F64, notches: i8) -> Pose {
-  var controls = Controls()
-  controls.aim_at(point(x, y))
-  controls.twist_by(notches + 2)
-  Boom(controls).pose()
-}
-
-fn held(pose: Pose, from: Size = 0, until: Size = 2100) -> Take {
-  var it = Take(terrace.scene(), start: from)
-  while it.end() < until { it.record(pose, 0) }
-  it
-}
+fn resting_at(x: F64, y: F64, twist: Twist) -> Pose { Boom(aimed_at(x, y, twist: twist)).pose() }
 
 fn rushes_of(takes: [Take]) -> Rushes {
   var rushes = Rushes(takes[0].scene)
@@ -36,12 +26,13 @@ fn Rushes.rating(self) -> (Verdict, Int) { (@edit_report().verdict, @edit_report
 
 test "the edit takes each line from the best take that covers it" {
   set_time_limit(120s)
-  var rushes = rushes_of([held(at(350.0, 105.0, -2)), held(at(385.0, 105.0, 2))])
+  var rushes =
+    rushes_of([parked_take(resting_at(350.0, 105.0, -2)), parked_take(resting_at(385.0, 105.0, 2))])
   expect rushes.takes.map(it => scores(grading.report(it)))
     == [[80, 22, 87, 5, 34, 6, 6, 5], [12, 83, 24, 43, 65, 37, 56, 33]]
   expect rushes.numbers() == [1, 2, 1, 2, 2, 2, 2, 2] and rushes.rating() == (:clean(0), 60)
 
-  rushes.keep(held(at(470.0, 120.0, 2)))
+  rushes.keep(parked_take(resting_at(470.0, 120.0, 2)))
   expect scores(grading.report(rushes.takes[2])) == [5, 9, 7, 68, 13, 100, 47, 88]
   expect rushes.takes[2].dips() == [Dip { intruder: :pole, start: 891, end: 1183 }]
   expect scores(rushes.edit_report()) == [80, 83, 87, 43, 65, 100, 56, 88]
@@ -50,18 +41,18 @@ test "the edit takes each line from the best take that covers it" {
     expect rushes.edit_at(tick) is some(it) and it.intruder is none
   }
 
-  rushes.keep(held(at(470.0, 115.0, 2), from: 727, until: 973))
+  rushes.keep(parked_take(resting_at(470.0, 115.0, 2), from: 727, until: 973))
   expect scores(grading.report(rushes.takes[3])) == [0, 0, 0, 68, 0, 0, 0, 0]
   expect rushes.numbers() == [1, 2, 1, 4, 2, 3, 2, 3] and rushes.rating() == (:clean(1), 78)
 
-  rushes.keep(held(at(470.0, 115.0, -2), from: 1481))
+  rushes.keep(parked_take(resting_at(470.0, 115.0, -2), from: 1481))
   expect scores(grading.report(rushes.takes[4]))[6..] == [95, 40]
-  rushes.keep(held(at(350.0, 105.0, -2)))
+  rushes.keep(parked_take(resting_at(350.0, 105.0, -2)))
   expect rushes.numbers() == [1, 2, 1, 4, 2, 3, 5, 3] and rushes.rating() == (:clean(1), 83)
 }
 
 test "the passages that a dip touches are missing" {
-  rushes = rushes_of([held(at(470.0, 120.0, 2))])
+  rushes = rushes_of([parked_take(resting_at(470.0, 120.0, 2))])
   report = rushes.edit_report()
   expect report.verdict == :unfinished(6, 8)
   expect report.marks[3..5] == List.filled(2, Mark { score: 0, grade: :lost, fault: :uncovered })
@@ -72,7 +63,7 @@ test "the passages that a dip touches are missing" {
 
 test "the last passage runs to the scene's last tick" {
   (until, covered) = each((2000, 0), (2099, 0), (2100, 1))
-  rushes = rushes_of([held(at(470.0, 100.0, 2), from: 1673, until: until)])
+  rushes = rushes_of([parked_take(resting_at(470.0, 100.0, 2), from: 1673, until: until)])
   expect rushes.edit_report().verdict == :unfinished(covered, 8)
 }
 
@@ -84,7 +75,7 @@ test "a dip between two lines is in the second one's passage" {
   )
   var it = Take(terrace.scene())
   for tick in 0..2100 {
-    it.record(at(350.0, if start <= tick < end { 160.0 } else { 105.0 }, -2), 0)
+    it.record(resting_at(350.0, if start <= tick < end { 160.0 } else { 105.0 }, -2), 0)
   }
 
   expect it.dips() == [Dip { intruder: :pole, start, end }]

@@ -1,6 +1,6 @@
 import ../scenes/program { Title }
 import ../scenes/terrace
-import ./geometry { point }
+import ./fixtures { aimed_at }
 import ./grading
 
 fn short_session() -> Session { Session(Scene { ..terrace.scene(), ticks: 100 }, Controls()) }
@@ -9,11 +9,7 @@ fn Session.run(edit self, ticks: Int, controls: Controls = Controls()) {
   for _ in 0..ticks { @advance(controls) }
 }
 
-fn in_the_frame(x: F64 = 345.0) -> Controls {
-  var controls = Controls()
-  controls.aim_at(point(x, 200.0))
-  controls
-}
+const in_the_frame = aimed_at(345.0, 200.0)
 
 test "a take runs from the slate to playback, and records each tick once" {
   var session = short_session()
@@ -33,10 +29,10 @@ test "a take runs from the slate to playback, and records each tick once" {
 test "a dip in rehearsal or under the slate doesn't spoil the take" {
   var session = short_session()
   session.rehearse()
-  session.run(150, controls: in_the_frame())
+  session.run(150, controls: in_the_frame)
   expect session.sample()?.intruder == :pole
   session.roll()
-  session.run(20, controls: in_the_frame())
+  session.run(20, controls: in_the_frame)
   session.run(270)
   expect session.phase == :wrap and not session.recording.is_spoiled()
 }
@@ -66,7 +62,7 @@ test "a dip that's over within a frame of the start is drawn, and again on a rep
   // The boom is lifted out of the frame just too late for "Action!".
   var session = short_session()
   session.roll()
-  session.run(160, controls: in_the_frame())
+  session.run(160, controls: in_the_frame)
   session.run(120)
   expect session.recording.dips() is [dip] and dip.start == 0 and dip.end < 15
 
@@ -85,7 +81,7 @@ test "a dip that's over within a frame of the start is drawn, and again on a rep
 test "a dip at a take's first tick is drawn when it's chosen in place of one that waits there" {
   var session = short_session()
   session.roll()
-  session.run(160, controls: in_the_frame())
+  session.run(160, controls: in_the_frame)
   session.run(120)
   session.cut()
   session.roll()
@@ -116,7 +112,7 @@ test "each take is kept, and any can be chosen except while shooting" {
 
 test "a pickup records nothing of its countdown, and plays back from where it began" {
   // The eighth line's passage starts at tick 1673.
-  var session = Session(terrace.scene(), in_the_frame(x: 470.0))
+  var session = Session(terrace.scene(), aimed_at(470.0, 200.0))
   session.roll(line: 7)
   expect session.tick == 1493 and session.sample()?.intruder == :pole
   session.run(179)
@@ -159,9 +155,9 @@ test "a rehearsal's lead-in still cues the line that's being spoken" {
 }
 
 test "a dip spoils a pickup, and is listed at the scene's own ticks" {
-  var session = Session(terrace.scene(), in_the_frame())
+  var session = Session(terrace.scene(), in_the_frame)
   session.roll(line: 1)
-  session.run(189, controls: in_the_frame())
+  session.run(189, controls: in_the_frame)
   session.cut()
   expect grading.report(session.recording).verdict == :spoiled
   expect session.recording.dips() == [recording.Dip { intruder: :pole, start: 254, end: 264 }]
@@ -177,11 +173,11 @@ test "a rehearsal starts a second before its passage, and nothing starts from be
 }
 
 test "the edit plays from end to end whichever take was last, until a new one is rolled" {
-  var session = Session(terrace.scene(), in_the_frame())
+  var session = Session(terrace.scene(), in_the_frame)
   session.play_edit()
   expect session.phase == :ready
   session.roll(line: 1)
-  session.run(189, controls: in_the_frame())
+  session.run(189, controls: in_the_frame)
   session.play_edit()
   expect session.phase == :rolling
   session.cut()
@@ -230,7 +226,7 @@ test "whatever the player does, there's something to show and a grade for each l
       :seek(tick) => session.seek(tick)
       :skip(is_on) => session.set_skipping(is_on)
       :wait(ticks, dips) =>
-        session.run(ticks, controls: if dips { in_the_frame() } else { Controls() })
+        session.run(ticks, controls: if dips { in_the_frame } else { Controls() })
     }
 
     expect match session.sample() {

@@ -1,16 +1,10 @@
 // Which ticks playback plays with "Skip waits" on.
 import ../scenes/terrace
 import ./boom { Controls }
-import ./geometry { point }
+import ./fixtures { aimed_at, every_line }
 import ./grading
 import ./scene { Line, Scene }
 import ./session { Session }
-
-fn at(x: F64, y: F64) -> Controls {
-  var controls = Controls()
-  controls.aim_at(point(x, y))
-  controls
-}
 
 // Shoots a take of The Terrace with the switch on, and waits for its playback to start.
 fn shot(controls: Controls, line: Size = 0, last_tick: Int = 2099) -> Session {
@@ -35,19 +29,8 @@ fn watch(edit session: Session) -> List<(Int, Int)> {
   runs
 }
 
-const every_line: List<(Int, Int)> = [
-  (81, 269),
-  (333, 525),
-  (585, 742),
-  (801, 988),
-  (1065, 1240),
-  (1317, 1496),
-  (1557, 1688),
-  (1761, 1912),
-]
-
 test "a whole take records every tick, and plays back without its waits" {
-  var session = shot(at(350.0, 105.0))
+  var session = shot(aimed_at(350.0, 105.0))
   report = grading.report(session.recording)
   expect session.recording.samples.size == 2100 and report.verdict == :clean(0)
   expect report.marks.map(mark => Int(mark.score)) == [80, 22, 87, 5, 34, 6, 6, 5]
@@ -59,7 +42,7 @@ test "a whole take records every tick, and plays back without its waits" {
 }
 
 test "a pause shows any tick, and the switch works in the middle of playback" {
-  var session = shot(at(350.0, 105.0))
+  var session = shot(aimed_at(350.0, 105.0))
   session.play_or_pause()
   session.seek(300)
   session.advance(Controls())
@@ -77,7 +60,7 @@ test "a pause shows any tick, and the switch works in the middle of playback" {
 }
 
 test "seeking into a wait while playing skips the rest of it, and the last leads to the end" {
-  var session = shot(at(350.0, 105.0))
+  var session = shot(aimed_at(350.0, 105.0))
   session.seek(300)
   expect (session.tick, session.is_paused) == (333, false)
   session.seek(2000)
@@ -88,7 +71,7 @@ test "seeking into a wait while playing skips the rest of it, and the last leads
 }
 
 test "a pickup counts only its own lines, and the edit counts them all" {
-  var session = shot(at(470.0, 115.0), line: 6)
+  var session = shot(aimed_at(470.0, 115.0), line: 6)
   expect watch(edit session) == [(1557, 1688), (1761, 1912)] and session.tick == 2099
   expect session.rushes.edit_report().verdict == :unfinished(2, 8)
   session.play_edit()
@@ -112,18 +95,18 @@ test "a take that's cut short keeps what it has of its lines, or else plays whol
     (347, [(81, 269)]),
     (348, [(81, 269), (333, 349)]),
   )
-  var session = shot(at(350.0, 105.0), last_tick: last_tick)
+  var session = shot(aimed_at(350.0, 105.0), last_tick: last_tick)
   expect watch(edit session) == runs and session.tick == last_tick
 }
 
 test "a dip in a wait is played, but doesn't hold up the edit" {
   // The boom dips before the first line, between the two, and after the second.
-  var session = Session(terrace.scene(), at(350.0, 105.0))
+  var session = Session(terrace.scene(), aimed_at(350.0, 105.0))
   session.set_skipping(true)
   session.roll()
   while session.phase != :playback {
     is_low = [0, 265, 520].any(start => start <= session.tick < start + 15)
-    session.advance(at(350.0, if is_low { 160.0 } else { 105.0 }))
+    session.advance(aimed_at(350.0, if is_low { 160.0 } else { 105.0 }))
     if session.tick == 590 { session.cut() }
   }
 
@@ -175,12 +158,12 @@ test "playback matches a slow model, and draws every dip at any frame rate" (
   is_edit: Bool,
   frame: u8,
 ) {
-  var session = Session(short_scene(gaps), at(350.0, 105.0))
+  var session = Session(short_scene(gaps), aimed_at(350.0, 105.0))
   session.set_skipping(true)
   session.roll(line: line % 3)
   while session.phase != :playback {
     is_low = 0 <= session.tick - Int(dip) + 30 < 15
-    session.advance(at(350.0, if is_low { 160.0 } else { 105.0 }))
+    session.advance(aimed_at(350.0, if is_low { 160.0 } else { 105.0 }))
     if session.recording.samples.size > length { session.cut() }
   }
 
@@ -214,7 +197,7 @@ test "however the switch is flipped, the same is shot and rehearsed" (
         :cut => session.cut()
         :choose_edit => session.play_edit()
         :wait(ticks, dips) => for _ in 0..ticks {
-          session.advance(at(350.0, if dips { 160.0 } else { 105.0 }))
+          session.advance(aimed_at(350.0, if dips { 160.0 } else { 105.0 }))
         }
       }
     }

@@ -1,5 +1,5 @@
 import ../rules/boom { Controls }
-import ../rules/geometry { point }
+import ../rules/fixtures { aimed_at }
 import ../rules/hearing { Percent }
 import ../rules/session { Session }
 import ../rules/speech
@@ -8,10 +8,23 @@ import ../scenes/terrace
 import ./listening { loudness, rate, strength }
 import ./mix { mix_of }
 
+const tick_samples = 400
+
 fn Mixer.play_tick(edit self) -> List<F64> {
-  var block = List.filled(400, F32(0.0))
+  var block = List.filled(tick_samples, F32(0.0))
   @fill(edit block)
   block.map(sample => F64(sample))
+}
+
+// What a new mixer makes of one mix for so many ticks, from the mix's own tick on.
+fn play_steadily(mix: Mix, ticks: Int, scene: Scene = terrace.scene()) -> List<F64> {
+  var mixer = Mixer(scene, rate), samples = List<F64>()
+  for passed in 0..ticks {
+    mixer.follow(Mix { ..mix, tick: mix.tick + passed, is_audible: true })
+    samples.extend(mixer.play_tick())
+  }
+
+  samples
 }
 
 // Shoots the terrace's first four seconds, with the boom moved from `from` to `to` at the first
@@ -35,24 +48,18 @@ fn playback(take session: Session) -> List<F64> {
   for _ in 0..90 {
     mixer.follow(mix_of(session))
     samples.extend(mixer.play_tick())
-    session.advance(held(610.0, 30.0, 6))
+    session.advance(aimed_at(610.0, 30.0, twist: 6))
   }
 
   samples
-}
-
-fn held(x: F64, y: F64, notches: i8) -> Controls {
-  var controls = Controls()
-  controls.aim_at(point(x, y))
-  controls.twist_by(notches + 2)
-  controls
 }
 
 fn heard_from(controls: Controls) -> List<F64> { playback(shoot(controls, controls)) }
 
 test "a voice that's twice as far away is about half as loud" {
   // Anton's mouth is at about (278, 176), and the nose hangs 19 below the mount.
-  ratio = loudness(heard_from(held(278.0, 37.0, 0))) / loudness(heard_from(held(278.0, 97.0, 0)))
+  ratio = loudness(heard_from(aimed_at(278.0, 37.0, twist: 0)))
+    / loudness(heard_from(aimed_at(278.0, 97.0, twist: 0)))
   expect 0.45 < ratio < 0.6
 }
 
@@ -62,7 +69,7 @@ fn treble_share(samples: [F64]) -> F64 {
 
 test "a voice grows dull as the microphone turns away" {
   // Anton walks to the right, so turning left is away from him all through the line.
-  shares = [0, -3, -6].map(notches => treble_share(heard_from(held(278.0, 105.0, i8(notches)))))
+  shares = [0, -3, -6].map(twist => treble_share(heard_from(aimed_at(278.0, 105.0, twist: twist))))
   expect shares[0] > 1.5 * shares[1] and shares[1] > 3.0 * shares[2]
 }
 
@@ -70,13 +77,7 @@ test "a voice grows dull as the microphone turns away" {
 fn favoring(role: Role, tick: Int) -> F64 {
   (near, far) = (Channel { level: 100, brightness: 100 }, Channel { level: 10, brightness: 20 })
   (first, second) = if role == :first { (near, far) } else { (far, near) }
-  var mixer = Mixer(terrace.scene(), rate), samples = List<F64>()
-  for passed in 0..30 {
-    mixer.follow(Mix { tick: tick + passed, first, second, is_audible: true })
-    samples.extend(mixer.play_tick())
-  }
-
-  loudness(samples)
+  loudness(play_steadily(Mix { tick, first, second }, 30))
 }
 
 test "each actor is heard through their own channel" {
@@ -87,13 +88,7 @@ test "each actor is heard through their own channel" {
 // A second of an actor's first line, through their own channel and with the other's set to `other`.
 fn speaking(role: Role, own: Channel, other: Channel) -> List<F64> {
   (first, second, start) = if role == :first { (own, other, 96) } else { (other, own, 348) }
-  var mixer = Mixer(terrace.scene(), rate), samples = List<F64>()
-  for tick in start..start + 60 {
-    mixer.follow(Mix { tick, first, second, is_audible: true })
-    samples.extend(mixer.play_tick())
-  }
-
-  samples
+  play_steadily(Mix { tick: start, first, second }, 60)
 }
 
 const on_mic = Channel { level: 100, brightness: 100 }
@@ -113,12 +108,8 @@ test "a far voice doesn't brighten again as the microphone turns its back" {
 
 // The studio's steady hiss is no part of a voice, but it outweighs the treble of a faint one.
 fn without_hiss(samples: [F64]) -> List<F64> {
-  var mixer = Mixer(Scene { ..terrace.scene(), lines: [] }, rate), hiss = List<F64>()
-  while hiss.size < samples.size {
-    mixer.follow(Mix { is_audible: true })
-    hiss.extend(mixer.play_tick())
-  }
-
+  no_lines = Scene { ..terrace.scene(), lines: [] }
+  hiss = play_steadily(Mix {}, samples.size / tick_samples, scene: no_lines)
   List.filled_by(samples.size, at => samples[at] - hiss[at])
 }
 
@@ -169,14 +160,14 @@ fn listen_along(edit session: Session, controls: Controls) -> List<F64> {
   while session.tick < 200 {
     mixer.follow(mix_of(session))
     samples.extend(mixer.play_tick())
-    session.advance(if session.tick < 150 { controls } else { held(500.0, 60.0, 4) })
+    session.advance(if session.tick < 150 { controls } else { aimed_at(500.0, 60.0, twist: 4) })
   }
 
   samples
 }
 
 test "a rehearsal and a take are heard, and playback repeats the take sample for sample" {
-  near = held(278.0, 100.0, 0)
+  near = aimed_at(278.0, 100.0, twist: 0)
   var session = Session(terrace.scene(), near)
   session.rehearse()
   expect loudness(listen_along(edit session, near)) > 0.05
@@ -187,13 +178,16 @@ test "a rehearsal and a take are heard, and playback repeats the take sample for
   session.advance(near)
   session.cut()
   while session.phase != :playback { session.advance(near) }
-  expect listen_along(edit session, held(610.0, 30.0, 6)) == caught
+  expect listen_along(edit session, aimed_at(610.0, 30.0, twist: 6)) == caught
 }
 
 test "the edit has each passage's own sound, and is silent where one is missing" {
   // The first take has the first line, and the second the third. The second line has none.
   var session = Session(terrace.scene(), Controls()), caught = List<Mix>()
-  for (line, until, controls) in [(0, 300, held(278.0, 100.0, 0)), (2, 730, held(500.0, 60.0, 4))] {
+  for (line, until, controls) in [
+    (0, 300, aimed_at(278.0, 100.0, twist: 0)),
+    (2, 730, aimed_at(500.0, 60.0, twist: 4)),
+  ] {
     session.roll(line: line)
     while session.tick < until {
       session.advance(controls)
@@ -270,21 +264,13 @@ test "with the waits skipped, each moment sounds as it did" (title: Title) {
 }
 
 test "a hurried move adds a rumble" {
-  steady = held(278.0, 100.0, 0)
-  hurried = playback(shoot(held(560.0, 100.0, 0), steady))
+  steady = aimed_at(278.0, 100.0, twist: 0)
+  hurried = playback(shoot(aimed_at(560.0, 100.0, twist: 0), steady))
   expect strength(hurried, 30, 80) > 20.0 * strength(heard_from(steady), 30, 80)
 }
 
 // Half a second before the first line, when there's nothing else to hear.
-fn handling_noise(rumble: Percent) -> F64 {
-  var mixer = Mixer(terrace.scene(), rate), samples = List<F64>()
-  for tick in 0..30 {
-    mixer.follow(Mix { tick, rumble, is_audible: true })
-    samples.extend(mixer.play_tick())
-  }
-
-  loudness(samples)
-}
+fn handling_noise(rumble: Percent) -> F64 { loudness(play_steadily(Mix { rumble }, 30)) }
 
 test "the rumble is as loud as the meter says" {
   expect handling_noise(0) < 0.001

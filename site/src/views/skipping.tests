@@ -4,6 +4,7 @@ import test_tabs { BrowserTab, becomes_true, css, wait }
 import ../helpers {
   choose_edit, is_on_screen, microphone, open_game, open_phone, playhead, roll_at,
 }
+import ../rules/fixtures { every_line }
 
 with test_tabs
 
@@ -17,17 +18,6 @@ fn watch(tab: BrowserTab) -> List<Int> {
 
   ticks
 }
-
-const every_line = [
-  (81, 269),
-  (333, 525),
-  (585, 742),
-  (801, 988),
-  (1065, 1240),
-  (1317, 1496),
-  (1557, 1688),
-  (1761, 1912),
-]
 
 // At four frames a second, every fifteenth tick is drawn.
 fn drawn_of(runs: [(Int, Int)]) -> List<Int> {
