@@ -1,6 +1,6 @@
 import test_tabs { BoundingBox, BrowserTab, css, wait }
 
-import ./helpers { is_on_screen, open_game, open_phone }
+import ./helpers { is_on_screen, open_game, open_phone, scene_tab }
 import ./scenes/program { Title }
 
 with test_tabs
@@ -48,9 +48,9 @@ test "another scene has its own script and takes, and can't be chosen during a t
   tab = open_game()
   tab.click("Roll take 1")
   wait(4s)
-  expect tab.is_disabled(css("[role=tab]", showing: "The Last Train"))
+  expect tab.is_disabled(scene_tab("The Last Train"))
   tab.click("Cut")
-  tab.click(css("[role=tab]", showing: "The Last Train"))
+  tab.click(scene_tab("The Last Train"))
   expect tab.count(css(".verdict, .grade")) == 0 and tab.is_enabled("Roll take 1")
   expect tab.texts(css(".script p")).first() == "My train leaves in four minutes."
   expect tab.count(css(".red_coat")) == 1 and tab.count(css(".gown")) == 0
@@ -128,7 +128,7 @@ test "in any window, the stage keeps its place whatever the page is saying" {
   tab = open_game()
   first = stage_in_each_window(tab)
   for title in Title.all {
-    tab.click(css("[role=tab]", showing: title.label))
+    tab.click(scene_tab(title.label))
     expect stage_in_each_window(tab) == first
   }
 

@@ -1,4 +1,4 @@
-import test_tabs { BrowserTab, css, open_blank_tab }
+import test_tabs { BrowserTab, becomes_true, css, open_blank_tab, wait }
 
 // The game catches up on the ticks between frames, so a few frames a second make a test quicker.
 pub fn open_game(frames_a_second: Int = 5) -> BrowserTab {
@@ -35,6 +35,8 @@ pub fn roll_at(tab: BrowserTab, line: Int, x: F64, y: F64, flips: Bool = false) 
   if flips { tab.press("f") }
 }
 
+pub fn scene_tab(label: Str) -> Text { css("[role=tab]", showing: label) }
+
 pub fn choose_edit(tab: BrowserTab) { tab.click(css(".takes button", showing: "The edit")) }
 
 // The numbers in an attribute such as "translate(1 2) rotate(3)".
@@ -53,4 +55,10 @@ pub fn microphone(tab: BrowserTab) -> (Int, Int, Int) {
 pub fn playhead(tab: BrowserTab) -> Int {
   path = tab.attribute(css(".playhead"), "d") else panic("the tape has no playhead")
   path[1..].cut('-').0.to_int() else panic("{path} has no tick")
+}
+
+// It may overshoot by a frame.
+pub fn wait_for_tick(tab: BrowserTab, tick: Int) {
+  wait(1s * (tick - playhead(tab)) / 60)
+  expect becomes_true(4s, () => playhead(tab) >= tick)
 }

@@ -1,7 +1,7 @@
 import json
 import test_tabs { BrowserTab, css, wait }
 
-import ./helpers { open_game }
+import ./helpers { open_game, scene_tab }
 
 with test_tabs
 
@@ -56,14 +56,14 @@ test "a good take earns stars, which outlast a spoiled take and a reload" {
   expect tab.count(css("[role=tab]:nth-child(1) .earned")) == 2 and tab.count(css(".earned")) == 2
 }
 
-fn saved_bests(tab: BrowserTab) -> Bests {
-  json.decode<Bests>(tab.stored(:local, "bests") else panic("nothing is saved"))
+fn saved_under(tab: BrowserTab, key: Str) -> Bests {
+  json.decode<Bests>(tab.stored(:local, key) else panic("nothing is saved under {key}"))
 }
 
 // Starts a take of a scene, with the boom left where it is. That's clean, but earns no stars.
 fn roll_idle_take(title: Title) -> BrowserTab {
   tab = open_game(frames_a_second: 4)
-  tab.click(css("[role=tab]", showing: title.label))
+  tab.click(scene_tab(title.label))
   tab.click("Roll take 1")
   tab
 }
@@ -82,8 +82,8 @@ test "a best is saved under its own scene, and under no other" {
   expect tab.texts(css(".score")) == ["Take 1 · sound {score} out of 100 · best {score}"]
 
   // Leaving the scene doesn't carry its report along.
-  for other in Title.all { tab.click(css("[role=tab]", showing: other.label)) }
-  kept = saved_bests(tab).scenes
+  for other in Title.all { tab.click(scene_tab(other.label)) }
+  kept = saved_under(tab, "bests").scenes
   expect kept.keys() == [title.name] and kept.get(title.name)?.stars == 0
   expect kept.get(title.name)?.score == score
 }
@@ -93,7 +93,7 @@ test "two tabs that shoot at the same time keep each other's bests" {
   (station, ferry) = (roll_idle_take(:station), roll_idle_take(:ferry))
   station.store(:local, "bests", `{"scenes":{"terrace":{"stars":2,"score":80}}}`)
   wait(42s)
-  kept = saved_bests(station).scenes
+  kept = saved_under(station, "bests").scenes
   expect kept.get("terrace") == Best { stars: 2, score: 80 }
   expect kept.get("station")?.score == shown_score(station)
   expect kept.get("ferry")?.score == shown_score(ferry)
@@ -104,7 +104,7 @@ test "a best outlasts another tab's save that hadn't heard of it" {
   tab = roll_idle_take(:ferry)
   wait(42s)
   tab.store(:local, "bests", `{"scenes":{"terrace":{"stars":2,"score":80}}}`)
-  kept = saved_bests(tab).scenes
+  kept = saved_under(tab, "bests").scenes
   expect kept.get("ferry")?.score == shown_score(tab) and kept.get("terrace")?.stars == 2
 }
 
@@ -117,7 +117,7 @@ test "whatever another tab saves, each scene ends with the better of the two tab
     (Best { ..ours, score: 1 }, Best { ..ours, score: 99 }, Best { stars: 1, score: 1 })
   for (theirs, expected) in [(worse, ours), (ours, ours), (higher, higher), (starred, starred)] {
     tab.store(:local, "bests", json.encode(bests_of(ferry: theirs, terrace: theirs)))
-    expect saved_bests(tab) == bests_of(ferry: expected, terrace: theirs)
+    expect saved_under(tab, "bests") == bests_of(ferry: expected, terrace: theirs)
   }
 
   // Bests that were cleared, or that only a later version can read, aren't written over.
@@ -136,24 +136,20 @@ test "an edit is saved unwatched, and each scene ends with the better of two tab
   (station, ferry) = (roll_idle_take(:station), roll_idle_take(:ferry))
   wait(42s)
   ours = Best { stars: 0, score: shown_score(ferry) }
-  expect stored_edits(ferry).scenes.get("ferry") == ours
-  expect stored_edits(ferry).scenes.get("station")?.score == shown_score(station)
+  expect saved_under(ferry, "best-edits").scenes.get("ferry") == ours
+  expect saved_under(ferry, "best-edits").scenes.get("station")?.score == shown_score(station)
 
   station.close()
-  takes = saved_bests(ferry)
+  takes = saved_under(ferry, "bests")
   (worse, starred) = (Best { ..ours, score: 1 }, Best { stars: 2, score: 1 })
   for (theirs, expected) in [(worse, ours), (starred, starred)] {
     ferry.store(:local, "best-edits", json.encode(bests_of(ferry: theirs, terrace: theirs)))
-    expect stored_edits(ferry) == bests_of(ferry: expected, terrace: theirs)
+    expect saved_under(ferry, "best-edits") == bests_of(ferry: expected, terrace: theirs)
   }
 
   helpers.choose_edit(ferry)
   expect ferry.texts(css(".best-edit")) == ["Best edit: 2 stars, sound 1"]
-  expect saved_bests(ferry) == takes and ferry.count(css(".earned")) == 0
-}
-
-fn stored_edits(tab: BrowserTab) -> Bests {
-  json.decode<Bests>(tab.stored(:local, "best-edits") else panic("no edit is saved"))
+  expect saved_under(ferry, "bests") == takes and ferry.count(css(".earned")) == 0
 }
 
 test "saved stars that make no sense are ignored" {

@@ -1,6 +1,6 @@
 import test_tabs { BrowserTab, css, role, wait }
 
-import ./helpers { microphone, open_phone }
+import ./helpers { microphone, open_phone, scene_tab }
 
 with test_tabs
 
@@ -52,7 +52,7 @@ test "every kind of control takes a tap once, whatever another finger is doing" 
 
   // Each of these leads to something that wasn't there before. A second press would undo some.
   for (control, outcome) in [
-    (css("[role=tab]", showing: "The Last Train"), css(".red_coat")),
+    (scene_tab("The Last Train"), css(".red_coat")),
     (role(:button, "Sound is on"), role(:button, "Sound is off")),
     (css(".timeline label"), css("[role=switch]:checked")),
     (role(:switch), css("[role=switch]:not(:checked)")),

@@ -1,6 +1,6 @@
 import test_tabs { BrowserTab, css, wait }
 
-import ../helpers { numbers, open_game }
+import ../helpers { numbers, open_game, playhead, scene_tab }
 import ../rules/geometry { Point, Stroke, point }
 
 with test_tabs
@@ -13,7 +13,7 @@ fn depth_in_frame(tab: BrowserTab, line: Str) -> F64 {
 
 test "the alarm follows the shadow and the pole as they're drawn" {
   tab = open_game()
-  tab.click(css("[role=tab]", showing: "The Last Train"))
+  tab.click(scene_tab("The Last Train"))
   var alarms = List<Text>()
   for y in [140.0, 152.0, 156.0, 159.5, 163.0] {
     helpers.point(tab, 360.0, y)
@@ -72,7 +72,7 @@ fn alarm_for(tab: BrowserTab, frame: [F64]) -> List<Text>? {
 // The boom is held still where only the ferry's rising lamp can throw its shadow into the frame.
 fn roll_under_the_swell() -> BrowserTab {
   tab = open_game()
-  tab.click(css("[role=tab]", showing: "The Evening Ferry"))
+  tab.click(scene_tab("The Evening Ferry"))
   tab.click("Roll take 1")
   helpers.point(tab, 320.0, 118.0)
   wait(3s)
@@ -120,7 +120,7 @@ fn on_the_wall(lamp: Point, at: Point) -> Point {
 test "every piece of the drawn boom casts its shadow from the drawn lamp" {
   set_time_limit(120s)
   tab = open_game()
-  tab.click(css("[role=tab]", showing: each(Title.all).label))
+  tab.click(scene_tab(each(Title.all).label))
   tab.click("Rehearse")
   helpers.point(tab, 480.0, 90.0)
   wait(3s)
@@ -188,8 +188,8 @@ test "while the camera moves, the white frame is the one that the take is judged
   tab.click("Roll take 1")
   wait(9s)
 
-  // The playhead is drawn as "M360-100v200". The camera pushes in from tick 240 to tick 480.
-  tick = (tab.attribute(css(".playhead"), "d") else "").cut('-').0[1..].to_int() else -1
+  // The camera pushes in from tick 240 to tick 480.
+  tick = playhead(tab)
   expect 340 < tick < 380
   frame = Title.terrace.scene().frame_at(tick)
   for (name, judged) in [

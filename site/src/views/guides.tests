@@ -1,6 +1,6 @@
 import test_tabs { css, wait }
 
-import ../helpers { numbers, open_game }
+import ../helpers { numbers, open_game, scene_tab }
 
 with test_tabs
 
@@ -30,7 +30,7 @@ test "a ring warns of the next speaker, and then shows how well they're caught" 
 // 360.
 test "a pickup's countdown guides the player to the line that's rolled from" {
   tab = open_game(frames_a_second: 10)
-  tab.click(css("[role=tab]", showing: "The Evening Ferry"))
+  tab.click(scene_tab("The Evening Ferry"))
   tab.click("Roll from line 3")
   var rings = List<Int>(), rosa_lips = Set<Text?>(), tomas_lips = Set<Text?>()
   while tab.count(css(".slate")) == 1 {
@@ -52,7 +52,7 @@ test "a pickup's countdown guides the player to the line that's rolled from" {
 test "in a countdown, the cone has the reach of the line that's rolled from" {
   // Line 9 is whispered, and the countdown shows line 8 being called out.
   tab = open_game()
-  tab.click(css("[role=tab]", showing: "The Evening Ferry"))
+  tab.click(scene_tab("The Evening Ferry"))
   tab.click("Roll from line 9")
   wait(1500ms)
   expect tab.count(css(".slate")) == 1 and tab.count(css(".pickup[d*='a44 44 ']")) == 1

@@ -1,7 +1,7 @@
 // What's on the screen, in windows that are too small for the whole page.
 import test_tabs { BrowserTab, becomes_true, css, wait }
 
-import ../helpers { is_on_screen, open_game, open_phone, playhead }
+import ../helpers { is_on_screen, open_game, open_phone, scene_tab, wait_for_tick }
 
 with test_tabs
 
@@ -67,18 +67,11 @@ fn is_in_view(tab: BrowserTab, selector: Str, window_height: Int) -> Bool {
 
 fn line(number: Int) -> Text { ".script li:nth-child({number})" }
 
-fn wait_for_tick(tab: BrowserTab, tick: Int) {
-  wait(1s * (tick - playhead(tab)) / 60)
-  expect becomes_true(4s, () => playhead(tab) >= tick)
-}
-
-fn choose_ferry(tab: BrowserTab) { tab.click(css("[role=tab]", showing: "The Evening Ferry")) }
-
 test "on a laptop, the script follows a take and a pickup, and then shows the verdict" {
   set_time_limit(120s)
   tab = open_game()
   tab.resize(1366, 650)
-  choose_ferry(tab)
+  tab.click(scene_tab("The Evening Ferry"))
   before = tab.bounding_box(stage)
   tab.click("Roll take 1")
   wait_for_tick(tab, 2000)
@@ -102,7 +95,7 @@ test "where the script is below the stage, it doesn't follow" {
   set_time_limit(120s)
   (width, height) = each((844, 390), (932, 430), (390, 800))
   tab = open_phone(width, height)
-  choose_ferry(tab)
+  tab.click(scene_tab("The Evening Ferry"))
   tab.tap("Roll from line 9")
   before = tab.bounding_box(stage)
   for tick in [1500, 1850, 2100] {
@@ -126,7 +119,7 @@ test "in any window where it's beside the stage, the script follows whatever is 
   (width, height) = each((1366, 650), (1280, 560), (901, 520), (1024, 400))
   tab = open_game(frames_a_second: 4)
   tab.resize(width, height)
-  choose_ferry(tab)
+  tab.click(scene_tab("The Evening Ferry"))
 
   // Each starts with the column scrolled away from its line. The third repeats the second.
   for (key, scroll, seconds) in [

@@ -1,6 +1,6 @@
 import test_tabs { css, wait }
 
-import ../helpers { open_game }
+import ../helpers { open_game, scene_tab }
 
 with test_tabs
 
@@ -36,7 +36,7 @@ test "a hurried swing shows as rumble, which dies away" {
 
 test "the level allows for a line that's called out" {
   tab = open_game()
-  tab.click(css("[role=tab]", showing: "The Last Train"))
+  tab.click(scene_tab("The Last Train"))
   tab.click("Rehearse")
   wait(14s)
   (distance, rest) = tab.texts(css(".meter small"))[0].cut(' ')

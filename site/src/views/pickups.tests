@@ -1,6 +1,6 @@
 import test_tabs { css, wait }
 
-import ../helpers { is_on_screen, open_game, open_phone }
+import ../helpers { is_on_screen, open_game, open_phone, scene_tab }
 
 with test_tabs
 
@@ -57,7 +57,7 @@ test "a line's number rolls from it, or with Shift rehearses from it" {
   tab = open_game()
   tab.press("9")
   expect tab.is_disabled("Cut") and tab.count(css(".welcome")) == 1
-  tab.click(css("[role=tab]", showing: "The Evening Ferry"))
+  tab.click(scene_tab("The Evening Ferry"))
   tab.press("shift+4")
   wait(1200ms)
   expect tab.has_text(css(".toolbar"), "Rehearsal.")

@@ -1,6 +1,6 @@
 import test_tabs { BrowserTab, becomes_true, css, wait }
 
-import ../helpers { microphone, numbers, open_game }
+import ../helpers { microphone, numbers, open_game, scene_tab }
 
 with test_tabs
 
@@ -107,7 +107,7 @@ test "every dip of a take is listed and marked, and not just its first" {
 
 test "a swing that's led and trailed by its shadow is listed once, as the boom" {
   tab = open_game(frames_a_second: 10)
-  tab.click(css("[role=tab]", showing: "The Last Train"))
+  tab.click(scene_tab("The Last Train"))
   tab.click("Roll take 1")
   helpers.point(tab, 360.0, 140.0)
   wait(3s)
@@ -143,7 +143,7 @@ test "playback draws a dip that's over between one frame and the next" {
 test "pressing the scene that's already chosen keeps its take" {
   set_time_limit(120s)
   tab = shoot_with_dip()
-  tab.click(css("[role=tab]", showing: "The Terrace"))
+  tab.click(scene_tab("The Terrace"))
   expect tab.texts(css(".verdict h2")) == ["Spoiled"] and tab.is_enabled("Roll take 2")
 }
 

@@ -1,6 +1,6 @@
 import test_tabs { css, wait }
 
-import ../helpers { open_game }
+import ../helpers { open_game, scene_tab }
 import ../scenes/program { Title }
 
 with test_tabs
@@ -62,7 +62,7 @@ test "every line of every scene is listed, with exactly one grade" {
   set_time_limit(120s)
   (title, count) = each((Title.terrace, 8), (Title.station, 9), (Title.ferry, 10))
   tab = open_game()
-  tab.click(css("[role=tab]", showing: title.label))
+  tab.click(scene_tab(title.label))
   expect tab.texts(css(".script p")) == title.scene().lines.map(line => line.text)
   tab.click("Roll take 1")
   wait(4s)

@@ -2,7 +2,7 @@
 import test_tabs { BrowserTab, becomes_true, css, wait }
 
 import ../helpers {
-  choose_edit, is_on_screen, microphone, open_game, open_phone, playhead, roll_at,
+  choose_edit, is_on_screen, microphone, open_game, open_phone, playhead, roll_at, scene_tab,
 }
 import ../rules/fixtures { every_line }
 
@@ -104,7 +104,7 @@ test "the switch holds for all scenes until a reload, and a sideways phone still
   set_time_limit(120s)
   tab = open_phone(844, 390)
   tab.tap("Skip waits")
-  tab.tap(css("[role=tab]", showing: "The Last Train"))
+  tab.tap(scene_tab("The Last Train"))
   expect tab.is_checked("Skip waits")
   tab.tap("Roll take 1")
   wait(6s)
@@ -115,7 +115,7 @@ test "the switch holds for all scenes until a reload, and a sideways phone still
 
   // A scene that was left with it on doesn't bring it back.
   tab.tap("Skip waits")
-  tab.tap(css("[role=tab]", showing: "The Terrace"))
+  tab.tap(scene_tab("The Terrace"))
   expect not tab.is_checked("Skip waits")
   tab.tap("Skip waits")
   tab.reload()

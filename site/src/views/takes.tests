@@ -1,6 +1,6 @@
 import test_tabs { BrowserTab, css, wait }
 
-import ../helpers { microphone, open_game }
+import ../helpers { microphone, open_game, scene_tab }
 
 with test_tabs
 
@@ -48,9 +48,9 @@ test "no take can be chosen while shooting, and each scene keeps its own until a
   wait(4s)
   expect tab.count(css(".takes button:enabled")) == 0 and chosen(tab) == []
   tab.click("Cut")
-  tab.click(css("[role=tab]", showing: "The Last Train"))
+  tab.click(scene_tab("The Last Train"))
   expect tab.count(css(".takes button")) == 0
-  tab.click(css("[role=tab]", showing: "The Terrace"))
+  tab.click(scene_tab("The Terrace"))
   expect tab.is_enabled("Take 1 Spoiled") and chosen(tab) == ["Take 3 Cut short"]
   tab.reload()
   expect tab.count(css(".takes button")) == 0 and tab.is_enabled("Roll take 1")
