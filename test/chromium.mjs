@@ -1,4 +1,5 @@
-// Opens the built page in Chromium, for the scripts that need its real sound.
+// Opens the built page in Chromium, for the scripts that check what no page test can: its real
+// sound, its layout when the sound fails, and a pen.
 import assert from "node:assert/strict";
 import { spawn } from "node:child_process";
 import { once } from "node:events";
@@ -72,8 +73,14 @@ async function openPage(send, url, prepare) {
   const resize = (width, height) =>
     send("Emulation.setDeviceMetricsOverride", { width, height, deviceScaleFactor: 1, mobile: false }, sessionId);
 
+  // The type is "mouseMoved", "mousePressed" or "mouseReleased", and the place is in the window.
+  function pen(type, { x, y }) {
+    const touch = type === "mouseMoved" ? {} : { button: "left", clickCount: 1 };
+    return send("Input.dispatchMouseEvent", { type, x, y, pointerType: "pen", ...touch }, sessionId);
+  }
+
   await until("#stage");
-  return { inPage, click, until, resize };
+  return { inPage, click, until, resize, pen };
 }
 
 // Calls `steps` with a function that opens the page. It fails if they take over three minutes.

@@ -1,4 +1,4 @@
-import test_tabs { css, role, wait }
+import test_tabs { BrowserTab, css, role, wait }
 
 import ./helpers { microphone, open_game }
 
@@ -14,6 +14,40 @@ test "the keys twist the microphone the way that they say" {
   wait(2s)
   expect microphone(tab).2 == 60
   expect tab.is_visible(css(".for-mouse")) and not tab.is_visible("Flip")
+}
+
+fn hold_for_three_repeats(tab: BrowserTab, key: Str) {
+  tab.key_down(key)
+  for _ in 0..3 { tab.key_repeat(key) }
+  tab.key_up(key)
+  wait(2s)
+}
+
+test "a held key goes on twisting, as far as six notches, but does anything else once" {
+  tab = open_game()
+  tab.click("Rehearse")
+  for (key, degrees) in [("d", 30), ("f", -30), ("space", 30)] {
+    hold_for_three_repeats(tab, key)
+    expect microphone(tab).2 == degrees
+  }
+
+  hold_for_three_repeats(tab, "s")
+  expect tab.is_checked("Skip waits")
+  for _ in 0..10 { tab.press("d") }
+  wait(2s)
+  expect microphone(tab).2 == 90
+}
+
+test "a line's number rolls nothing with Ctrl or Alt" {
+  tab = open_game()
+  tab.click("Rehearse")
+  for key in ["ctrl+3", "alt+3"] {
+    tab.press(key)
+    expect tab.has_text(css(".toolbar"), "Rehearsal.") and tab.count(css(".slate")) == 0
+  }
+
+  tab.press("3")
+  expect tab.count(css(".slate")) == 1
 }
 
 test "a touch screen has buttons for that" {

@@ -23,6 +23,22 @@ test "the wheel twists a notch at a time, however finely it turns" {
   expect microphone(tab).2 == 0
 }
 
+test "a right click neither flips nor pauses, and the wheel twists nothing in playback" {
+  tab = open_game()
+  tab.right_click(css("#stage"))
+  tab.click("Roll take 1")
+  wait(8s)
+  expect microphone(tab).2 == -30
+  tab.click("Cut")
+  wait(2s)
+  tab.right_click(css("#stage"))
+  expect tab.is_visible("Pause")
+  tab.scroll_by(css("#stage"), 0.0, 120.0)
+  tab.click("Rehearse")
+  wait(4s)
+  expect microphone(tab).2 == -30
+}
+
 test "a held arrow swings the boom until the stage loses the focus, and Space flips" {
   tab = open_game()
   tab.click("Rehearse")

@@ -1,7 +1,7 @@
 import json
-import test_tabs { BrowserTab, css, wait }
+import test_tabs { BrowserTab, becomes_true, css, wait }
 
-import ./helpers { open_game, scene_tab }
+import ./helpers { choose_edit, open_game, playhead, roll_at, scene_tab }
 
 with test_tabs
 
@@ -88,6 +88,46 @@ test "a best is saved under its own scene, and under no other" {
   expect kept.get(title.name)?.score == score
 }
 
+// This take is clean, with no stars and a score of 30.
+fn shoot_up_to_cut(tab: BrowserTab) {
+  roll_at(tab, 1, 350.0, 105.0)
+  wait(37s)
+  expect becomes_true(2s, () => tab.is_visible("Cut!"))
+}
+
+test "a scene that's left while \"Cut!\" shows has its bests saved, and its take wound back" {
+  set_time_limit(120s)
+  tab = open_game()
+  shoot_up_to_cut(tab)
+  tab.click(scene_tab("The Last Train"))
+  wait(2s)
+  expect tab.count(css(".takes button")) == 0
+  for key in ["bests", "best-edits"] {
+    expect tab.stored(:local, key) == `{"scenes":{"terrace":{"stars":0,"score":30}}}`
+  }
+
+  tab.click(scene_tab("The Terrace"))
+  wait(1s)
+  expect playhead(tab) == 0 and tab.is_enabled("Play")
+  expect tab.texts(css(".score")) == ["Take 1 · sound 30 out of 100 · best 30"]
+}
+
+test "an earlier visit's best take can be beaten while its best edit stands" {
+  set_time_limit(120s)
+  edits = `{"scenes":{"terrace":{"stars":1,"score":83}}}`
+  tab = open_game()
+  tab.store(:local, "bests", `{"scenes":{"terrace":{"stars":0,"score":20}}}`)
+  tab.store(:local, "best-edits", edits)
+  tab.reload()
+  expect tab.texts(css(".best-edit")) == ["Best edit: 1 star, sound 83"]
+  shoot_up_to_cut(tab)
+  expect tab.stored(:local, "bests") == `{"scenes":{"terrace":{"stars":0,"score":30}}}`
+  expect tab.stored(:local, "best-edits") == edits
+  choose_edit(tab)
+  expect tab.texts(css(".score, .best-edit"))
+    == ["The edit · sound 30 out of 100", "Best edit: 1 star, sound 83"]
+}
+
 test "two tabs that shoot at the same time keep each other's bests" {
   set_time_limit(120s)
   (station, ferry) = (roll_idle_take(:station), roll_idle_take(:ferry))
@@ -147,7 +187,7 @@ test "an edit is saved unwatched, and each scene ends with the better of two tab
     expect saved_under(ferry, "best-edits") == bests_of(ferry: expected, terrace: theirs)
   }
 
-  helpers.choose_edit(ferry)
+  choose_edit(ferry)
   expect ferry.texts(css(".best-edit")) == ["Best edit: 2 stars, sound 1"]
   expect saved_under(ferry, "bests") == takes and ferry.count(css(".earned")) == 0
 }

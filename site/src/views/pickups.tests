@@ -1,6 +1,6 @@
 import test_tabs { css, wait }
 
-import ../helpers { is_on_screen, open_game, open_phone, scene_tab }
+import ../helpers { is_on_screen, open_game, open_phone, playhead, roll_at, scene_tab }
 
 with test_tabs
 
@@ -51,6 +51,20 @@ test "a pickup is never a best take, and a spoiled one has no score either" {
   tab.click("Cut")
   expect tab.texts(css(".verdict h2, .score, .dips button"))
     == ["Spoiled", "Take 2 · from line 8", "Boom 0:27"]
+}
+
+test "a dip's run-up starts no earlier than its pickup does" {
+  set_time_limit(120s)
+  tab = open_game(frames_a_second: 60)
+  roll_at(tab, 8, 470.0, 170.0)
+  wait(4s)
+  while playhead(tab) < 1750 { wait(10ms) }
+  tab.click("Cut")
+  wait(3s)
+  expect playhead(tab) == 1750 and tab.is_enabled("Play")
+  tab.click(css(".dips button", text: "Boom 0:27"))
+  expect playhead(tab) == 1673 and tab.is_visible("Pause")
+  expect tab.texts(css(".alarm-tag")) == ["Boom in shot"]
 }
 
 test "a line's number rolls from it, or with Shift rehearses from it" {

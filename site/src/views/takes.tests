@@ -1,6 +1,6 @@
 import test_tabs { BrowserTab, css, wait }
 
-import ../helpers { microphone, open_game, scene_tab }
+import ../helpers { choose_edit, microphone, open_game, playhead, roll_at, scene_tab }
 
 with test_tabs
 
@@ -54,4 +54,37 @@ test "no take can be chosen while shooting, and each scene keeps its own until a
   expect tab.is_enabled("Take 1 Spoiled") and chosen(tab) == ["Take 3 Cut short"]
   tab.reload()
   expect tab.count(css(".takes button")) == 0 and tab.is_enabled("Roll take 1")
+}
+
+test "a countdown that's started during \"Cut!\" and then canceled leads back to that take" {
+  tab = open_game()
+  roll_at(tab, 1, 300.0, 160.0)
+  wait(5s)
+  tab.click("Cut")
+  expect tab.is_visible("Cut!") and tab.is_disabled("Play")
+  expect tab.is_disabled(css(".dips button", text: "Boom 0:00"))
+  tab.press("r")
+  expect tab.texts(css(".board > *")) == ["The Terrace", "Take 2", "3"]
+  tab.press("escape")
+  wait(2s)
+  expect tab.texts(css(".takes button")) == ["The edit 0 of 8 lines", "Take 1 Spoiled"]
+  expect chosen(tab) == ["Take 1 Spoiled"] and playhead(tab) == 0
+  expect tab.is_enabled("Play") and tab.is_enabled("Roll take 2")
+}
+
+test "a scene that's left keeps its edit chosen and wound back, and follows the switch" {
+  set_time_limit(120s)
+  tab = open_game()
+  roll_at(tab, 7, 470.0, 115.0)
+  wait(14s)
+  choose_edit(tab)
+  wait(10s)
+  tab.click(scene_tab("The Last Train"))
+  tab.press("s")
+  tab.click(scene_tab("The Terrace"))
+  wait(1s)
+  expect chosen(tab) == ["The edit 2 of 8 lines"]
+  expect playhead(tab) == 0 and tab.is_visible("Scene missing")
+  tab.click("Play")
+  expect playhead(tab) == 81 and tab.is_visible("Pause")
 }
