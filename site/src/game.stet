@@ -19,7 +19,7 @@ pub var session = Session(Title.terrace.scene(), Controls())
 pub live phase = @session.phase
 pub live tick = @session.tick
 pub live is_shooting = @session.is_shooting()
-pub live is_playing_back = @phase == :playback and not @session.is_paused
+pub live is_playing_back = @session.is_playing_back()
 pub live is_skipping = @session.is_skipping
 pub live has_recording = @phase is :rolling | :wrap | :playback
 pub live takes = @session.rushes.takes

@@ -8,6 +8,9 @@ import ./scene { Scene }
 // The slate counts down to a take, and `wrap` is the moment after "Cut!".
 pub type Phase = ready | rehearsal | slate | rolling | wrap | playback
 
+// The actors are performing, whether or not it's being recorded.
+pub fn Phase.is_acted(self) -> Bool { self is :rehearsal | :slate | :rolling }
+
 pub const slate_ticks = 3 * ticks_a_second
 const rehearsal_lead_ticks = ticks_a_second
 const wrap_ticks = 80
@@ -41,10 +44,10 @@ pub type Session {
   boom: Boom,
   wrap_left: Int = 0,
 }
-  claim if @phase == :slate { @tick < @action_tick < @recording.scene.ticks }
+  claim if @phase == :slate { @tick < @action_tick < @scene().ticks }
   claim if @phase == :rolling { @tick == @recording.end() - 1 }
   claim if @phase is :rolling | :wrap | :playback { @first_tick() <= @tick < @end_tick() }
-  claim @recording.scene.ticks > 0 and identical(@recording.scene, @rushes.scene)
+  claim @scene().ticks > 0 and identical(@recording.scene, @scene())
 
   // Every take is kept as soon as it stops rolling, and it's a kept one that's played back.
   claim if @phase == :rolling {
@@ -71,10 +74,12 @@ pub type Session {
 
 pub fn Session.new(take scene: Scene, controls: Controls) -> Session {
   require scene.ticks > 0
-  claim identical(result.recording.scene, scene) and result.recording.samples.is_empty()
+  claim identical(result.scene(), scene) and result.recording.samples.is_empty()
 
   Session { rushes: Rushes(scene), recording: Take(scene), boom: Boom(controls) }
 }
+
+pub fn Session.scene(self) -> read Scene { @rushes.scene }
 
 pub fn Session.is_shooting(self) -> Bool { @phase is :slate | :rolling }
 pub fn Session.has_finished_take(self) -> Bool { @phase is :wrap | :playback }
@@ -88,31 +93,32 @@ pub fn Session.first_tick(self) -> Size {
 }
 
 pub fn Session.end_tick(self) -> Size {
-  if @is_edit_chosen { @rushes.scene.ticks } else { @recording.end() }
+  if @is_edit_chosen { @scene().ticks } else { @recording.end() }
 }
 
+pub fn Session.is_playing_back(self) -> Bool { @phase == :playback and not @is_paused }
 pub fn Session.is_showing_edit(self) -> Bool { @phase == :playback and @is_edit_chosen }
 
 // The line that's being spoken, or else the next one. A countdown may show the end of earlier
 // lines, but the player has to get ready for the one that's rolled from.
 pub fn Session.cue(self) -> Size? {
-  spec lines = @rushes.scene.lines
+  spec lines = @scene().lines
   claim every index, line in lines {
     if @phase == :slate
-        and @action_tick == @rushes.scene.passage_start(index)
+        and @action_tick == @scene().passage_start(index)
         and @action_tick < line.end
         and lines[..index].all(earlier => earlier.end <= @action_tick) {
       result == index
     }
   }
 
-  @rushes.scene.cue_at(if @phase == :slate { @action_tick } else { @tick })
+  @scene().cue_at(if @phase == :slate { @action_tick } else { @tick })
 }
 
 // What's to be seen and heard now. Until "Cut!" that comes from the boom as it is, and afterward
 // it's just what was recorded at this tick. It's none where the edit has a passage missing.
 pub fn Session.sample(self) -> Sample? {
-  claim if result is some(it) { recording.is_faithful(@recording.scene, @tick, it) }
+  claim if result is some(it) { recording.is_faithful(@scene(), @tick, it) }
   claim if @is_showing_edit() {
     identical(result, @rushes.edit_at(@tick)) and result?.intruder is none
   } else if @phase is :rolling | :wrap | :playback {
@@ -126,47 +132,46 @@ pub fn Session.sample(self) -> Sample? {
   match @phase {
     :playback if @is_edit_chosen => @rushes.edit_at(@tick)
     :rolling | :wrap | :playback => @recording.samples[@tick - @recording.start]
-    :ready | :rehearsal | :slate =>
-      recording.sample(@recording.scene, @tick, @boom.pose(), @boom.rumble())
+    :ready | :rehearsal | :slate => recording.sample(@scene(), @tick, @boom.pose(), @boom.rumble())
   }
 }
 
 // Both of these start from a line's passage, and do nothing if the scene has no such line.
 pub fn Session.rehearse(edit self, line: Size = 0) {
   claim identical(@recording, old @recording) and identical(@rushes, old @rushes)
-  claim if old @phase is :slate | :rolling or not @rushes.scene.has_passage(line) {
+  claim if old @phase is :slate | :rolling or not @scene().has_passage(line) {
     identical(self, old self)
   } else {
-    @phase == :rehearsal and @tick == @rushes.scene.passage_start(line) - 60
+    @phase == :rehearsal and @tick == @scene().passage_start(line) - 60
   }
 
-  if @is_shooting() or not @rushes.scene.has_passage(line) { return }
+  if @is_shooting() or not @scene().has_passage(line) { return }
+  @tick = @scene().passage_start(line) - rehearsal_lead_ticks
   @phase = :rehearsal
-  @tick = @rushes.scene.passage_start(line) - rehearsal_lead_ticks
 }
 
 pub fn Session.roll(edit self, line: Size = 0) {
   // A take that's under way can't be wiped, and the last one stays chosen until "Action!".
-  claim if old @phase is :slate | :rolling or not @rushes.scene.has_passage(line) {
+  claim if old @phase is :slate | :rolling or not @scene().has_passage(line) {
     identical(self, old self)
   } else {
     @phase == :slate
-      and @action_tick == @rushes.scene.passage_start(line)
+      and @action_tick == @scene().passage_start(line)
       and @tick == @action_tick - 180
   }
 
   claim identical(@recording, old @recording) and identical(@rushes, old @rushes)
 
-  if @is_shooting() or not @rushes.scene.has_passage(line) { return }
-  @phase = :slate
-  @action_tick = @rushes.scene.passage_start(line)
+  if @is_shooting() or not @scene().has_passage(line) { return }
+  @action_tick = @scene().passage_start(line)
   @tick = @action_tick - slate_ticks
+  @phase = :slate
 }
 
 // Stops whatever the actors are doing. A take that never got past the slate doesn't count.
 pub fn Session.cut(edit self) {
   claim identical(@recording, old @recording)
-  claim @phase is not (:rehearsal | :slate | :rolling)
+  claim not @phase.is_acted()
 
   // There's a take to report on just if anything has been recorded.
   claim @has_finished_take() == not @recording.samples.is_empty()
@@ -229,7 +234,7 @@ pub fn Session.play_edit(edit self) {
   claim if old @is_shooting() or @rushes.takes.is_empty() {
     identical(self, old self)
   } else {
-    @is_edit_chosen and @is_playing_from(0) and @end_tick() == @rushes.scene.ticks
+    @is_edit_chosen and @is_playing_from(0) and @end_tick() == @scene().ticks
   }
 
   if @is_shooting() or @rushes.takes.is_empty() { return }
@@ -254,26 +259,26 @@ spec fn Session.is_playing_from(self, from: Int) -> Bool {
 fn Session.skips(self, tick: Int) -> Bool {
   // No part of a line is ever lost, and nor is any part of a take's dips.
   claim if result and @first_tick() <= tick < @end_tick() {
-    every line in @rushes.scene.lines { not line.is_spoken_at(tick) }
+    every line in @scene().lines { not line.is_spoken_at(tick) }
   }
 
   claim if result and not @is_edit_chosen and @recording.sample_at(tick) is some(it) {
-    not recording.is_in_shot(@recording.scene, tick, it.pose)
+    not recording.is_in_shot(@scene(), tick, it.pose)
   }
 
   // Any other tick of a wait is skipped, if the switch is on.
   claim if result {
-    @is_skipping and @rushes.scene.is_wait(tick, @first_tick(), @end_tick())
+    @is_skipping and @scene().is_wait(tick, @first_tick(), @end_tick())
   }
 
-  claim if @is_skipping and @rushes.scene.is_wait(tick, @first_tick(), @end_tick()) and not result {
+  claim if @is_skipping and @scene().is_wait(tick, @first_tick(), @end_tick()) and not result {
     not @is_edit_chosen
       and @recording.sample_at(tick) is some(it)
-      and recording.is_in_shot(@recording.scene, tick, it.pose)
+      and recording.is_in_shot(@scene(), tick, it.pose)
   }
 
   @is_skipping
-    and @rushes.scene.is_wait(tick, @first_tick(), @end_tick())
+    and @scene().is_wait(tick, @first_tick(), @end_tick())
     and (@is_edit_chosen or @recording.sample_at(tick)?.intruder is none)
 }
 
@@ -290,7 +295,7 @@ fn Session.skip_wait(edit self) {
   claim if old @tick == @first_tick() { @is_paused == old @is_paused }
 
   if @phase != :playback or @is_paused or not @skips(@tick) { return }
-  prove any line in @rushes.scene.lines {
+  prove any line in @scene().lines {
     line.start < @end_tick()
       and @first_tick() < line.end
       and not @skips(max(line.start, @first_tick()))
@@ -338,9 +343,7 @@ pub fn Session.advance(edit self, controls: Controls) {
 
   // "Action!" starts a new take of the scene, and after that it's only added to.
   claim if old @phase == :slate and @phase == :rolling {
-    @recording.samples.size == 1
-      and @recording.start == old @action_tick
-      and identical(@recording.scene, old @recording.scene)
+    @recording.samples.size == 1 and @recording.start == old @action_tick
   } else {
     @recording.goes_on_from(old @recording)
   }
@@ -384,11 +387,11 @@ pub fn Session.advance(edit self, controls: Controls) {
   @boom.advance(controls)
   match @phase {
     :ready => @tick = if @tick < -1 { @tick + 1 } else { -waiting_ticks }
-    :rehearsal => if @tick + 1 < @recording.scene.ticks { @tick += 1 } else { @cut() }
+    :rehearsal => if @tick + 1 < @scene().ticks { @tick += 1 } else { @cut() }
     :slate if @tick + 1 < @action_tick => @tick += 1
     :slate | :rolling => {
       if @phase == :slate {
-        @recording = Take(@recording.scene, start: @action_tick)
+        @recording = Take(@scene(), start: @action_tick)
         @take_number = @rushes.takes.size + 1
         @is_edit_chosen = false
       }

@@ -21,16 +21,16 @@ pub data Mix {
 pub fn mix_of(session: Session) -> Mix {
   // The sound is that of the session's sample. In playback, that's the one that was recorded.
   claim result.tick == session.tick and result.jumps == session.jumps
-  claim if session.sample() is some(sample) { is_heard_in(result, session.recording.scene, sample) }
+  claim if session.sample() is some(sample) { is_heard_in(result, session.scene(), sample) }
 
   // The player hears a rehearsal, a take and its playback, and silence at any other time, or
-  // where the edit has a passage missing.
+  // where the edit has a passage missing. The phases are spelled out so as to check `is_acted`.
   claim result.is_audible
     == (session.phase is :rehearsal | :slate | :rolling
       or (session.phase == :playback and not session.is_paused and session.sample() is not none))
   claim result.has_slate == (session.phase == :slate) and result.action_tick == session.action_tick
 
-  (scene, tick, jumps) = (session.recording.scene, session.tick, session.jumps)
+  (scene, tick, jumps) = (session.scene(), session.tick, session.jumps)
   sample = session.sample() else return Mix { tick, jumps, action_tick: session.action_tick }
   Mix {
     tick,
@@ -38,11 +38,7 @@ pub fn mix_of(session: Session) -> Mix {
     first: channel(sample, :first, delivery_at(scene, :first, tick)),
     second: channel(sample, :second, delivery_at(scene, :second, tick)),
     rumble: sample.rumble,
-    is_audible: match session.phase {
-      :ready | :wrap => false
-      :rehearsal | :slate | :rolling => true
-      :playback => not session.is_paused
-    },
+    is_audible: session.phase.is_acted() or session.is_playing_back(),
     has_slate: session.phase == :slate,
     action_tick: session.action_tick,
   }

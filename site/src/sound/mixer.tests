@@ -225,7 +225,7 @@ test "the sound jumps with the picture, however little of a wait is skipped" {
 
 // The mix and the loudness at each tick that's played.
 fn hear_out(take session: Session) -> Map<Int, (Mix, F64)> {
-  var mixer = Mixer(session.recording.scene, rate), heard = Map<Int, (Mix, F64)>()
+  var mixer = Mixer(session.scene(), rate), heard = Map<Int, (Mix, F64)>()
   while not session.is_paused {
     mixer.follow(mix_of(session))
     heard[session.tick] = (mix_of(session), loudness(mixer.play_tick()))
@@ -331,7 +331,7 @@ test "a whisper has to be caught from closer than a murmur" {
 
 // The ticks before "Action!" at which a loud sound begins.
 fn knocks(take session: Session) -> List<Int> {
-  var mixer = Mixer(session.recording.scene, rate), ticks = List<Int>(), was_loud = false
+  var mixer = Mixer(session.scene(), rate), ticks = List<Int>(), was_loud = false
   while session.tick < session.action_tick {
     mixer.follow(mix_of(session))
     is_loud = loudness(mixer.play_tick()) > 0.02
@@ -362,7 +362,7 @@ test "a pickup's slate counts down to its own passage" {
 test "the line before a pickup is still heard in its countdown, with its own reach" {
   // Rosa calls out line 8 up to tick 1632, and Tomas whispers line 9.
   var session = Session(Title.ferry.scene(), Controls()), heard = List<F64>()
-  var mixer = Mixer(session.recording.scene, rate)
+  var mixer = Mixer(session.scene(), rate)
   session.roll(line: 8)
   while session.tick < 1560 {
     mixer.follow(mix_of(session))

@@ -20,7 +20,7 @@ pub view Column() {
 }
 
 task follow_script {
-  run while game.phase is :rehearsal | :slate | :rolling
+  run while game.phase.is_acted()
   restart on game.starts, game.phase, game.cue_index
 
   await next_draw()

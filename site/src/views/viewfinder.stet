@@ -11,7 +11,7 @@ pub view Viewfinder() {
 
   <g class="viewfinder" class.alarm={@intruder is not none}>
     <path class="outside" d="M0 0H{stage_width}V{stage_height}H0Z {outline(@frame)}"/>
-    if game.phase is :rehearsal | :slate | :rolling {
+    if game.phase.is_acted() {
       <path class="coming" d={outline(game.scene.frame_at(game.tick + warning_ticks))}/>
     }
     <rect
