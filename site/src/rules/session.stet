@@ -2,6 +2,7 @@
 import ./boom { Boom, Controls }
 import ./clock { ticks_a_second }
 import ./recording { Sample, Take }
+import ./reel { Reel }
 import ./rushes { Rushes }
 import ./scene { Scene }
 
@@ -46,7 +47,7 @@ pub type Session {
 }
   claim if @phase == :slate { @tick < @action_tick < @scene().ticks }
   claim if @phase == :rolling { @tick == @recording.end() - 1 }
-  claim if @phase is :rolling | :wrap | :playback { @first_tick() <= @tick < @end_tick() }
+  claim if @phase is :rolling | :wrap | :playback { @reel().has_tick(@tick) }
   claim @scene().ticks > 0 and identical(@recording.scene, @scene())
 
   // Every take is kept as soon as it stops rolling, and it's a kept one that's played back.
@@ -87,13 +88,17 @@ pub fn Session.has_finished_take(self) -> Bool { @phase is :wrap | :playback }
 // The number of the take that's being shot, or else of the next one.
 pub fn Session.slate_number(self) -> Int { @rushes.takes.size + 1 }
 
-// Playback runs from the first of these up to the second.
-pub fn Session.first_tick(self) -> Size {
-  if @is_edit_chosen { 0 } else { @recording.start }
-}
+// The take that's rolling or chosen, or the edit, as it would be played back.
+pub fn Session.reel(self) -> Reel {
+  claim identical(result.scene, @scene()) and result.is_skipping == @is_skipping
+  claim if result.recording is some(it) {
+    not @is_edit_chosen and identical(it, @recording)
+  } else {
+    @is_edit_chosen
+  }
 
-pub fn Session.end_tick(self) -> Size {
-  if @is_edit_chosen { @scene().ticks } else { @recording.end() }
+  if @is_edit_chosen { return Reel.of_edit(@scene(), @is_skipping) }
+  Reel.of_take(@recording, @is_skipping)
 }
 
 pub fn Session.is_playing_back(self) -> Bool { @phase == :playback and not @is_paused }
@@ -196,14 +201,14 @@ fn Session.wrap(edit self) {
 // Everything stops. If there's a take, it's wound back and waits to be played.
 pub fn Session.stand_by(edit self) {
   claim identical(@recording, old @recording) and @rushes.goes_on_from(old @rushes)
-  claim @phase == :ready or (@phase == :playback and @is_paused and @tick == @first_tick())
+  claim @phase == :ready or (@phase == :playback and @is_paused and @tick == @reel().first_tick())
 
   if @phase == :rolling { @wrap() }
   if @recording.samples.is_empty() {
     @phase = :ready
     @tick = -waiting_ticks
   } else {
-    @tick = @first_tick()
+    @tick = @reel().first_tick()
     @phase = :playback
     @is_paused = true
   }
@@ -234,7 +239,7 @@ pub fn Session.play_edit(edit self) {
   claim if old @is_shooting() or @rushes.takes.is_empty() {
     identical(self, old self)
   } else {
-    @is_edit_chosen and @is_playing_from(0) and @end_tick() == @scene().ticks
+    @is_edit_chosen and @is_playing_from(0) and @reel().end_tick() == @scene().ticks
   }
 
   if @is_shooting() or @rushes.takes.is_empty() { return }
@@ -250,59 +255,32 @@ pub fn Session.play_edit(edit self) {
 spec fn Session.is_playing_from(self, from: Int) -> Bool {
   @phase == :playback
     and from <= @tick
-    and (every tick in from..@tick { @skips(tick) })
-    and @is_paused == @skips(@tick)
+    and (every tick in from..@tick { @reel().skips(tick) })
+    and @is_paused == @reel().skips(@tick)
     and (not @is_paused or @is_at_end())
-}
-
-// Whether playback jumps over a tick. It has to present every dip, so it plays one even in a wait.
-fn Session.skips(self, tick: Int) -> Bool {
-  // No part of a line is ever lost, and nor is any part of a take's dips.
-  claim if result and @first_tick() <= tick < @end_tick() {
-    every line in @scene().lines { not line.is_spoken_at(tick) }
-  }
-
-  claim if result and not @is_edit_chosen and @recording.sample_at(tick) is some(it) {
-    not recording.is_in_shot(@scene(), tick, it.pose)
-  }
-
-  // Any other tick of a wait is skipped, if the switch is on.
-  claim if result {
-    @is_skipping and @scene().is_wait(tick, @first_tick(), @end_tick())
-  }
-
-  claim if @is_skipping and @scene().is_wait(tick, @first_tick(), @end_tick()) and not result {
-    not @is_edit_chosen
-      and @recording.sample_at(tick) is some(it)
-      and recording.is_in_shot(@scene(), tick, it.pose)
-  }
-
-  @is_skipping
-    and @scene().is_wait(tick, @first_tick(), @end_tick())
-    and (@is_edit_chosen or @recording.sample_at(tick)?.intruder is none)
 }
 
 // If playback is running in a wait, it jumps over the rest of it.
 fn Session.skip_wait(edit self) {
   claim identical(self, Session { ..old self, tick: @tick, is_paused: @is_paused, jumps: @jumps })
-  claim if @phase == :playback and not old @is_paused and @skips(old @tick) {
+  claim if @phase == :playback and not old @is_paused and @reel().skips(old @tick) {
     @is_playing_from(old @tick) and @jumps == old @jumps + 1
   } else {
     identical(self, old self)
   }
 
   // There's always something to play.
-  claim if old @tick == @first_tick() { @is_paused == old @is_paused }
+  claim if old @tick == @reel().first_tick() { @is_paused == old @is_paused }
 
-  if @phase != :playback or @is_paused or not @skips(@tick) { return }
+  if @phase != :playback or @is_paused or not @reel().skips(@tick) { return }
   prove any line in @scene().lines {
-    line.start < @end_tick()
-      and @first_tick() < line.end
-      and not @skips(max(line.start, @first_tick()))
+    line.start < @reel().end_tick()
+      and @reel().first_tick() < line.end
+      and not @reel().skips(max(line.start, @reel().first_tick()))
   }
 
-  while @skips(@tick) and not @is_at_end() { @tick += 1 }
-  @is_paused = @skips(@tick)
+  while @reel().skips(@tick) and not @is_at_end() { @tick += 1 }
+  @is_paused = @reel().skips(@tick)
   @jumps += 1
 }
 
@@ -361,9 +339,9 @@ pub fn Session.advance(edit self, controls: Controls) {
   claim if old @phase == :rolling and old @recording.is_complete() { @phase == :wrap }
 
   // Playback starts at the take's first tick and skips only waits, so it passes through every dip.
-  claim if old @phase == :rehearsal and @phase == :playback { @tick == @first_tick() }
+  claim if old @phase == :rehearsal and @phase == :playback { @tick == @reel().first_tick() }
   claim if old @phase is not (:rehearsal | :playback) and @phase == :playback {
-    @is_playing_from(@first_tick()) and not @is_paused
+    @is_playing_from(@reel().first_tick()) and not @is_paused
   }
 
   claim if old @phase == :playback and not old @is_paused {
@@ -489,21 +467,25 @@ pub fn Session.advance_frame(edit self, drawn: Position, ticks: [Controls]) {
 // Playback has gone on from `start` by this many ticks, not counting those that it skips, or else
 // by fewer to its end.
 spec fn Session.has_played(self, start: Session, count: Int) -> Bool {
-  if not start.is_skipping { return @tick == min(start.tick + count, @end_tick() - 1) }
+  if not start.is_skipping {
+    return @tick == min(start.tick + count, @reel().end_tick() - 1)
+  }
+
   played = start.played_up_to(@tick)
   start.tick <= @tick and (played == count or (played < count and @is_at_end()))
 }
 
 // How many of the ticks after this one, up to and with `last`, aren't skipped.
 spec fn Session.played_up_to(self, last: Int) -> Int {
-  range_list(@tick + 1, last + 1).count(tick => 0 <= tick < @end_tick() and not @skips(tick))
+  range_list(@tick + 1, last + 1)
+    .count(tick => 0 <= tick < @reel().end_tick() and not @reel().skips(tick))
 }
 
 proof fn a_wait_counts_for_nothing(start: Session, from: Int, to: Int) {
-  require 0 <= start.tick <= from <= to < start.end_tick()
-  require every tick in from + 1..to { start.skips(tick) }
+  require 0 <= start.tick <= from <= to < start.reel().end_tick()
+  require every tick in from + 1..to { start.reel().skips(tick) }
   claim start.played_up_to(to)
-    == start.played_up_to(from) + if from == to or start.skips(to) { 0 } else { 1 }
+    == start.played_up_to(from) + if from == to or start.reel().skips(to) { 0 } else { 1 }
 
   if from < to { a_wait_counts_for_nothing(start, from, to - 1) }
 }
@@ -512,7 +494,7 @@ fn Session.is_at_dip(self) -> Bool {
   @phase == :playback and not @is_edit_chosen and @recording.has_new_intruder_at(@tick)
 }
 
-fn Session.is_at_end(self) -> Bool { @tick + 1 >= @end_tick() }
+fn Session.is_at_end(self) -> Bool { @reel().ends_at(@tick) }
 
 // Playing from the end starts again.
 pub fn Session.play_or_pause(edit self) {
@@ -520,13 +502,13 @@ pub fn Session.play_or_pause(edit self) {
   claim if @phase != :playback {
     identical(self, old self)
   } else if old @is_paused {
-    @is_playing_from(if old @is_at_end() { @first_tick() } else { old @tick })
+    @is_playing_from(if old @is_at_end() { @reel().first_tick() } else { old @tick })
   } else {
     @is_paused and @tick == old @tick
   }
 
   if @phase != :playback { return }
-  if @is_paused and @is_at_end() { @tick = @first_tick() }
+  if @is_paused and @is_at_end() { @tick = @reel().first_tick() }
   @is_paused = not @is_paused
   @skip_wait()
 }
@@ -537,11 +519,14 @@ pub fn Session.seek(edit self, tick: Int) {
   claim if old @is_paused or not @is_skipping { @is_paused == old @is_paused }
 
   // While it's paused, even a wait can be seen.
-  claim if @phase == :playback and @first_tick() <= tick < @end_tick() {
+  claim if @phase == :playback and @reel().has_tick(tick) {
     if old @is_paused { @tick == tick } else { @is_playing_from(tick) }
   }
 
-  if @phase == :playback { @tick = tick.clamp(@first_tick(), @end_tick() - 1) }
+  if @phase == :playback {
+    @tick = tick.clamp(@reel().first_tick(), @reel().end_tick() - 1)
+  }
+
   @skip_wait()
 }
 

@@ -170,7 +170,7 @@ test "playback matches a slow model, and draws every dip at any frame rate" (
   if is_edit { session.play_edit() }
   var slow = copy session, drawn = Set.of([session.tick])
   played = watch(edit session).flat_map(((from, end)) => List.filled_by(end - from, i => from + i))
-  expect played == modeled_ticks(session) and session.tick == session.end_tick() - 1
+  expect played == modeled_ticks(session) and session.tick == session.reel().end_tick() - 1
 
   while not slow.is_paused {
     slow.advance_frame(slow.position(), List.filled(frame % 15 + 1, Controls()))
