@@ -17,7 +17,7 @@ pub live has_begun = @starts > 0
 
 pub var session = Session(Title.terrace.scene(), Controls())
 pub live phase = @session.phase
-pub live tick = @session.tick
+pub live tick = @session.tick()
 pub live is_shooting = @session.is_shooting()
 pub live is_playing_back = @session.is_playing_back()
 pub live is_skipping = @session.is_skipping
@@ -135,7 +135,7 @@ pub fn toggle_skipping() { @session.set_skipping(not @is_skipping) }
 
 pub fn play_from(start: Int) {
   @session.seek(start)
-  if @session.is_paused { @session.play_or_pause() }
+  if @session.playhead.is_paused { @session.play_or_pause() }
   present()
 }
 

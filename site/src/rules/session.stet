@@ -1,6 +1,7 @@
 // The work on one scene: rehearsing it, shooting takes, and playing back those and the edit.
 import ./boom { Boom, Controls }
 import ./clock { ticks_a_second }
+import ./playhead { Playhead }
 import ./recording { Sample, Take }
 import ./reel { Reel }
 import ./rushes { Rushes }
@@ -22,8 +23,8 @@ const waiting_ticks = 3600 * ticks_a_second
 pub type Session {
   pub readonly phase: Phase = :ready,
 
-  // The scene's clock, which is negative before the scene starts.
-  pub readonly tick: Int = -waiting_ticks,
+  // The actors' clock, which is negative before the scene starts. Playback goes by the playhead.
+  acted_tick: Int = -waiting_ticks,
 
   // The tick that the slate counts down to.
   pub readonly action_tick: Size = 0,
@@ -35,19 +36,17 @@ pub type Session {
 
   // The edit has been chosen in that take's place.
   pub readonly is_edit_chosen: Bool = false,
-  pub readonly is_paused: Bool = false,
 
   // The "Skip waits" switch.
   pub readonly is_skipping: Bool = false,
-
-  // How many waits have been jumped over, by which the sound knows to jump too.
-  pub readonly jumps: Int = 0,
+  pub readonly playhead: Playhead = Playhead(),
   boom: Boom,
   wrap_left: Int = 0,
 }
-  claim if @phase == :slate { @tick < @action_tick < @scene().ticks }
-  claim if @phase == :rolling { @tick == @recording.end() - 1 }
-  claim if @phase is :rolling | :wrap | :playback { @reel().has_tick(@tick) }
+  claim if @phase == :slate { @tick() < @action_tick < @scene().ticks }
+  claim if @phase == :rolling { @tick() == @recording.end() - 1 }
+  claim if @phase is :rolling | :wrap | :playback { @reel().has_tick(@tick()) }
+  claim if @is_playing_back() { not @reel().skips(@tick()) }
   claim @scene().ticks > 0 and identical(@recording.scene, @scene())
 
   // Every take is kept as soon as it stops rolling, and it's a kept one that's played back.
@@ -69,8 +68,8 @@ pub type Session {
 
   // While it rolls, the latest sample is the boom as it really is.
   claim if @phase == :rolling {
-    identical(@recording.samples[@tick - @recording.start].pose, @boom.pose())
-      and @recording.samples[@tick - @recording.start].rumble == @boom.rumble()
+    identical(@recording.samples[@tick() - @recording.start].pose, @boom.pose())
+      and @recording.samples[@tick() - @recording.start].rumble == @boom.rumble()
   }
 
 pub fn Session.new(take scene: Scene, controls: Controls) -> Session {
@@ -81,6 +80,11 @@ pub fn Session.new(take scene: Scene, controls: Controls) -> Session {
 }
 
 pub fn Session.scene(self) -> read Scene { @rushes.scene }
+
+// The tick of the scene that's showing.
+pub fn Session.tick(self) -> Int {
+  if @phase == :playback { @playhead.tick } else { @acted_tick }
+}
 
 pub fn Session.is_shooting(self) -> Bool { @phase is :slate | :rolling }
 pub fn Session.has_finished_take(self) -> Bool { @phase is :wrap | :playback }
@@ -101,7 +105,7 @@ pub fn Session.reel(self) -> Reel {
   Reel.of_take(@recording, @is_skipping)
 }
 
-pub fn Session.is_playing_back(self) -> Bool { @phase == :playback and not @is_paused }
+pub fn Session.is_playing_back(self) -> Bool { @phase == :playback and not @playhead.is_paused }
 pub fn Session.is_showing_edit(self) -> Bool { @phase == :playback and @is_edit_chosen }
 
 // The line that's being spoken, or else the next one. A countdown may show the end of earlier
@@ -117,17 +121,17 @@ pub fn Session.cue(self) -> Size? {
     }
   }
 
-  @scene().cue_at(if @phase == :slate { @action_tick } else { @tick })
+  @scene().cue_at(if @phase == :slate { @action_tick } else { @tick() })
 }
 
 // What's to be seen and heard now. Until "Cut!" that comes from the boom as it is, and afterward
 // it's just what was recorded at this tick. It's none where the edit has a passage missing.
 pub fn Session.sample(self) -> Sample? {
-  claim if result is some(it) { recording.is_faithful(@scene(), @tick, it) }
+  claim if result is some(it) { recording.is_faithful(@scene(), @tick(), it) }
   claim if @is_showing_edit() {
-    identical(result, @rushes.edit_at(@tick)) and result?.intruder is none
+    identical(result, @rushes.edit_at(@tick())) and result?.intruder is none
   } else if @phase is :rolling | :wrap | :playback {
-    result is some(it) and identical(it, @recording.samples[@tick - @recording.start])
+    result is some(it) and identical(it, @recording.samples[@tick() - @recording.start])
   }
 
   claim if @phase is not (:wrap | :playback) {
@@ -135,9 +139,10 @@ pub fn Session.sample(self) -> Sample? {
   }
 
   match @phase {
-    :playback if @is_edit_chosen => @rushes.edit_at(@tick)
-    :rolling | :wrap | :playback => @recording.samples[@tick - @recording.start]
-    :ready | :rehearsal | :slate => recording.sample(@scene(), @tick, @boom.pose(), @boom.rumble())
+    :playback if @is_edit_chosen => @rushes.edit_at(@tick())
+    :rolling | :wrap | :playback => @recording.samples[@tick() - @recording.start]
+    :ready | :rehearsal | :slate =>
+      recording.sample(@scene(), @tick(), @boom.pose(), @boom.rumble())
   }
 }
 
@@ -147,11 +152,11 @@ pub fn Session.rehearse(edit self, line: Size = 0) {
   claim if old @phase is :slate | :rolling or not @scene().has_passage(line) {
     identical(self, old self)
   } else {
-    @phase == :rehearsal and @tick == @scene().passage_start(line) - 60
+    @phase == :rehearsal and @tick() == @scene().passage_start(line) - 60
   }
 
   if @is_shooting() or not @scene().has_passage(line) { return }
-  @tick = @scene().passage_start(line) - rehearsal_lead_ticks
+  @acted_tick = @scene().passage_start(line) - rehearsal_lead_ticks
   @phase = :rehearsal
 }
 
@@ -162,14 +167,14 @@ pub fn Session.roll(edit self, line: Size = 0) {
   } else {
     @phase == :slate
       and @action_tick == @scene().passage_start(line)
-      and @tick == @action_tick - 180
+      and @tick() == @action_tick - 180
   }
 
   claim identical(@recording, old @recording) and identical(@rushes, old @rushes)
 
   if @is_shooting() or not @scene().has_passage(line) { return }
   @action_tick = @scene().passage_start(line)
-  @tick = @action_tick - slate_ticks
+  @acted_tick = @action_tick - slate_ticks
   @phase = :slate
 }
 
@@ -201,16 +206,16 @@ fn Session.wrap(edit self) {
 // Everything stops. If there's a take, it's wound back and waits to be played.
 pub fn Session.stand_by(edit self) {
   claim identical(@recording, old @recording) and @rushes.goes_on_from(old @rushes)
-  claim @phase == :ready or (@phase == :playback and @is_paused and @tick == @reel().first_tick())
+  claim @phase == :ready
+    or (@phase == :playback and @playhead.is_paused and @tick() == @reel().first_tick())
 
   if @phase == :rolling { @wrap() }
   if @recording.samples.is_empty() {
     @phase = :ready
-    @tick = -waiting_ticks
+    @acted_tick = -waiting_ticks
   } else {
-    @tick = @reel().first_tick()
+    @pause_at(@reel().first_tick())
     @phase = :playback
-    @is_paused = true
   }
 }
 
@@ -227,10 +232,8 @@ pub fn Session.play_take(edit self, number: Int) {
   @recording = @rushes.takes[number - 1]
   @take_number = number
   @is_edit_chosen = false
+  @playhead = @playhead.playing_from(Reel.of_take(@recording, @is_skipping), @recording.start)
   @phase = :playback
-  @tick = @recording.start
-  @is_paused = false
-  @skip_wait()
 }
 
 // A scene has an edit once it has a take, and it's chosen in the same way.
@@ -243,64 +246,30 @@ pub fn Session.play_edit(edit self) {
   }
 
   if @is_shooting() or @rushes.takes.is_empty() { return }
-  @phase = :playback
+  @playhead = @playhead.playing_from(Reel.of_edit(@scene(), @is_skipping), 0)
   @is_edit_chosen = true
-  @tick = 0
-  @is_paused = false
-  @skip_wait()
+  @phase = :playback
 }
 
-// Playback is at the first tick from `from` on that it doesn't skip. If there's none, it has
-// stopped at the end.
 spec fn Session.is_playing_from(self, from: Int) -> Bool {
-  @phase == :playback
-    and from <= @tick
-    and (every tick in from..@tick { @reel().skips(tick) })
-    and @is_paused == @reel().skips(@tick)
-    and (not @is_paused or @is_at_end())
-}
-
-// If playback is running in a wait, it jumps over the rest of it.
-fn Session.skip_wait(edit self) {
-  claim identical(self, Session { ..old self, tick: @tick, is_paused: @is_paused, jumps: @jumps })
-  claim if @phase == :playback and not old @is_paused and @reel().skips(old @tick) {
-    @is_playing_from(old @tick) and @jumps == old @jumps + 1
-  } else {
-    identical(self, old self)
-  }
-
-  // There's always something to play.
-  claim if old @tick == @reel().first_tick() { @is_paused == old @is_paused }
-
-  if @phase != :playback or @is_paused or not @reel().skips(@tick) { return }
-  prove any line in @scene().lines {
-    line.start < @reel().end_tick()
-      and @reel().first_tick() < line.end
-      and not @reel().skips(max(line.start, @reel().first_tick()))
-  }
-
-  while @reel().skips(@tick) and not @is_at_end() { @tick += 1 }
-  @is_paused = @reel().skips(@tick)
-  @jumps += 1
+  @phase == :playback and @playhead.is_playing_from(@reel(), from)
 }
 
 pub fn Session.set_skipping(edit self, is_on: Bool) {
   // The switch moves nothing but a playback that's running. The takes and the edit stay as they
   // are.
-  claim if @phase == :playback and not old @is_paused {
-    @is_playing_from(old @tick) and identical(self, Session {
-      ..old self,
-      is_skipping: is_on,
-      tick: @tick,
-      is_paused: @is_paused,
-      jumps: @jumps,
-    })
+  claim identical(self, Session { ..old self, is_skipping: is_on, playhead: @playhead })
+  claim if old @is_playing_back() {
+    @is_playing_from(old @tick())
   } else {
-    identical(self, Session { ..old self, is_skipping: is_on })
+    @playhead == old @playhead
+  }
+
+  if @is_playing_back() {
+    @playhead = @playhead.playing_from(Reel { ..@reel(), is_skipping: is_on }, @tick())
   }
 
   @is_skipping = is_on
-  @skip_wait()
 }
 
 pub fn Session.advance(edit self, controls: Controls) {
@@ -329,31 +298,33 @@ pub fn Session.advance(edit self, controls: Controls) {
   // A new take is the one that's played back, and nothing else changes what's chosen.
   claim @is_edit_chosen == (old @is_edit_chosen and @phase != :rolling)
   claim @is_skipping == old @is_skipping
-  claim if old @phase == :slate { @tick == old @tick + 1 and @action_tick == old @action_tick }
+  claim if old @phase == :slate {
+    @tick() == old @tick() + 1 and @action_tick == old @action_tick
+  }
 
   // A take runs a tick at a time to the end of its scene, even if it's spoiled, and then it's over.
   claim if old @phase == :rolling and not old @recording.is_complete() {
-    @phase == :rolling and @tick == old @tick + 1
+    @phase == :rolling and @tick() == old @tick() + 1
   }
 
   claim if old @phase == :rolling and old @recording.is_complete() { @phase == :wrap }
 
   // Playback starts at the take's first tick and skips only waits, so it passes through every dip.
-  claim if old @phase == :rehearsal and @phase == :playback { @tick == @reel().first_tick() }
+  claim if old @phase == :rehearsal and @phase == :playback { @tick() == @reel().first_tick() }
   claim if old @phase is not (:rehearsal | :playback) and @phase == :playback {
-    @is_playing_from(@reel().first_tick()) and not @is_paused
+    @is_playing_from(@reel().first_tick()) and not @playhead.is_paused
   }
 
-  claim if old @phase == :playback and not old @is_paused {
+  claim if old @is_playing_back() {
     if old @is_at_end() {
-      @phase == :playback and @is_paused and @tick == old @tick
+      @phase == :playback and @playhead.is_paused and @tick() == old @tick()
     } else {
-      @is_playing_from(old @tick + 1)
+      @is_playing_from(old @tick() + 1)
     }
   }
 
-  claim if old @phase == :playback and old @is_paused {
-    @phase == :playback and @is_paused and @tick == old @tick
+  claim if old @phase == :playback and old @playhead.is_paused {
+    @phase == :playback and @playhead.is_paused and @tick() == old @tick()
   }
 
   if @phase == :rolling and @recording.is_complete() {
@@ -364,9 +335,9 @@ pub fn Session.advance(edit self, controls: Controls) {
 
   @boom.advance(controls)
   match @phase {
-    :ready => @tick = if @tick < -1 { @tick + 1 } else { -waiting_ticks }
-    :rehearsal => if @tick + 1 < @scene().ticks { @tick += 1 } else { @cut() }
-    :slate if @tick + 1 < @action_tick => @tick += 1
+    :ready => @acted_tick = if @tick() < -1 { @tick() + 1 } else { -waiting_ticks }
+    :rehearsal => if @tick() + 1 < @scene().ticks { @acted_tick += 1 } else { @cut() }
+    :slate if @tick() + 1 < @action_tick => @acted_tick += 1
     :slate | :rolling => {
       if @phase == :slate {
         @recording = Take(@scene(), start: @action_tick)
@@ -376,19 +347,16 @@ pub fn Session.advance(edit self, controls: Controls) {
 
       @recording.record(@boom.pose(), @boom.rumble())
       @phase = :rolling
-      @tick += 1
+      @acted_tick += 1
     }
     :wrap if @wrap_left > 0 => @wrap_left -= 1
     :wrap => {
+      @play_from(@recording.start)
       @phase = :playback
-      @tick = @recording.start
-      @is_paused = false
     }
-    :playback if @is_paused => {}
-    :playback => if @is_at_end() { @is_paused = true } else { @tick += 1 }
+    :playback if @playhead.is_paused => {}
+    :playback => if @is_at_end() { @pause_at(@tick()) } else { @play_from(@tick() + 1) }
   }
-
-  @skip_wait()
 }
 
 // Which picture a frame shows.
@@ -399,7 +367,7 @@ pub fn Session.position(self) -> Position {
     phase: @phase,
     take_number: @take_number,
     is_edit_chosen: @is_edit_chosen,
-    tick: @tick,
+    tick: @tick(),
   }
 }
 
@@ -407,7 +375,7 @@ pub fn Session.position(self) -> Position {
 // what the last frame showed, which a seek or the choice of a take may have left since.
 pub fn Session.advance_frame(edit self, drawn: Position, ticks: [Controls]) {
   // However slow the screen, playback never passes the start of a dip without drawing it.
-  spec resumed = if old @phase == :playback { old @tick } else { 0 }
+  spec resumed = if old @phase == :playback { old @tick() } else { 0 }
   spec first_unseen = if old @phase == :playback and old @position() == drawn {
     resumed + 1
   } else {
@@ -415,17 +383,19 @@ pub fn Session.advance_frame(edit self, drawn: Position, ticks: [Controls]) {
   }
 
   claim if @phase == :playback and not @is_edit_chosen {
-    every tick in first_unseen..@tick { not @recording.has_new_intruder_at(tick) }
+    every tick in first_unseen..@tick() { not @recording.has_new_intruder_at(tick) }
   }
 
   // Nothing else holds it back.
-  claim if old @phase == :playback and not old @is_paused {
+  claim if old @is_playing_back() {
     @has_played(old self, ticks.size)
-      or (not @is_edit_chosen and @tick >= first_unseen and @recording.has_new_intruder_at(@tick))
+      or (not @is_edit_chosen
+        and @tick() >= first_unseen
+        and @recording.has_new_intruder_at(@tick()))
   }
 
   // A take gets every tick at any frame rate, and keeps those that it has.
-  claim if old @phase == :rolling and @phase == :rolling { @tick == old @tick + ticks.size }
+  claim if old @phase == :rolling and @phase == :rolling { @tick() == old @tick() + ticks.size }
   claim if old @phase != :slate { @recording.goes_on_from(old @recording) }
   claim @rushes.goes_on_from(old @rushes)
 
@@ -433,32 +403,24 @@ pub fn Session.advance_frame(edit self, drawn: Position, ticks: [Controls]) {
   if @position() != drawn and @is_at_dip() { return }
   for passed, controls in ticks {
     invariant if @phase == :playback and not @is_edit_chosen {
-      every tick in first_unseen..=@tick { not @recording.has_new_intruder_at(tick) }
+      every tick in first_unseen..=@tick() { not @recording.has_new_intruder_at(tick) }
     }
 
-    invariant if old @phase == :playback and not old @is_paused {
-      identical(self, Session {
-        ..old self,
-        tick: @tick,
-        is_paused: @is_paused,
-        jumps: @jumps,
-        boom: @boom,
-      })
+    invariant if old @is_playing_back() {
+      identical(self, Session { ..old self, playhead: @playhead, boom: @boom })
         and @has_played(old self, passed)
-        and (not @is_paused or @is_at_end())
+        and (not @playhead.is_paused or @is_at_end())
     }
 
     invariant if old @phase != :slate {
       @phase != :slate
         and @recording.goes_on_from(old @recording)
-        and (@phase != :rolling or (old @phase == :rolling and @tick == old @tick + passed))
+        and (@phase != :rolling or (old @phase == :rolling and @tick() == old @tick() + passed))
     }
 
-    spec before = @tick
+    spec before = @tick()
     @advance(controls)
-    proof if old @phase == :playback and not old @is_paused {
-      a_wait_counts_for_nothing(old self, before, @tick)
-    }
+    proof if old @is_playing_back() { a_wait_counts_for_nothing(old self, before, @tick()) }
 
     if @is_at_dip() { return }
   }
@@ -468,21 +430,21 @@ pub fn Session.advance_frame(edit self, drawn: Position, ticks: [Controls]) {
 // by fewer to its end.
 spec fn Session.has_played(self, start: Session, count: Int) -> Bool {
   if not start.is_skipping {
-    return @tick == min(start.tick + count, @reel().end_tick() - 1)
+    return @tick() == min(start.tick() + count, @reel().end_tick() - 1)
   }
 
-  played = start.played_up_to(@tick)
-  start.tick <= @tick and (played == count or (played < count and @is_at_end()))
+  played = start.played_up_to(@tick())
+  start.tick() <= @tick() and (played == count or (played < count and @is_at_end()))
 }
 
 // How many of the ticks after this one, up to and with `last`, aren't skipped.
 spec fn Session.played_up_to(self, last: Int) -> Int {
-  range_list(@tick + 1, last + 1)
+  range_list(@tick() + 1, last + 1)
     .count(tick => 0 <= tick < @reel().end_tick() and not @reel().skips(tick))
 }
 
 proof fn a_wait_counts_for_nothing(start: Session, from: Int, to: Int) {
-  require 0 <= start.tick <= from <= to < start.reel().end_tick()
+  require 0 <= start.tick() <= from <= to < start.reel().end_tick()
   require every tick in from + 1..to { start.reel().skips(tick) }
   claim start.played_up_to(to)
     == start.played_up_to(from) + if from == to or start.reel().skips(to) { 0 } else { 1 }
@@ -491,43 +453,54 @@ proof fn a_wait_counts_for_nothing(start: Session, from: Int, to: Int) {
 }
 
 fn Session.is_at_dip(self) -> Bool {
-  @phase == :playback and not @is_edit_chosen and @recording.has_new_intruder_at(@tick)
+  @phase == :playback and not @is_edit_chosen and @recording.has_new_intruder_at(@tick())
 }
 
-fn Session.is_at_end(self) -> Bool { @reel().ends_at(@tick) }
+fn Session.is_at_end(self) -> Bool { @reel().ends_at(@tick()) }
 
 // Playing from the end starts again.
 pub fn Session.play_or_pause(edit self) {
-  claim identical(self, Session { ..old self, tick: @tick, is_paused: @is_paused, jumps: @jumps })
+  claim identical(self, Session { ..old self, playhead: @playhead })
   claim if @phase != :playback {
     identical(self, old self)
-  } else if old @is_paused {
-    @is_playing_from(if old @is_at_end() { @reel().first_tick() } else { old @tick })
+  } else if old @playhead.is_paused {
+    @is_playing_from(if old @is_at_end() { @reel().first_tick() } else { old @tick() })
   } else {
-    @is_paused and @tick == old @tick
+    @playhead.is_paused and @tick() == old @tick()
   }
 
   if @phase != :playback { return }
-  if @is_paused and @is_at_end() { @tick = @reel().first_tick() }
-  @is_paused = not @is_paused
-  @skip_wait()
+  if not @playhead.is_paused { return @pause_at(@tick()) }
+  @play_from(if @is_at_end() { @reel().first_tick() } else { @tick() })
 }
 
 pub fn Session.seek(edit self, tick: Int) {
-  claim identical(self, Session { ..old self, tick: @tick, is_paused: @is_paused, jumps: @jumps })
+  claim identical(self, Session { ..old self, playhead: @playhead })
   claim if @phase != :playback { identical(self, old self) }
-  claim if old @is_paused or not @is_skipping { @is_paused == old @is_paused }
+  claim if old @playhead.is_paused or not @is_skipping {
+    @playhead.is_paused == old @playhead.is_paused
+  }
 
   // While it's paused, even a wait can be seen.
   claim if @phase == :playback and @reel().has_tick(tick) {
-    if old @is_paused { @tick == tick } else { @is_playing_from(tick) }
+    if old @playhead.is_paused { @tick() == tick } else { @is_playing_from(tick) }
   }
 
-  if @phase == :playback {
-    @tick = tick.clamp(@reel().first_tick(), @reel().end_tick() - 1)
-  }
+  if @phase != :playback { return }
+  nearest = tick.clamp(@reel().first_tick(), @reel().end_tick() - 1)
+  if @playhead.is_paused { @pause_at(nearest) } else { @play_from(nearest) }
+}
 
-  @skip_wait()
+fn Session.play_from(edit self, tick: Int) {
+  proved require @reel().has_tick(tick)
+
+  @playhead = @playhead.playing_from(@reel(), tick)
+}
+
+fn Session.pause_at(edit self, tick: Int) {
+  proved require @reel().has_tick(tick)
+
+  @playhead = @playhead.paused_at(tick)
 }
 
 // Whichever way the switch is set, a tick records and keeps the same. The grades, the verdicts, the
@@ -535,7 +508,8 @@ pub fn Session.seek(edit self, tick: Int) {
 pub proof fn skipping_changes_no_take(session: Session, is_on: Bool, controls: Controls) {
   spec (plain, flipped) = (advanced(session, none, controls), advanced(session, is_on, controls))
   claim identical(plain.recording, flipped.recording) and identical(plain.rushes, flipped.rushes)
-  claim plain.phase == flipped.phase and (plain.phase == :playback or plain.tick == flipped.tick)
+  claim plain.phase == flipped.phase
+    and (plain.phase == :playback or plain.tick() == flipped.tick())
 }
 
 fn advanced(session: Session, switch: Bool?, controls: Controls) -> Session {

@@ -19,11 +19,11 @@ test "a take runs from the slate to playback, and records each tick once" {
   session.run(100)
   expect session.phase == :rolling and session.recording.is_complete()
   session.run(82)
-  expect (session.phase, session.tick, session.is_paused) == (:playback, 0, false)
+  expect (session.phase, session.tick(), session.playhead.is_paused) == (:playback, 0, false)
   session.run(500)
-  expect (session.tick, session.is_paused) == (99, true)
+  expect (session.tick(), session.playhead.is_paused) == (99, true)
   session.play_or_pause()
-  expect (session.tick, session.is_paused) == (0, false)
+  expect (session.tick(), session.playhead.is_paused) == (0, false)
 }
 
 test "a dip in rehearsal or under the slate doesn't spoil the take" {
@@ -48,7 +48,7 @@ test "rolling twice is one take, and one that's cut at the slate doesn't count" 
   session.roll()
   session.cut()
   expect (session.phase, session.take_number) == (:playback, 1)
-  expect session.is_paused and session.recording.samples.size == 21
+  expect session.playhead.is_paused and session.recording.samples.size == 21
 }
 
 test "a countdown that's cut before any take leaves the crew waiting" {
@@ -69,13 +69,13 @@ test "a dip that's over within a frame of the start is drawn, and again on a rep
   frame = List.filled(15, Controls())
   while session.phase != :playback { session.advance_frame(session.position(), frame) }
   expect session.sample()?.intruder == :pole
-  while not session.is_paused { session.advance_frame(session.position(), frame) }
+  while not session.playhead.is_paused { session.advance_frame(session.position(), frame) }
   drawn = session.position()
   session.play_or_pause()
   session.advance_frame(drawn, frame)
   expect session.sample()?.intruder == :pole
   session.advance_frame(session.position(), frame)
-  expect session.tick == 15
+  expect session.tick() == 15
 }
 
 test "a dip at a take's first tick is drawn when it's chosen in place of one that waits there" {
@@ -107,20 +107,20 @@ test "each take is kept, and any can be chosen except while shooting" {
   expect session.rushes.takes.map(it => it.samples.size) == [21, 51] and session.take_number == 2
   session.play_take(1)
   session.run(500)
-  expect (session.take_number, session.tick, session.slate_number()) == (1, 20, 3)
+  expect (session.take_number, session.tick(), session.slate_number()) == (1, 20, 3)
 }
 
 test "a pickup records nothing of its countdown, and plays back from where it began" {
   // The eighth line's passage starts at tick 1673.
   var session = Session(terrace.scene(), aimed_at(470.0, 200.0))
   session.roll(line: 7)
-  expect session.tick == 1493 and session.sample()?.intruder == :pole
+  expect session.tick() == 1493 and session.sample()?.intruder == :pole
   session.run(179)
   expect session.phase == :slate
   session.run(427)
-  expect (session.phase, session.tick, session.recording.samples.size) == (:rolling, 2099, 427)
+  expect (session.phase, session.tick(), session.recording.samples.size) == (:rolling, 2099, 427)
   session.run(82)
-  expect (session.phase, session.tick) == (:playback, 1673)
+  expect (session.phase, session.tick()) == (:playback, 1673)
 
   report = grading.report(session.recording)
   expect report.verdict == :pickup and report.marks[7].score > 0
@@ -128,10 +128,10 @@ test "a pickup records nothing of its countdown, and plays back from where it be
     == List.filled(7, grading.Mark { score: 0, grade: :lost, fault: :absent })
 
   session.seek(0)
-  expect session.tick == 1673
+  expect session.tick() == 1673
   session.run(500)
   session.play_or_pause()
-  expect session.tick == 1673
+  expect session.tick() == 1673
 }
 
 test "all through a countdown, the cue is the line that's rolled from" (title: Title) {
@@ -169,7 +169,7 @@ test "a rehearsal starts a second before its passage, and nothing starts from be
   session.rehearse(line: 8)
   expect session.phase == :ready
   session.rehearse(line: 3)
-  expect (session.phase, session.tick) == (:rehearsal, 667)
+  expect (session.phase, session.tick()) == (:rehearsal, 667)
 }
 
 test "the edit plays from end to end whichever take was last, until a new one is rolled" {
@@ -185,13 +185,13 @@ test "the edit plays from end to end whichever take was last, until a new one is
   // The take's dip isn't in the edit, so it doesn't hold it up.
   session.play_edit()
   session.advance_frame(session.position(), List.filled(300, Controls()))
-  expect session.tick == 300 and session.sample() is none
+  expect session.tick() == 300 and session.sample() is none
   session.run(2000)
-  expect (session.tick, session.is_paused) == (2099, true)
+  expect (session.tick(), session.playhead.is_paused) == (2099, true)
 
   session.rehearse(line: 7)
   session.cut()
-  expect session.is_showing_edit() and session.tick == 0
+  expect session.is_showing_edit() and session.tick() == 0
   session.roll()
   session.run(180)
   expect not session.is_edit_chosen and session.take_number == 2

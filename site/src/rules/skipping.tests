@@ -11,7 +11,7 @@ fn shot(controls: Controls, line: Size = 0, last_tick: Int = 2099) -> Session {
   var session = Session(terrace.scene(), controls)
   session.set_skipping(true)
   session.roll(line: line)
-  while session.tick < last_tick { session.advance(controls) }
+  while session.tick() < last_tick { session.advance(controls) }
   session.cut()
   while session.phase != :playback { session.advance(controls) }
   session
@@ -20,8 +20,8 @@ fn shot(controls: Controls, line: Size = 0, last_tick: Int = 2099) -> Session {
 // Plays on until it stops, and gives each run of ticks as its first and the one after its last.
 fn watch(edit session: Session) -> List<(Int, Int)> {
   var runs = List<(Int, Int)>()
-  while not session.is_paused {
-    if runs.last()?.1 != session.tick { runs.push((session.tick, session.tick)) }
+  while not session.playhead.is_paused {
+    if runs.last()?.1 != session.tick() { runs.push((session.tick(), session.tick())) }
     runs[runs.size - 1].1 += 1
     session.advance(Controls())
   }
@@ -34,11 +34,11 @@ test "a whole take records every tick, and plays back without its waits" {
   report = grading.report(session.recording)
   expect session.recording.samples.size == 2100 and report.verdict == :clean(0)
   expect report.marks.map(mark => Int(mark.score)) == [80, 22, 87, 5, 34, 6, 6, 5]
-  expect watch(edit session) == every_line and session.tick == 2099
+  expect watch(edit session) == every_line and session.tick() == 2099
   session.play_or_pause()
   expect watch(edit session) == every_line
   session.play_take(1)
-  expect session.tick == 81
+  expect session.tick() == 81
 }
 
 test "a pause shows any tick, and the switch works in the middle of playback" {
@@ -47,38 +47,38 @@ test "a pause shows any tick, and the switch works in the middle of playback" {
   session.seek(300)
   session.advance(Controls())
   session.set_skipping(true)
-  expect session.tick == 300
+  expect session.tick() == 300
   session.play_or_pause()
   for tick in 333..540 {
-    expect session.tick == tick
+    expect session.tick() == tick
     if tick == 400 { session.set_skipping(false) }
     session.advance(Controls())
   }
 
   session.set_skipping(true)
-  expect (session.tick, session.is_paused) == (585, false)
+  expect (session.tick(), session.playhead.is_paused) == (585, false)
 }
 
 test "seeking into a wait while playing skips the rest of it, and the last leads to the end" {
   var session = shot(aimed_at(350.0, 105.0))
   session.seek(300)
-  expect (session.tick, session.is_paused) == (333, false)
+  expect (session.tick(), session.playhead.is_paused) == (333, false)
   session.seek(2000)
-  expect (session.tick, session.is_paused) == (2099, true)
+  expect (session.tick(), session.playhead.is_paused) == (2099, true)
   session.seek(2000)
   session.play_or_pause()
-  expect (session.tick, session.is_paused) == (2099, true)
+  expect (session.tick(), session.playhead.is_paused) == (2099, true)
 }
 
 test "a pickup counts only its own lines, and the edit counts them all" {
   var session = shot(aimed_at(470.0, 115.0), line: 6)
-  expect watch(edit session) == [(1557, 1688), (1761, 1912)] and session.tick == 2099
+  expect watch(edit session) == [(1557, 1688), (1761, 1912)] and session.tick() == 2099
   expect session.rushes.edit_report().verdict == :unfinished(2, 8)
   session.play_edit()
-  expect watch(edit session) == every_line and session.tick == 2099
+  expect watch(edit session) == every_line and session.tick() == 2099
   session.play_edit()
-  while not session.is_paused {
-    expect (session.sample() is none) == (session.tick < 1481)
+  while not session.playhead.is_paused {
+    expect (session.sample() is none) == (session.tick() < 1481)
     session.advance(Controls())
   }
 }
@@ -96,7 +96,7 @@ test "a take that's cut short keeps what it has of its lines, or else plays whol
     (348, [(81, 269), (333, 349)]),
   )
   var session = shot(aimed_at(350.0, 105.0), last_tick: last_tick)
-  expect watch(edit session) == runs and session.tick == last_tick
+  expect watch(edit session) == runs and session.tick() == last_tick
 }
 
 test "a dip in a wait is played, but doesn't hold up the edit" {
@@ -105,9 +105,9 @@ test "a dip in a wait is played, but doesn't hold up the edit" {
   session.set_skipping(true)
   session.roll()
   while session.phase != :playback {
-    is_low = [0, 265, 520].any(start => start <= session.tick < start + 15)
+    is_low = [0, 265, 520].any(start => start <= session.tick() < start + 15)
     session.advance(aimed_at(350.0, if is_low { 160.0 } else { 105.0 }))
-    if session.tick == 590 { session.cut() }
+    if session.tick() == 590 { session.cut() }
   }
 
   dips = session.recording.dips().map(dip => (Int(dip.start), Int(dip.end)))
@@ -162,22 +162,22 @@ test "playback matches a slow model, and draws every dip at any frame rate" (
   session.set_skipping(true)
   session.roll(line: line % 3)
   while session.phase != :playback {
-    is_low = 0 <= session.tick - Int(dip) + 30 < 15
+    is_low = 0 <= session.tick() - Int(dip) + 30 < 15
     session.advance(aimed_at(350.0, if is_low { 160.0 } else { 105.0 }))
     if session.recording.samples.size > length { session.cut() }
   }
 
   if is_edit { session.play_edit() }
-  var slow = copy session, drawn = Set.of([session.tick])
+  var slow = copy session, drawn = Set.of([session.tick()])
   played = watch(edit session).flat_map(((from, end)) => List.filled_by(end - from, i => from + i))
-  expect played == modeled_ticks(session) and session.tick == session.reel().end_tick() - 1
+  expect played == modeled_ticks(session) and session.tick() == session.reel().end_tick() - 1
 
-  while not slow.is_paused {
+  while not slow.playhead.is_paused {
     slow.advance_frame(slow.position(), List.filled(frame % 15 + 1, Controls()))
-    drawn.add(slow.tick)
+    drawn.add(slow.tick())
   }
 
-  expect drawn.all(tick => played.has(tick) or tick == session.tick)
+  expect drawn.all(tick => played.has(tick) or tick == session.tick())
   expect is_edit or slow.recording.dips().all(it => drawn.has(it.start))
 }
 
@@ -204,6 +204,6 @@ test "however the switch is flipped, the same is shot and rehearsed" (
 
     expect pair[0].rushes == pair[1].rushes and pair[0].recording == pair[1].recording
     expect pair[0].phase == pair[1].phase
-    expect pair[0].phase == :playback or pair[0].tick == pair[1].tick
+    expect pair[0].phase == :playback or pair[0].tick() == pair[1].tick()
   }
 }

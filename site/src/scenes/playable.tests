@@ -13,7 +13,7 @@ fn shoot(scene: Scene, take controls: Controls, play: fn(edit Controls, Int)) ->
   var session = Session(scene, controls)
   session.roll()
   while not session.has_finished_take() {
-    if session.tick % 6 == 0 { play(edit controls, session.tick) }
+    if session.tick() % 6 == 0 { play(edit controls, session.tick()) }
     session.advance(controls)
   }
 

@@ -20,17 +20,19 @@ pub data Mix {
 
 pub fn mix_of(session: Session) -> Mix {
   // The sound is that of the session's sample. In playback, that's the one that was recorded.
-  claim result.tick == session.tick and result.jumps == session.jumps
+  claim result.tick == session.tick() and result.jumps == session.playhead.jumps
   claim if session.sample() is some(sample) { is_heard_in(result, session.scene(), sample) }
 
   // The player hears a rehearsal, a take and its playback, and silence at any other time, or
   // where the edit has a passage missing. The phases are spelled out so as to check `is_acted`.
   claim result.is_audible
     == (session.phase is :rehearsal | :slate | :rolling
-      or (session.phase == :playback and not session.is_paused and session.sample() is not none))
+      or (session.phase == :playback
+        and not session.playhead.is_paused
+        and session.sample() is not none))
   claim result.has_slate == (session.phase == :slate) and result.action_tick == session.action_tick
 
-  (scene, tick, jumps) = (session.scene(), session.tick, session.jumps)
+  (scene, tick, jumps) = (session.scene(), session.tick(), session.playhead.jumps)
   sample = session.sample() else return Mix { tick, jumps, action_tick: session.action_tick }
   Mix {
     tick,

@@ -32,8 +32,8 @@ fn play_steadily(mix: Mix, ticks: Int, scene: Scene = terrace.scene()) -> List<F
 fn shoot(from: Controls, to: Controls) -> Session {
   var session = Session(terrace.scene(), from)
   session.roll()
-  while session.tick < 240 {
-    session.advance(if session.tick < 96 { from } else { to })
+  while session.tick() < 240 {
+    session.advance(if session.tick() < 96 { from } else { to })
   }
 
   session.cut()
@@ -155,12 +155,12 @@ test "every scripted line is heard at the ticks that it's graded on, and not bef
 
 // What's heard of Anton's first line as the session goes on, with a hurried swing halfway through.
 fn listen_along(edit session: Session, controls: Controls) -> List<F64> {
-  while session.tick != 90 { session.advance(controls) }
+  while session.tick() != 90 { session.advance(controls) }
   var mixer = Mixer(terrace.scene(), rate), samples = List<F64>()
-  while session.tick < 200 {
+  while session.tick() < 200 {
     mixer.follow(mix_of(session))
     samples.extend(mixer.play_tick())
-    session.advance(if session.tick < 150 { controls } else { aimed_at(500.0, 60.0, twist: 4) })
+    session.advance(if session.tick() < 150 { controls } else { aimed_at(500.0, 60.0, twist: 4) })
   }
 
   samples
@@ -189,7 +189,7 @@ test "the edit has each passage's own sound, and is silent where one is missing"
     (2, 730, aimed_at(500.0, 60.0, twist: 4)),
   ] {
     session.roll(line: line)
-    while session.tick < until {
+    while session.tick() < until {
       session.advance(controls)
       if session.phase == :rolling { caught.push(mix_of(session)) }
     }
@@ -220,15 +220,15 @@ test "the sound jumps with the picture, however little of a wait is skipped" {
   _ = mixer.play_tick()
   session.set_skipping(true)
   mixer.follow(mix_of(session))
-  expect session.tick == 81 and mixer.time.is_near(seconds_at(81), 0.001)
+  expect session.tick() == 81 and mixer.time.is_near(seconds_at(81), 0.001)
 }
 
 // The mix and the loudness at each tick that's played.
 fn hear_out(take session: Session) -> Map<Int, (Mix, F64)> {
   var mixer = Mixer(session.scene(), rate), heard = Map<Int, (Mix, F64)>()
-  while not session.is_paused {
+  while not session.playhead.is_paused {
     mixer.follow(mix_of(session))
-    heard[session.tick] = (mix_of(session), loudness(mixer.play_tick()))
+    heard[session.tick()] = (mix_of(session), loudness(mixer.play_tick()))
     session.advance(Controls())
   }
 
@@ -241,7 +241,7 @@ test "with the waits skipped, each moment sounds as it did" (title: Title) {
   session.roll()
   while session.phase != :playback {
     session.advance(Controls())
-    if session.tick == 750 { session.cut() }
+    if session.tick() == 750 { session.cut() }
   }
 
   whole = hear_out(session)
@@ -325,17 +325,17 @@ test "after any silence, the sound comes back in step with the picture" (
 test "a whisper has to be caught from closer than a murmur" {
   var session = Session(terrace.scene(), Controls())
   session.rehearse()
-  while session.tick < 1800 { session.advance(Controls()) }
+  while session.tick() < 1800 { session.advance(Controls()) }
   expect mix_of(session).second.level == 4400 / (session.sample()?.second.distance else 1)
 }
 
 // The ticks before "Action!" at which a loud sound begins.
 fn knocks(take session: Session) -> List<Int> {
   var mixer = Mixer(session.scene(), rate), ticks = List<Int>(), was_loud = false
-  while session.tick < session.action_tick {
+  while session.tick() < session.action_tick {
     mixer.follow(mix_of(session))
     is_loud = loudness(mixer.play_tick()) > 0.02
-    if is_loud and not was_loud { ticks.push(session.tick) }
+    if is_loud and not was_loud { ticks.push(session.tick()) }
     was_loud = is_loud
     session.advance(Controls())
   }
@@ -364,12 +364,12 @@ test "the line before a pickup is still heard in its countdown, with its own rea
   var session = Session(Title.ferry.scene(), Controls()), heard = List<F64>()
   var mixer = Mixer(session.scene(), rate)
   session.roll(line: 8)
-  while session.tick < 1560 {
+  while session.tick() < 1560 {
     mixer.follow(mix_of(session))
     samples = mixer.play_tick()
 
     // This lies between two of the slate's pips.
-    if session.tick > 1530 { heard.extend(samples) }
+    if session.tick() > 1530 { heard.extend(samples) }
     session.advance(Controls())
   }
 
