@@ -272,90 +272,152 @@ pub fn Session.set_skipping(edit self, is_on: Bool) {
   @is_skipping = is_on
 }
 
+// Moves on by one tick. What's promised of each phase follows its own step, as a `proof fn`.
 pub fn Session.advance(edit self, controls: Controls) {
-  // Nothing that's done in a rehearsal, before "Action!" or after "Cut!" gets into a take.
-  claim if not (old @phase == :rolling or @phase == :rolling) {
-    identical(@recording, old @recording)
+  // Nothing that's done in a rehearsal or after "Cut!" gets into a take, or changes what's chosen.
+  claim if old @phase is not (:slate | :rolling) {
+    @phase != :rolling
+      and identical(@recording, old @recording)
+      and identical(@rushes, old @rushes)
+      and @is_edit_chosen == old @is_edit_chosen
   }
 
-  claim if @phase == :rolling { old @phase is :slate | :rolling }
+  claim @rushes.goes_on_from(old @rushes) and @is_skipping == old @is_skipping
 
-  // The kept takes never change, and one is added only when it has rolled to the scene's end.
-  claim @rushes.goes_on_from(old @rushes)
-  claim if old @phase == :rolling and @phase == :wrap {
-    @take_number == old @take_number == @rushes.takes.size
-  } else {
-    identical(@rushes, old @rushes)
-  }
-
-  // "Action!" starts a new take of the scene, and after that it's only added to.
-  claim if old @phase == :slate and @phase == :rolling {
-    @recording.samples.size == 1 and @recording.start == old @action_tick
-  } else {
-    @recording.goes_on_from(old @recording)
-  }
-
-  // A new take is the one that's played back, and nothing else changes what's chosen.
-  claim @is_edit_chosen == (old @is_edit_chosen and @phase != :rolling)
-  claim @is_skipping == old @is_skipping
-  claim if old @phase == :slate {
-    @tick() == old @tick() + 1 and @action_tick == old @action_tick
-  }
-
-  // A take runs a tick at a time to the end of its scene, even if it's spoiled, and then it's over.
-  claim if old @phase == :rolling and not old @recording.is_complete() {
-    @phase == :rolling and @tick() == old @tick() + 1
-  }
-
-  claim if old @phase == :rolling and old @recording.is_complete() { @phase == :wrap }
-
-  // Playback starts at the take's first tick and skips only waits, so it passes through every dip.
-  claim if old @phase == :rehearsal and @phase == :playback { @tick() == @reel().first_tick() }
-  claim if old @phase is not (:rehearsal | :playback) and @phase == :playback {
-    @is_playing_from(@reel().first_tick()) and not @playhead.is_paused
-  }
-
-  claim if old @is_playing_back() {
-    if old @is_at_end() {
-      @phase == :playback and @playhead.is_paused and @tick() == old @tick()
-    } else {
-      @is_playing_from(old @tick() + 1)
-    }
-  }
-
-  claim if old @phase == :playback and old @playhead.is_paused {
-    @phase == :playback and @playhead.is_paused and @tick() == old @tick()
-  }
-
-  if @phase == :rolling and @recording.is_complete() {
-    @wrap()
-    @boom.advance(controls)
-    return
-  }
-
-  @boom.advance(controls)
+  // A take's latest sample is always the boom as it is, so a step that records moves both at once.
+  var boom = @boom
+  boom.advance(controls)
   match @phase {
-    :ready => @acted_tick = if @tick() < -1 { @tick() + 1 } else { -waiting_ticks }
-    :rehearsal => if @tick() + 1 < @scene().ticks { @acted_tick += 1 } else { @cut() }
-    :slate if @tick() + 1 < @action_tick => @acted_tick += 1
-    :slate | :rolling => {
-      if @phase == :slate {
-        @recording = Take(@scene(), start: @action_tick)
-        @take_number = @rushes.takes.size + 1
-        @is_edit_chosen = false
-      }
+    :ready => @advance_waiting()
+    :rehearsal => @advance_rehearsal()
+    :slate => @advance_slate(boom)
+    :rolling => @advance_take(boom)
+    :wrap => @advance_wrap()
+    :playback => @advance_playback()
+  }
 
-      @recording.record(@boom.pose(), @boom.rumble())
-      @phase = :rolling
-      @acted_tick += 1
-    }
-    :wrap if @wrap_left > 0 => @wrap_left -= 1
-    :wrap => {
-      @play_from(@recording.start)
-      @phase = :playback
-    }
-    :playback if @playhead.is_paused => {}
-    :playback => if @is_at_end() { @pause_at(@tick()) } else { @play_from(@tick() + 1) }
+  @boom = boom
+}
+
+// The session a tick later, for the proofs to compare with.
+fn Session.advanced(self, controls: Controls) -> Session {
+  var next = self
+  next.advance(controls)
+  next
+}
+
+fn Session.advance_waiting(edit self) {
+  proved require @phase == :ready
+
+  @acted_tick = if @acted_tick < -1 { @acted_tick + 1 } else { -waiting_ticks }
+}
+
+fn Session.advance_rehearsal(edit self) {
+  proved require @phase == :rehearsal
+
+  if @acted_tick + 1 < @scene().ticks { @acted_tick += 1 } else { @stand_by() }
+}
+
+fn Session.advance_slate(edit self, boom: Boom) {
+  proved require @phase == :slate
+
+  if @acted_tick + 1 < @action_tick { @acted_tick += 1 } else { @start_take(boom) }
+}
+
+fn Session.start_take(edit self, boom: Boom) {
+  proved require @phase == :slate
+
+  @recording = Take(@scene(), start: @action_tick)
+  @recording.record(boom.pose(), boom.rumble())
+  @boom = boom
+  @acted_tick = @action_tick
+  @take_number = @rushes.takes.size + 1
+  @is_edit_chosen = false
+  @phase = :rolling
+}
+
+// Nothing is recorded until "Action!". That starts a new take, which is then the one that's chosen.
+pub proof fn a_countdown_leads_to_a_new_take(before: Session, controls: Controls) {
+  require before.phase == :slate
+
+  spec after = before.advanced(controls)
+  claim after.tick() == before.tick() + 1 and after.action_tick == before.action_tick
+  claim identical(after.rushes, before.rushes)
+  claim if after.phase == :rolling {
+    after.recording.samples.size == 1
+      and after.recording.start == before.action_tick
+      and not after.is_edit_chosen
+  } else {
+    after.phase == :slate
+      and identical(after.recording, before.recording)
+      and after.is_edit_chosen == before.is_edit_chosen
+  }
+}
+
+fn Session.advance_take(edit self, boom: Boom) {
+  proved require @phase == :rolling
+
+  if @recording.is_complete() { return @wrap() }
+  @recording.record(boom.pose(), boom.rumble())
+  @boom = boom
+  @acted_tick += 1
+}
+
+// A take is only added to, a tick at a time, even if it's spoiled. At the scene's end it's kept.
+pub proof fn a_take_runs_to_the_end_of_its_scene(before: Session, controls: Controls) {
+  require before.phase == :rolling
+
+  spec after = before.advanced(controls)
+  claim after.recording.goes_on_from(before.recording) and not after.is_edit_chosen
+  claim if before.recording.is_complete() {
+    after.phase == :wrap and after.take_number == before.take_number == after.rushes.takes.size
+  } else {
+    after.phase == :rolling
+      and after.tick() == before.tick() + 1
+      and identical(after.rushes, before.rushes)
+  }
+}
+
+fn Session.advance_wrap(edit self) {
+  proved require @phase == :wrap
+
+  if @wrap_left > 0 {
+    @wrap_left -= 1
+  } else {
+    @play_from(@recording.start)
+    @phase = :playback
+  }
+}
+
+// A playback that comes on by itself misses nothing but a wait. After a rehearsal, it's wound back.
+pub proof fn playback_starts_at_its_start(before: Session, controls: Controls) {
+  spec after = before.advanced(controls)
+
+  require before.phase != :playback and after.phase == :playback
+
+  claim if before.phase == :rehearsal {
+    after.tick() == after.reel().first_tick()
+  } else {
+    after.is_playing_from(after.reel().first_tick()) and not after.playhead.is_paused
+  }
+}
+
+fn Session.advance_playback(edit self) {
+  proved require @phase == :playback
+
+  if @playhead.is_paused { return }
+  if @is_at_end() { @pause_at(@tick()) } else { @play_from(@tick() + 1) }
+}
+
+// Playback skips only waits, so it passes through every dip.
+pub proof fn playback_runs_a_tick_at_a_time(before: Session, controls: Controls) {
+  require before.phase == :playback
+
+  spec after = before.advanced(controls)
+  claim if before.playhead.is_paused or before.is_at_end() {
+    after.phase == :playback and after.playhead.is_paused and after.tick() == before.tick()
+  } else {
+    after.is_playing_from(before.tick() + 1)
   }
 }
 
@@ -506,15 +568,14 @@ fn Session.pause_at(edit self, tick: Int) {
 // Whichever way the switch is set, a tick records and keeps the same. The grades, the verdicts, the
 // bests and the edit are all worked out from that.
 pub proof fn skipping_changes_no_take(session: Session, is_on: Bool, controls: Controls) {
-  spec (plain, flipped) = (advanced(session, none, controls), advanced(session, is_on, controls))
+  spec (plain, flipped) = (session.advanced(controls), session.switched(is_on).advanced(controls))
   claim identical(plain.recording, flipped.recording) and identical(plain.rushes, flipped.rushes)
   claim plain.phase == flipped.phase
     and (plain.phase == :playback or plain.tick() == flipped.tick())
 }
 
-fn advanced(session: Session, switch: Bool?, controls: Controls) -> Session {
-  var next = session
-  if switch is some(is_on) { next.set_skipping(is_on) }
-  next.advance(controls)
+fn Session.switched(self, is_on: Bool) -> Session {
+  var next = self
+  next.set_skipping(is_on)
   next
 }
