@@ -192,6 +192,19 @@ test "an edit is saved unwatched, and each scene ends with the better of two tab
   expect saved_under(ferry, "bests") == takes and ferry.count(css(".earned")) == 0
 }
 
+test "any take finds out that storage is full, but an unfinished edit saves nothing" {
+  is_full = each(false, true)
+  tab = open_game()
+  tab.set_storage_full(is_full)
+  tab.click("Roll take 1")
+  wait(4s)
+  expect tab.count(css("[role=alert]", showing: "couldn't be saved")) == 0
+  tab.click("Cut")
+  expect tab.count(css("[role=alert]", showing: "couldn't be saved")) == if is_full { 1 } else { 0 }
+  expect tab.stored(:local, "bests") == if is_full { none } else { some(`{"scenes":{}}`) }
+  expect tab.stored(:local, "best-edits") is none
+}
+
 test "saved stars that make no sense are ignored" {
   tab = open_game()
   tab.store(:local, "bests", `{"scenes":{"ferry":{"stars":3,"score":90}}}`)
