@@ -7,13 +7,13 @@ import ./rules/grading { Grade, Mark }
 import ./rules/recording { Dip, Take }
 import ./rules/session { Session }
 import ./scenes/program { Title }
+import ./views/column
 
 pub var title = Title.terrace
 pub live scene = @title.scene()
 
-// How often the player has rehearsed, rolled or chosen a take since the page opened.
-pub var starts = 0
-pub live has_begun = @starts > 0
+// The player has rehearsed or rolled since the page opened.
+pub var has_begun = false
 
 pub var session = Session(Title.terrace.scene(), Controls())
 pub live phase = @session.phase
@@ -83,61 +83,74 @@ pub fn choose(next: Title) {
   @session.set_skipping(was_skipping)
 }
 
+// What each kind of press does to the page. `act` rehearses or rolls, and `choose` picks a take or
+// the edit. On a phone a button may be a long way below the stage, so most that start the scene
+// scroll to it. Play doesn't, so that it stays under the finger, ready to pause.
+table Press     | focuses_stage: Bool | starts_sound: Bool | scrolls_to_stage: Bool {
+  act           | true                | true               | true
+  choose        | true                | true               | true
+  dip           | false               | true               | true
+  play_or_pause | false               | true               | false
+  cut           | true                | false              | false
+}
+
+fn respond_to(press: Press) {
+  if press.focuses_stage { Window.focus("stage") }
+
+  // A browser lets the sound start only during a press.
+  if press.starts_sound { headphones.plug_in() }
+
+  // While a take rolls, nothing may move the stage under the pointer.
+  if press.scrolls_to_stage and @phase != :rolling { Window.scroll_into_view("stage") }
+
+  if press == :act {
+    @has_begun = true
+    column.return_to_cue()
+  }
+}
+
 pub fn rehearse(line: Size = 0) {
+  respond_to(:act)
   @session.rehearse(line: line)
-  take_the_floor()
 }
 
 pub fn roll(line: Size = 0) {
+  respond_to(:act)
   @session.roll(line: line)
-  take_the_floor()
 }
 
 pub fn cut() {
+  respond_to(:cut)
   @session.cut()
-  Window.focus("stage")
-}
-
-// The keys go to the stage.
-fn take_the_floor() {
-  @starts += 1
-  Window.focus("stage")
-  present()
-}
-
-// What has been started has to be heard and seen. The sound starts while the browser still counts
-// this as a press, and on a phone the button may be a long way below the stage.
-fn present() {
-  headphones.plug_in()
-
-  // A press during a take starts nothing, and mustn't move the stage under the pointer.
-  if @phase != :rolling { Window.scroll_into_view("stage") }
 }
 
 pub fn play_take(number: Int) {
+  respond_to(:choose)
   @session.play_take(number)
-  take_the_floor()
 }
 
 pub fn play_edit() {
+  respond_to(:choose)
   @session.play_edit()
-  take_the_floor()
 }
 
 pub fn play_or_pause() {
+  respond_to(:play_or_pause)
   @session.play_or_pause()
-  headphones.plug_in()
+}
+
+// Playback jumps to this many ticks before a dip, so that it can be seen coming.
+const run_up = 45
+
+pub fn play_dip(dip: Dip) {
+  respond_to(:dip)
+  @session.seek(dip.start - run_up)
+  if not @is_playing_back { @session.play_or_pause() }
 }
 
 pub fn seek(to: Int) { @session.seek(to) }
 
 pub fn toggle_skipping() { @session.set_skipping(not @is_skipping) }
-
-pub fn play_from(start: Int) {
-  @session.seek(start)
-  if @session.playhead.is_paused { @session.play_or_pause() }
-  present()
-}
 
 // A hidden tab gets no frames. The scene waits for the player, so a long gap counts as this.
 const longest_gap = 0.25

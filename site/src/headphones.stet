@@ -16,7 +16,6 @@ pub var trouble: Trouble? = none
 
 // A browser allows sound only after a click or a key press, so this is made at the first.
 var context: AudioContext? = none
-var attempts = 0
 
 pub fn toggle_mute() { @is_muted = not @is_muted }
 
@@ -30,7 +29,7 @@ pub fn plug_in() {
 
   if window.supports("AudioContext") {
     @context = AudioContext()
-    @attempts += 1
+    play.restart()
   } else {
     @trouble = :unsupported
   }
@@ -53,7 +52,7 @@ action resume(audio: AudioContext) {
 
 task play {
   run while @context is not none
-  restart on game.title, @attempts
+  restart on game.title
 
   audio = @context else return
   (scene, rate) = (game.scene, audio.sample_rate)

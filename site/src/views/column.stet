@@ -19,9 +19,13 @@ pub view Column() {
   </aside>
 }
 
+// Starting the same line again changes neither the phase nor the cue, but the player may have
+// scrolled away from it.
+pub fn return_to_cue() { follow_script.restart() }
+
 task follow_script {
   run while game.phase.is_acted()
-  restart on game.starts, game.phase, game.cue_index
+  restart on game.phase, game.cue_index
 
   await next_draw()
 

@@ -99,9 +99,6 @@ fn bar(syllable: Syllable, clarity: Percent) -> Text {
   "M{middle(syllable)} {-height}V{height}"
 }
 
-// Playback jumps to this many ticks before a dip, so that it can be seen coming.
-const run_up = 45
-
 // Every dip of the take, each of which plays it back.
 pub view Dips() {
   if game.dips.is_empty() { return }
@@ -111,7 +108,7 @@ pub view Dips() {
         class="small"
         aria-label={describe(dip)}
         disabled={game.phase != :playback}
-        on.click={game.play_from(dip.start - run_up)}
+        on.click={game.play_dip(dip)}
       >
         "{dip.intruder.label} {timecode(dip.start)}"
       </button>
