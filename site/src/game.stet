@@ -65,7 +65,7 @@ pub fn take_of(index: Size) -> Take? {
 pub fn word_grades(index: Size) -> List<Grade> {
   line = @scene.lines[index]
   it = take_of(index) else return line.speech.words.map(_ => Grade.lost)
-  line.speech.words.map(word => grading.word_grade(it.samples, line, word, first: it.start))
+  grading.word_grades(it, line)
 }
 
 // The scenes that have been left, each with its takes.

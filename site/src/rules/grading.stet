@@ -39,22 +39,29 @@ pub table Fault | label: Str {
 
 pub data Mark { score: Percent, grade: Grade, fault: Fault? }
 
-// The samples of the ticks from `start` up to `end`, as far as the take got. Here and below,
-// `first` is the tick of the first sample.
-fn recorded(samples: [Sample], first: Size, start: Size, end: Size) -> [Sample] {
-  proved require first <= start
-  claim result.size == max(0, min(end, first + samples.size) - start)
-  claim every i in 0..result.size { identical(result[i], samples[start - first + i]) }
+// What the grades need of a take: its samples, and the scene's tick at which they start, which is
+// after 0 in a pickup. Other files pass the whole take, so they can't get the two out of step.
+data Footage { start: Size, samples: [Sample] }
 
-  samples[min(start - first, samples.size)..min(max(start, end) - first, samples.size)]
+fn footage_of(it: Take) -> Footage { Footage { start: it.start, samples: it.samples } }
+
+spec fn Footage.end(self) -> Int { @start + @samples.size }
+
+// The samples of the ticks from `start` up to `end`, as far as the take got.
+fn Footage.recorded(self, start: Size, end: Size) -> [Sample] {
+  proved require @start <= start
+  claim result.size == max(0, min(end, @end()) - start)
+  claim every i in 0..result.size { identical(result[i], @samples[start - @start + i]) }
+
+  @samples[min(start - @start, @samples.size)..min(max(start, end) - @start, @samples.size)]
 }
 
 // The average clarity over some ticks of a line. Those that weren't recorded count as silence.
-fn score(samples: [Sample], first: Size, line: Line, start: Size, end: Size) -> Percent {
-  proved require first <= start
+fn Footage.score(self, line: Line, start: Size, end: Size) -> Percent {
+  proved require @start <= start
   require start < end
 
-  recorded(samples, first, start, end).sum(it => it.clarity(line)) / (end - start)
+  @recorded(start, end).sum(it => it.clarity(line)) / (end - start)
 }
 
 // A line's mark in a take. One from before a pickup began isn't in it.
@@ -63,31 +70,31 @@ pub fn mark_in(it: Take, line: Line) -> Mark {
     == if line.start < it.start {
       Mark { score: 0, grade: :lost, fault: :absent }
     } else {
-      mark(it.samples, line, first: it.start)
+      Footage { start: it.start, samples: it.samples }.mark(line)
     }
 
   if line.start < it.start { return Mark { score: 0, grade: :lost, fault: :absent } }
-  mark(it.samples, line, first: it.start)
+  footage_of(it).mark(line)
 }
 
-fn mark(samples: [Sample], line: Line, first: Size = 0) -> Mark {
-  proved require first <= line.start
-  spec heard = recorded(samples, first, line.start, line.end)
+fn Footage.mark(self, line: Line) -> Mark {
+  proved require @start <= line.start
+  spec heard = @recorded(line.start, line.end)
   claim result.score == heard.sum(it => it.clarity(line)) / (line.end - line.start)
   claim result.grade == Grade.of(result.score)
 
   // A line that was never recorded earns nothing, and one that was caught well all the way
   // through is never marked down.
-  claim if first + samples.size <= line.start { result.grade == :lost }
-  claim if first + samples.size >= line.end and every it in heard { it.clarity(line) >= 85 } {
+  claim if @end() <= line.start { result.grade == :lost }
+  claim if @end() >= line.end and every it in heard { it.clarity(line) >= 85 } {
     result.grade == :crisp
   }
 
   // Every line that's marked down is given a reason, and it's never one that did no harm.
   claim (result.fault is none) == (result.grade == :crisp)
   claim result.fault is none | some(:distance | :aim | :rumble | :cut)
-  claim if result.fault == :cut { first + samples.size < line.end }
-  claim if first + samples.size <= line.start { result.fault == :cut }
+  claim if result.fault == :cut { @end() < line.end }
+  claim if @end() <= line.start { result.fault == :cut }
   claim if result.fault == :distance {
     any it in heard { it.placement(line.role).level(line.delivery) < 100 }
   }
@@ -105,18 +112,14 @@ fn mark(samples: [Sample], line: Line, first: Size = 0) -> Mark {
     every other: Fault { cost(other, heard, line) <= cost(fault, heard, line) }
   }
 
-  average = score(samples, first, line, line.start, line.end)
+  average = @score(line, line.start, line.end)
   grade = Grade.of(average)
 
   proof a_faultless_line_is_crisp(heard, line)
   Mark {
     score: average,
     grade,
-    fault: if grade == :crisp {
-      none
-    } else {
-      worst_fault(recorded(samples, first, line.start, line.end), line)
-    },
+    fault: if grade == :crisp { none } else { worst_fault(@recorded(line.start, line.end), line) },
   }
 }
 
@@ -168,11 +171,15 @@ fn worst_fault(heard: [Sample], line: Line) -> Fault {
   if brightness < level { :aim } else { :distance }
 }
 
-// How well one word came through, for showing where a line went wrong.
-pub fn word_grade(samples: [Sample], line: Line, word: Word, first: Size = 0) -> Grade {
+// How well each word came through, for showing where a line went wrong.
+pub fn word_grades(it: Take, line: Line) -> List<Grade> {
+  line.speech.words.map(word => footage_of(it).word_grade(line, word))
+}
+
+fn Footage.word_grade(self, line: Line, word: Word) -> Grade {
   start = tick_at(word.start)
-  if start < first { return :lost }
-  Grade.of(score(samples, first, line, start, max(start + 1, tick_at(word.end))))
+  if start < @start { return :lost }
+  Grade.of(@score(line, start, max(start + 1, tick_at(word.end))))
 }
 
 pub type Stars = Int where 0 <= it <= 3

@@ -17,38 +17,39 @@ fn samples(count: Size, first: Placement, rumble: Percent = 0) -> List<Sample> {
   List.filled(count, Sample { pose, rumble, first, second: sideways, intruder: none })
 }
 
+fn from_the_top(samples: [Sample]) -> Footage { Footage { start: 0, samples } }
+
 // This is spoken from tick 10 up to tick 30.
 fn short_line() -> Line {
   Line { ..scene.line(:first, 0.0, "Oh."), start: 10, end: 30 }
 }
 
+fn graded(heard: [Sample]) -> Mark { from_the_top(heard).mark(short_line()) }
+
 test "a line is graded on its own ticks and its own speaker" {
   heard = samples(10, sideways) + samples(20, on_mic) + samples(10, sideways)
-  expect mark(heard, short_line()) == Mark { score: 100, grade: :crisp, fault: none }
-  expect mark(heard, Line { ..short_line(), role: :second }).score == 20
+  expect graded(heard) == Mark { score: 100, grade: :crisp, fault: none }
+  expect from_the_top(heard).mark(Line { ..short_line(), role: :second }).score == 20
 }
 
 test "a mark names what hurt the line most" {
-  expect mark(samples(30, far), short_line()) == Mark { score: 50, grade: :muddy, fault: :distance }
-  expect mark(samples(30, sideways), short_line()) == Mark { score: 20, grade: :lost, fault: :aim }
-  expect mark(samples(30, on_mic, rumble: 40), short_line())
+  expect graded(samples(30, far)) == Mark { score: 50, grade: :muddy, fault: :distance }
+  expect graded(samples(30, sideways)) == Mark { score: 20, grade: :lost, fault: :aim }
+  expect graded(samples(30, on_mic, rumble: 40))
     == Mark { score: 70, grade: :clear, fault: :rumble }
-  expect mark(samples(20, on_mic), short_line()) == Mark { score: 50, grade: :muddy, fault: :cut }
+  expect graded(samples(20, on_mic)) == Mark { score: 50, grade: :muddy, fault: :cut }
 }
 
 test "of several faults, the worst is named" {
   // The level is 50 from far away. Aim gives 68 at 45 degrees, and a rumble of 40 or 80 leaves 70
   // or 40.
-  expect mark(samples(30, Placement { ..far, off_axis: 45 }, rumble: 40), short_line()).fault
-    == :distance
-  expect mark(samples(30, Placement { ..far, off_axis: 90 }, rumble: 80), short_line()).fault
-    == :aim
-  expect mark(samples(30, Placement { ..far, off_axis: 45 }, rumble: 80), short_line()).fault
-    == :rumble
+  expect graded(samples(30, Placement { ..far, off_axis: 45 }, rumble: 40)).fault == :distance
+  expect graded(samples(30, Placement { ..far, off_axis: 90 }, rumble: 80)).fault == :aim
+  expect graded(samples(30, Placement { ..far, off_axis: 45 }, rumble: 80)).fault == :rumble
 }
 
 test "a line that was lost anyway isn't blamed on a cut at its last tick" {
-  expect mark(samples(29, sideways), short_line()) == Mark { score: 19, grade: :lost, fault: :aim }
+  expect graded(samples(29, sideways)) == Mark { score: 19, grade: :lost, fault: :aim }
 }
 
 test "the grades change at 45, 68 and 85" {
@@ -59,11 +60,12 @@ test "the grades change at 45, 68 and 85" {
 test "each word is graded on its own" {
   line = scene.line(:first, 0.0, "No. Yes.")
   heard = samples(30, sideways) + samples(60, on_mic)
-  expect line.speech.words.map(word => word_grade(heard, line, word)) == [:lost, :crisp]
+  expect line.speech.words.map(word => from_the_top(heard).word_grade(line, word))
+    == [:lost, :crisp]
 
   // "No." lasts 17 ticks, so catching only its first 8 gives (8 * 100 + 9 * 20) / 17, which is 57.
-  expect word_grade(samples(8, on_mic) + samples(60, sideways), line, line.speech.words[0])
-    == :muddy
+  fading = samples(8, on_mic) + samples(60, sideways)
+  expect from_the_top(fading).word_grade(line, line.speech.words[0]) == :muddy
 }
 
 test "a take that's cut at once still grades every line, and isn't spoiled" {
@@ -100,8 +102,5 @@ test "a pickup grades its lines and their words as a whole take does" {
   pickup = parked_take(mounted_at(470.0, 100.0), from: 727, until: 1000)
   expect mark_in(pickup, line) == mark_in(whole, line) and mark_in(pickup, line).score > 20
   expect marks_so_far(pickup).map(each => each.fault == :absent) == [true, true, true, false]
-  for word in line.speech.words {
-    expect word_grade(pickup.samples, line, word, first: 727)
-      == word_grade(whole.samples, line, word)
-  }
+  expect word_grades(pickup, line) == word_grades(whole, line)
 }

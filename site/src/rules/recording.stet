@@ -81,6 +81,11 @@ pub fn Take.end(self) -> Size { @start + @samples.size }
 
 pub fn Take.is_pickup(self) -> Bool { @start > 0 }
 
+// The line that a pickup was rolled from. A take that started with the scene has none.
+pub fn Take.pickup_line(self) -> Size? {
+  if @is_pickup() { @scene.passage_at(@start) } else { none }
+}
+
 // It has run to the end of the scene.
 pub fn Take.is_complete(self) -> Bool {
   claim result == (@start + @samples.size >= @scene.ticks)

@@ -1,3 +1,4 @@
+import ../scenes/program { Title }
 import ../scenes/terrace
 import ./geometry { point }
 import ./track { Track }
@@ -45,4 +46,12 @@ test "a stay in the frame is one dip, which is the boom's if the pole was in at 
 test "nothing is recorded after the scene ends" {
   it = take_of(Scene { ..terrace.scene(), ticks: 2 }, [safe, safe, too_low])
   expect it.is_complete() and not it.is_spoiled()
+}
+
+test "a pickup knows the line that it was rolled from" (title: Title) {
+  scene = title.scene()
+  expect Take(scene).pickup_line() is none
+  for line in 1..scene.lines.size {
+    expect Take(scene, start: scene.passage_start(line)).pickup_line() == line
+  }
 }

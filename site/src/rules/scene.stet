@@ -89,17 +89,17 @@ pub proof fn passages_fill_the_scene(scene: Scene, index: Size) {
 // This many ticks on each side of a line aren't part of a wait.
 const line_margin = 15
 
-// Whether a tick is in a wait, for a playback that runs from `first` up to `end`. Only the lines
+// Whether a tick is in a wait, for a playback that runs from `start` up to `end`. Only the lines
 // that it has some of count, and one that has none has no waits.
-pub fn Scene.is_wait(self, tick: Int, first: Int, end: Int) -> Bool {
-  spec had = @lines.filter(line => line.start < end and first < line.end)
+pub fn Scene.is_wait(self, tick: Int, start: Int, end: Int) -> Bool {
+  spec had = @lines.filter(line => line.start < end and start < line.end)
   claim result
     == (not had.is_empty()
       and every line in had { tick < line.start - 15 or tick >= line.end + 15 })
 
   var has_line = false
   for line in @lines {
-    if line.end <= first or end <= line.start { continue }
+    if line.end <= start or end <= line.start { continue }
     if line.start - line_margin <= tick < line.end + line_margin { return false }
     has_line = true
   }

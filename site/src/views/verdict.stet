@@ -46,8 +46,8 @@ pub view VerdictCard(report: Report) {
 
 view TakeScore(report: Report) {
   "Take {game.session.take_number}"
-  if game.session.recording.is_pickup() {
-    " · from line {report.marks.count(mark => mark.fault == :absent) + 1}"
+  if game.session.recording.pickup_line() is some(index) {
+    " · from line {index + 1}"
   } else {
     " · sound {report.score()} out of 100"
     if progress.best_of(game.title) is some(best) { " · best {best.score}" }
