@@ -3,7 +3,7 @@ import ./hands
 import ./headphones
 import ./rules/boom { Controls }
 import ./rules/clock { tick_seconds }
-import ./rules/grading { Grade, Mark }
+import ./rules/grading { Grade, LineGrade }
 import ./rules/recording { Dip, Take }
 import ./rules/session { Session }
 import ./scenes/program { Title }
@@ -46,11 +46,11 @@ pub live dips: List<Dip> = if @has_recording and not @is_showing_edit {
   []
 }
 
-// The marks that are known so far, from the first line on.
-pub live marks: List<Mark> = if @report is some(report) {
-  report.marks
+// The grades that are known so far, from the first line on.
+pub live line_grades: List<LineGrade> = if @report is some(report) {
+  report.line_grades
 } else if @phase == :rolling {
-  grading.marks_so_far(@session.recording)
+  grading.grades_so_far(@session.recording)
 } else {
   []
 }

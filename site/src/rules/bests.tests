@@ -1,7 +1,7 @@
-import ./grading { Grade, Mark, Verdict }
+import ./grading { Grade, LineGrade, Verdict }
 
 fn report(verdict: Verdict, score: Percent) -> Report {
-  Report { marks: [Mark { score, grade: Grade.of(score), fault: none }], verdict }
+  Report { line_grades: [LineGrade { score, grade: Grade.of(score), fault: none }], verdict }
 }
 
 test "more stars beat a higher score, and a higher score settles a tie" {

@@ -37,7 +37,8 @@ pub table Fault | label: Str {
   uncovered     | "no clean take"
 }
 
-pub data Mark { score: Percent, grade: Grade, fault: Fault? }
+// How one line came out: its score, the grade that this earns, and why it isn't better.
+pub data LineGrade { score: Percent, grade: Grade, fault: Fault? }
 
 // What the grades need of a take: its samples, and the scene's tick at which they start, which is
 // after 0 in a pickup. Other files pass the whole take, so they can't get the two out of step.
@@ -64,33 +65,33 @@ fn Footage.score(self, line: Line, start: Size, end: Size) -> Percent {
   @recorded(start, end).sum(it => it.clarity(line)) / (end - start)
 }
 
-// A line's mark in a take. One from before a pickup began isn't in it.
-pub fn mark_in(it: Take, line: Line) -> Mark {
+// A line's grade in a take. One from before a pickup began isn't in it.
+pub fn grade_in(it: Take, line: Line) -> LineGrade {
   claim result
     == if line.start < it.start {
-      Mark { score: 0, grade: :lost, fault: :absent }
+      LineGrade { score: 0, grade: :lost, fault: :absent }
     } else {
-      Footage { start: it.start, samples: it.samples }.mark(line)
+      Footage { start: it.start, samples: it.samples }.line_grade(line)
     }
 
-  if line.start < it.start { return Mark { score: 0, grade: :lost, fault: :absent } }
-  footage_of(it).mark(line)
+  if line.start < it.start { return LineGrade { score: 0, grade: :lost, fault: :absent } }
+  footage_of(it).line_grade(line)
 }
 
-fn Footage.mark(self, line: Line) -> Mark {
+fn Footage.line_grade(self, line: Line) -> LineGrade {
   proved require @start <= line.start
   spec heard = @recorded(line.start, line.end)
   claim result.score == heard.sum(it => it.clarity(line)) / (line.end - line.start)
   claim result.grade == Grade.of(result.score)
 
   // A line that was never recorded earns nothing, and one that was caught well all the way
-  // through is never marked down.
+  // through is never less than crisp.
   claim if @end() <= line.start { result.grade == :lost }
   claim if @end() >= line.end and every it in heard { it.clarity(line) >= 85 } {
     result.grade == :crisp
   }
 
-  // Every line that's marked down is given a reason, and it's never one that did no harm.
+  // Every line that isn't crisp is given a reason, and it's never one that did no harm.
   claim (result.fault is none) == (result.grade == :crisp)
   claim result.fault is none | some(:distance | :aim | :rumble | :cut)
   claim if result.fault == :cut { @end() < line.end }
@@ -116,7 +117,7 @@ fn Footage.mark(self, line: Line) -> Mark {
   grade = Grade.of(average)
 
   proof a_faultless_line_is_crisp(heard, line)
-  Mark {
+  LineGrade {
     score: average,
     grade,
     fault: if grade == :crisp { none } else { worst_fault(@recorded(line.start, line.end), line) },
@@ -134,31 +135,31 @@ spec fn cost(fault: Fault, heard: [Sample], line: Line) -> Int {
   }
 }
 
-// So a line that's marked down has a fault that cost it something.
+// So a line that isn't crisp has a fault that cost it something.
 proof fn a_faultless_line_is_crisp(heard: [Sample], line: Line) {
   claim if every fault: Fault { cost(fault, heard, line) <= 0 } {
     heard.sum(it => it.clarity(line)) >= 85 * (line.end - line.start)
   }
 }
 
-// The marks to stamp on a take that's still rolling. They're in the script's order, and stop at the
-// first line that isn't over.
-pub fn marks_so_far(it: Take) -> List<Mark> {
+// The grades to stamp on a take that's still rolling. They're in the script's order, and stop at
+// the first line that isn't over.
+pub fn grades_so_far(it: Take) -> List<LineGrade> {
   spec lines = it.scene.lines
   claim result.size <= lines.size
-  claim every i, stamp in result { lines[i].end <= it.end() and stamp == mark_in(it, lines[i]) }
+  claim every i, stamp in result { lines[i].end <= it.end() and stamp == grade_in(it, lines[i]) }
 
   claim if result.size < lines.size { it.end() < lines[result.size].end }
 
   finished = it.scene.lines.find_where(line => it.end() < line.end) else it.scene.lines.size
-  it.scene.lines[..finished].map(line => mark_in(it, line))
+  it.scene.lines[..finished].map(line => grade_in(it, line))
 }
 
-// A line never gets two grades: the mark that's stamped during a take is the one in its report,
+// A line never gets two grades: the grade that's stamped during a take is the one in its report,
 // however the take goes on.
 pub proof fn a_stamp_is_final(so_far: Take, finished: Take) {
   require finished.goes_on_from(so_far)
-  claim every i, stamp in marks_so_far(so_far) { stamp == report(finished).marks[i] }
+  claim every i, stamp in grades_so_far(so_far) { stamp == report(finished).line_grades[i] }
 }
 
 fn worst_fault(heard: [Sample], line: Line) -> Fault {
@@ -192,13 +193,13 @@ pub type Verdict =
   | unfinished(covered: Size, lines: Size)
   | clean(stars: Stars)
 
-// `marks` has one for each line of the scene, in the script's order.
-pub data Report { marks: List<Mark>, verdict: Verdict }
+// `line_grades` has one for each line of the scene, in the script's order.
+pub data Report { line_grades: List<LineGrade>, verdict: Verdict }
 
 pub fn report(it: Take) -> Report {
   // Every scripted line gets exactly one grade, which is its own, however the take went.
-  claim result.marks.size == it.scene.lines.size
-  claim every i, line in it.scene.lines { result.marks[i] == mark_in(it, line) }
+  claim result.line_grades.size == it.scene.lines.size
+  claim every i, line in it.scene.lines { result.line_grades[i] == grade_in(it, line) }
 
   // A take is spoiled if the pole or its shadow was in the frame, and by nothing else.
   claim (result.verdict == :spoiled) == any i in 0..it.samples.size {
@@ -211,33 +212,33 @@ pub fn report(it: Take) -> Report {
   // Every other whole take is clean, and has just the stars that its worst line earns.
   claim (result.verdict is :clean(_))
     == (it.start == 0 and it.is_complete() and not it.is_spoiled())
-  claim if result.verdict is :clean(stars) { is_worst_grade(stars, result.marks) }
+  claim if result.verdict is :clean(stars) { is_worst_grade(stars, result.line_grades) }
 
-  marks = it.scene.lines.map(line => mark_in(it, line))
-  if it.is_spoiled() { return Report { marks, verdict: :spoiled } }
-  if it.is_pickup() { return Report { marks, verdict: :pickup } }
-  if not it.is_complete() { return Report { marks, verdict: :cut_short } }
-  stars = stars_for(marks)
-  Report { marks, verdict: :clean(stars) }
+  line_grades = it.scene.lines.map(line => grade_in(it, line))
+  if it.is_spoiled() { return Report { line_grades, verdict: :spoiled } }
+  if it.is_pickup() { return Report { line_grades, verdict: :pickup } }
+  if not it.is_complete() { return Report { line_grades, verdict: :cut_short } }
+  stars = stars_for(line_grades)
+  Report { line_grades, verdict: :clean(stars) }
 }
 
 // A take is as good as its worst line: three stars for crisp, down to none for lost.
-pub fn stars_for(marks: [Mark]) -> Stars {
-  claim is_worst_grade(result, marks)
+pub fn stars_for(line_grades: [LineGrade]) -> Stars {
+  claim is_worst_grade(result, line_grades)
 
-  marks.map(each => Int(each.grade)).min() else 3
+  line_grades.map(each => Int(each.grade)).min() else 3
 }
 
-pub spec fn is_worst_grade(stars: Int, marks: [Mark]) -> Bool {
-  marks.all(each => Int(each.grade) >= stars)
-    and (stars == 3 or marks.any(each => Int(each.grade) == stars))
+pub spec fn is_worst_grade(stars: Int, line_grades: [LineGrade]) -> Bool {
+  line_grades.all(each => Int(each.grade) >= stars)
+    and (stars == 3 or line_grades.any(each => Int(each.grade) == stars))
 }
 
 // The average of the lines' scores.
 pub fn Report.score(self) -> Percent {
-  claim if @marks.size > 0 {
-    0 <= @marks.sum(each => each.score) - result * @marks.size < @marks.size
+  claim if @line_grades.size > 0 {
+    0 <= @line_grades.sum(each => each.score) - result * @line_grades.size < @line_grades.size
   }
 
-  @marks.sum(each => each.score) / max(1, @marks.size)
+  @line_grades.sum(each => each.score) / max(1, @line_grades.size)
 }

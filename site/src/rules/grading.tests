@@ -24,20 +24,20 @@ fn short_line() -> Line {
   Line { ..scene.line(:first, 0.0, "Oh."), start: 10, end: 30 }
 }
 
-fn graded(heard: [Sample]) -> Mark { from_the_top(heard).mark(short_line()) }
+fn graded(heard: [Sample]) -> LineGrade { from_the_top(heard).line_grade(short_line()) }
 
 test "a line is graded on its own ticks and its own speaker" {
   heard = samples(10, sideways) + samples(20, on_mic) + samples(10, sideways)
-  expect graded(heard) == Mark { score: 100, grade: :crisp, fault: none }
-  expect from_the_top(heard).mark(Line { ..short_line(), role: :second }).score == 20
+  expect graded(heard) == LineGrade { score: 100, grade: :crisp, fault: none }
+  expect from_the_top(heard).line_grade(Line { ..short_line(), role: :second }).score == 20
 }
 
-test "a mark names what hurt the line most" {
-  expect graded(samples(30, far)) == Mark { score: 50, grade: :muddy, fault: :distance }
-  expect graded(samples(30, sideways)) == Mark { score: 20, grade: :lost, fault: :aim }
+test "a line's grade names what hurt the line most" {
+  expect graded(samples(30, far)) == LineGrade { score: 50, grade: :muddy, fault: :distance }
+  expect graded(samples(30, sideways)) == LineGrade { score: 20, grade: :lost, fault: :aim }
   expect graded(samples(30, on_mic, rumble: 40))
-    == Mark { score: 70, grade: :clear, fault: :rumble }
-  expect graded(samples(20, on_mic)) == Mark { score: 50, grade: :muddy, fault: :cut }
+    == LineGrade { score: 70, grade: :clear, fault: :rumble }
+  expect graded(samples(20, on_mic)) == LineGrade { score: 50, grade: :muddy, fault: :cut }
 }
 
 test "of several faults, the worst is named" {
@@ -49,7 +49,7 @@ test "of several faults, the worst is named" {
 }
 
 test "a line that was lost anyway isn't blamed on a cut at its last tick" {
-  expect graded(samples(29, sideways)) == Mark { score: 19, grade: :lost, fault: :aim }
+  expect graded(samples(29, sideways)) == LineGrade { score: 19, grade: :lost, fault: :aim }
 }
 
 test "the grades change at 45, 68 and 85" {
@@ -70,7 +70,7 @@ test "each word is graded on its own" {
 
 test "a take that's cut at once still grades every line, and isn't spoiled" {
   result = report(parked_take(mounted_at(300.0, 60.0), until: 0))
-  expect result.marks == List.filled(8, Mark { score: 0, grade: :lost, fault: :cut })
+  expect result.line_grades == List.filled(8, LineGrade { score: 0, grade: :lost, fault: :cut })
   expect result.verdict == :cut_short
 }
 
@@ -80,27 +80,27 @@ test "hopeless sound doesn't spoil a take" {
 
 test "a spoiled take's lines are graded like any other's" {
   result = report(parked_take(mounted_at(310.0, 135.0)))
-  expect result.verdict == :spoiled and result.marks[0].grade != :lost
+  expect result.verdict == :spoiled and result.line_grades[0].grade != :lost
 }
 
-test "an interruption's mark is never stamped on the line that it interrupts" {
+test "an interruption's grade is never stamped on the line that it interrupts" {
   // The microphone points straight down at Anton's mouth from 57 cm, and is far from Vera.
   (speech, interruption) =
     (Line { ..short_line(), end: 60 }, Line { ..short_line(), role: :second })
   var it = Take(Scene { ..terrace.scene(), lines: [speech, interruption] })
   for _ in 0..59 {
     it.record(mounted_at(265.0, 100.0), 0)
-    expect marks_so_far(it) == []
+    expect grades_so_far(it) == []
   }
 
   it.record(mounted_at(265.0, 100.0), 0)
-  expect marks_so_far(it).map(each => each.grade) == [:crisp, :lost]
+  expect grades_so_far(it).map(each => each.grade) == [:crisp, :lost]
 }
 
 test "a pickup grades its lines and their words as a whole take does" {
   (whole, line) = (parked_take(mounted_at(470.0, 100.0), until: 1000), terrace.scene().lines[3])
   pickup = parked_take(mounted_at(470.0, 100.0), from: 727, until: 1000)
-  expect mark_in(pickup, line) == mark_in(whole, line) and mark_in(pickup, line).score > 20
-  expect marks_so_far(pickup).map(each => each.fault == :absent) == [true, true, true, false]
+  expect grade_in(pickup, line) == grade_in(whole, line) and grade_in(pickup, line).score > 20
+  expect grades_so_far(pickup).map(each => each.fault == :absent) == [true, true, true, false]
   expect word_grades(pickup, line) == word_grades(whole, line)
 }

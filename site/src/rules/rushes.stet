@@ -1,5 +1,5 @@
 // Every take that's been shot of a scene, and the edit that's cut together from them.
-import ./grading { Mark, Report, mark_in }
+import ./grading { LineGrade, Report, grade_in }
 import ./recording { Sample, Take }
 import ./scene { Line, Scene }
 
@@ -26,7 +26,7 @@ spec fn is_best_source(source: Size?, takes: [Take], line: Size, said: Line) -> 
   }
 }
 
-fn score_of(it: Take, line: Line) -> Int { mark_in(it, line).score }
+fn score_of(it: Take, line: Line) -> Int { grade_in(it, line).score }
 
 pub fn Rushes.new(take scene: Scene) -> Rushes {
   claim identical(result.scene, scene) and result.takes.is_empty()
@@ -81,43 +81,43 @@ pub fn Rushes.edit_at(self, tick: Int) -> Sample? {
   @takes[source].sample_at(tick)
 }
 
-fn Rushes.edit_mark(self, line: Size) -> Mark {
-  source = @sources[line] else return Mark { score: 0, grade: :lost, fault: :uncovered }
-  mark_in(@takes[source], @scene.lines[line])
+fn Rushes.edit_grade(self, line: Size) -> LineGrade {
+  source = @sources[line] else return LineGrade { score: 0, grade: :lost, fault: :uncovered }
+  grade_in(@takes[source], @scene.lines[line])
 }
 
 pub fn Rushes.edit_report(self) -> Report {
   // Every line gets exactly one grade, which is the one that it has in its passage's take.
-  claim result.marks.size == @scene.lines.size
+  claim result.line_grades.size == @scene.lines.size
   claim every line, source in @sources {
-    result.marks[line] == match source {
-      some(index) => grading.report(@takes[index]).marks[line]
-      none => Mark { score: 0, grade: :lost, fault: :uncovered }
+    result.line_grades[line] == match source {
+      some(index) => grading.report(@takes[index]).line_grades[line]
+      none => LineGrade { score: 0, grade: :lost, fault: :uncovered }
     }
   }
 
   // It's finished just when every passage is covered, and then has stars as a clean take does.
   claim match result.verdict {
-    :clean(stars) =>
-      @sources.all(source => source is not none) and grading.is_worst_grade(stars, result.marks)
+    :clean(stars) => @sources.all(source => source is not none)
+      and grading.is_worst_grade(stars, result.line_grades)
     :unfinished(covered, lines) =>
       covered == @sources.count(source => source is not none) and covered < lines == @sources.size
     else => false
   }
 
-  marks = List.filled_by(@sources.size, line => @edit_mark(line))
+  line_grades = List.filled_by(@sources.size, line => @edit_grade(line))
   covered = @sources.count(source => source is not none)
-  if covered < marks.size {
-    return Report { marks, verdict: :unfinished(covered, marks.size) }
+  if covered < line_grades.size {
+    return Report { line_grades, verdict: :unfinished(covered, line_grades.size) }
   }
 
-  stars = grading.stars_for(marks)
-  Report { marks, verdict: :clean(stars) }
+  stars = grading.stars_for(line_grades)
+  Report { line_grades, verdict: :clean(stars) }
 }
 
 // Shooting more never costs the edit a passage, or lowers any line's score in it.
 pub proof fn more_takes_never_hurt_the_edit(earlier: Rushes, later: Rushes, line: Size) {
   require later.goes_on_from(earlier) and line < earlier.scene.lines.size
-  claim later.edit_report().marks[line].score >= earlier.edit_report().marks[line].score
+  claim later.edit_report().line_grades[line].score >= earlier.edit_report().line_grades[line].score
   claim if earlier.sources[line] is not none { later.sources[line] is not none }
 }

@@ -15,7 +15,7 @@ fn rushes_of(takes: [Take]) -> Rushes {
   rushes
 }
 
-fn scores(report: Report) -> List<Int> { report.marks.map(each => Int(each.score)) }
+fn scores(report: Report) -> List<Int> { report.line_grades.map(each => Int(each.score)) }
 
 // The number of each line's take, or 0.
 fn Rushes.numbers(self) -> List<Int> {
@@ -55,7 +55,8 @@ test "the passages that a dip touches are missing" {
   rushes = rushes_of([parked_take(resting_at(470.0, 120.0, 2))])
   report = rushes.edit_report()
   expect report.verdict == :unfinished(6, 8)
-  expect report.marks[3..5] == List.filled(2, Mark { score: 0, grade: :lost, fault: :uncovered })
+  expect report.line_grades[3..5]
+    == List.filled(2, LineGrade { score: 0, grade: :lost, fault: :uncovered })
   for tick in 0..2100 {
     expect (rushes.edit_at(tick) is none) == (727 <= tick < 1225)
   }
@@ -113,11 +114,11 @@ test "the edit matches a slow model, which looks through all the takes again" (p
     ranked = rushes.takes
       .filter(it => it.start <= from and until <= it.start + it.samples.size)
       .filter(it => it.dips().all(dip => dip.end <= from or until <= dip.start))
-      .sorted_by(it => -grading.report(it).marks[line].score)
+      .sorted_by(it => -grading.report(it).line_grades[line].score)
     best = ranked.first()
-    expect rushes.edit_report().marks[line]
-      == (best.map(it => grading.report(it).marks[line])
-        else Mark { score: 0, grade: :lost, fault: :uncovered })
+    expect rushes.edit_report().line_grades[line]
+      == (best.map(it => grading.report(it).line_grades[line])
+        else LineGrade { score: 0, grade: :lost, fault: :uncovered })
     for tick in from..until {
       expect rushes.edit_at(tick) == best.map(it => it.samples[tick - it.start])
     }

@@ -123,9 +123,9 @@ test "a pickup records nothing of its countdown, and plays back from where it be
   expect (session.phase, session.tick()) == (:playback, 1673)
 
   report = grading.report(session.recording)
-  expect report.verdict == :pickup and report.marks[7].score > 0
-  expect report.marks[..7]
-    == List.filled(7, grading.Mark { score: 0, grade: :lost, fault: :absent })
+  expect report.verdict == :pickup and report.line_grades[7].score > 0
+  expect report.line_grades[..7]
+    == List.filled(7, grading.LineGrade { score: 0, grade: :lost, fault: :absent })
 
   session.seek(0)
   expect session.tick() == 1673
@@ -235,7 +235,7 @@ test "whatever the player does, there's something to show and a grade for each l
         session.is_showing_edit() and session.rushes.edit_report().verdict is :unfinished(_, _)
     }
 
-    expect session.rushes.edit_report().marks.size == 8
-    expect grading.report(session.recording).marks.size == 8
+    expect session.rushes.edit_report().line_grades.size == 8
+    expect grading.report(session.recording).line_grades.size == 8
   }
 }

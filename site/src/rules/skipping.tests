@@ -33,7 +33,7 @@ test "a whole take records every tick, and plays back without its waits" {
   var session = shot(aimed_at(350.0, 105.0))
   report = grading.report(session.recording)
   expect session.recording.samples.size == 2100 and report.verdict == :clean(0)
-  expect report.marks.map(mark => Int(mark.score)) == [80, 22, 87, 5, 34, 6, 6, 5]
+  expect report.line_grades.map(each => Int(each.score)) == [80, 22, 87, 5, 34, 6, 6, 5]
   expect watch(edit session) == every_line and session.tick() == 2099
   session.play_or_pause()
   expect watch(edit session) == every_line

@@ -55,7 +55,8 @@ test "every scene can be played perfectly" (title: Title) {
     Controls(),
     (edit controls, tick) => follow_the_speaker(scene, edit controls, tick),
   )
-  expect (report.verdict, report.marks.filter(mark => mark.grade != :crisp)) == (:clean(3), [])
+  expect (report.verdict, report.line_grades.filter(each => each.grade != :crisp))
+    == (:clean(3), [])
 }
 
 test "no scene is spoiled, or earns a star, if the boom is left where it starts" (title: Title) {

@@ -2,7 +2,7 @@
 import icons { Icon }
 
 import ../game
-import ../rules/grading { Mark }
+import ../rules/grading { LineGrade }
 import ../rules/scene { Line }
 
 pub view Script() {
@@ -15,7 +15,7 @@ pub view Script() {
 
 view Row(index: Size, line: Line) {
   live is_current = game.phase != :ready and game.cue_index == index
-  live mark = game.marks.get(index)
+  live line_grade = game.line_grades.get(index)
 
   <li class={line.role.name} aria-current={@is_current}>
     <div class="heading">
@@ -25,10 +25,10 @@ view Row(index: Size, line: Line) {
       if game.is_showing_edit and game.session.rushes.sources[index] is some(source) {
         <small class="source">"Take {source + 1}"</small>
       }
-      if @mark is some(mark) { <Stamp mark={mark}/> }
+      if @line_grade is some(line_grade) { <Stamp line_grade={line_grade}/> }
     </div>
     <p>
-      if @mark is none { {line.text} } else { <GradedWords index={index} line={line}/> }
+      if @line_grade is none { {line.text} } else { <GradedWords index={index} line={line}/> }
     </p>
     <Starts index={index}/>
   </li>
@@ -59,9 +59,9 @@ view Starts(index: Size) {
   </div>
 }
 
-view Stamp(mark: Mark) {
-  if mark.fault is some(fault) { <small class="fault">{fault.label}</small> }
-  <span class="grade {mark.grade.name}">"{mark.grade.label} {mark.score}"</span>
+view Stamp(line_grade: LineGrade) {
+  if line_grade.fault is some(fault) { <small class="fault">{fault.label}</small> }
+  <span class="grade {line_grade.grade.name}">"{line_grade.grade.label} {line_grade.score}"</span>
 }
 
 // The words that were missed are faded, as they were for the ear.

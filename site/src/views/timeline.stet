@@ -77,7 +77,7 @@ fn press_key(event: KeyEvent) {
 
 view Waveform(index: Size, line: Line) {
   live said = line.speech.syllables.map(syllable => bar(syllable, 100)).join("")
-  live grade = game.marks.get(index)?.grade
+  live grade = game.line_grades.get(index)?.grade
 
   <path class="said {line.role.name}" d={@said}/>
   if game.has_recording {
