@@ -1,11 +1,12 @@
-// The takes, the verdict and the script. Beside the stage, this column scrolls by itself to what
-// the player needs. Below the stage it has all the room that it wants, and so nothing to scroll.
+// The takes, the verdict, the dips and the script. Beside the stage, this column scrolls by itself
+// to what the player needs. Below the stage it has all the room that it wants, and so nothing to
+// scroll.
 import browser
 
 import ../game
+import ./dips { Dips }
 import ./script { Script }
 import ./takes { Takes }
-import ./timeline { Dips }
 import ./verdict { VerdictCard }
 
 pub view Column() {

@@ -15,12 +15,12 @@ pub view Grip() {
         " to find a moment"
       </p>
     } else {
-      <Controls/>
+      <BoomHints/>
     }
   </div>
 }
 
-view Controls() {
+view BoomHints() {
   <p class="for-mouse">
     <b>"Move"</b>
     " to swing the boom · "

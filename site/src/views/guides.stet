@@ -17,7 +17,7 @@ pub view Guides(sample: Sample) {
       if game.phase == :rehearsal { <Destination role={role}/> }
     </g>
   }
-  <Pickup sample={sample}/>
+  <Cone sample={sample}/>
   if game.cue is some(line) and game.tick > line.start - 3 * ticks_a_second / 2 {
     <Speaker line={line} sample={sample}/>
   }
@@ -50,14 +50,14 @@ view Destination(role: Role) {
 }
 
 // The cone in which the next line would be caught in full.
-view Pickup(sample: Sample) {
+view Cone(sample: Sample) {
   microphone = sample.pose.microphone()
   reach = F64((game.cue?.delivery else Delivery.murmur).reach)
   left = microphone.axis.rotated(F64(sweet_spot_degrees)) * reach
   right = microphone.axis.rotated(-F64(sweet_spot_degrees)) * reach
 
   <path
-    class="pickup"
+    class="cone"
     d="M{xy(microphone.nose)}l{xy(left)}a{reach} {reach} 0 0 0 {xy(right - left)}Z"
   />
 }

@@ -55,5 +55,5 @@ test "in a countdown, the cone has the reach of the line that's rolled from" {
   tab.click(scene_tab("The Evening Ferry"))
   tab.click("Roll from line 9")
   wait(1500ms)
-  expect tab.count(css(".slate")) == 1 and tab.count(css(".pickup[d*='a44 44 ']")) == 1
+  expect tab.count(css(".slate")) == 1 and tab.count(css(".cone[d*='a44 44 ']")) == 1
 }

@@ -27,7 +27,7 @@ test "playback is through the camera, with the boom where it was" {
   tab.click("Pause")
   tab.type("Playback position", "230")
   expect numbers(tab, ".picture", "viewBox") == [210.0, 138.0, 270.0, 151.875]
-  expect tab.count(css(".viewfinder, .pickup")) == 0
+  expect tab.count(css(".viewfinder, .cone")) == 0
   expect tab.attribute(css(".playhead"), "d") == "M230-100v200"
   (x, y, _) = microphone(tab)
   expect x == 300 and 136 <= y <= 142

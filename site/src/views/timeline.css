@@ -22,6 +22,3 @@ label { margin-left: auto; white-space: nowrap; }
 .said { opacity: 0.3; }
 .dip { fill: #ff404066; stroke: #ff404099; vector-effect: non-scaling-stroke; }
 .playhead { stroke: #fff; stroke-width: 2px; vector-effect: non-scaling-stroke; }
-
-.dips { display: flex; flex-wrap: wrap; gap: 0.3rem; max-height: 4.2rem; padding: 0 0.6rem; overflow-y: auto; }
-.dips button { min-height: 1.5rem; padding: 0 0.45rem; color: var(--lost); font-size: 0.8rem; }

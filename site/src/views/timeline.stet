@@ -3,9 +3,8 @@
 import icons { Icon }
 
 import ../game
-import ../rules/clock { seconds_at, tick_at, timecode }
+import ../rules/clock { tick_at, timecode }
 import ../rules/hearing { Percent }
-import ../rules/recording { Dip }
 import ../rules/scene { Line }
 import ../rules/speech { Syllable }
 
@@ -97,26 +96,4 @@ fn middle(syllable: Syllable) -> Size { tick_at(syllable.start + syllable.length
 fn bar(syllable: Syllable, clarity: Percent) -> Text {
   height = (F64(clarity) * syllable.force * 0.8).round()
   "M{middle(syllable)} {-height}V{height}"
-}
-
-// Every dip of the take, each of which plays it back.
-pub view Dips() {
-  if game.dips.is_empty() { return }
-  <div class="dips" role="group" aria-label="Dips into the frame">
-    for dip in game.dips key dip.start {
-      <button
-        class="small"
-        aria-label={describe(dip)}
-        disabled={game.phase != :playback}
-        on.click={game.play_dip(dip)}
-      >
-        "{dip.intruder.label} {timecode(dip.start)}"
-      </button>
-    }
-  </div>
-}
-
-fn describe(dip: Dip) -> Text {
-  length = max(0.1, seconds_at(dip.end - dip.start))
-  "{dip.intruder.label} in shot at {timecode(dip.start)}, {length.to_fixed(1)} s"
 }
