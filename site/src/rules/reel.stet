@@ -17,8 +17,9 @@ pub fn Reel.of_edit(scene: Scene, is_skipping: Bool) -> Reel {
 pub fn Reel.first_tick(self) -> Size { @recording?.start else 0 }
 pub fn Reel.end_tick(self) -> Size { @recording?.end() else @scene.ticks }
 
-pub fn Reel.has_tick(self, tick: Int) -> Bool { @first_tick() <= tick < @end_tick() }
 pub fn Reel.ends_at(self, tick: Int) -> Bool { tick + 1 >= @end_tick() }
+
+pub spec fn Reel.has_tick(self, tick: Int) -> Bool { @first_tick() <= tick < @end_tick() }
 
 // Whether playback jumps over a tick. It has to present every dip, so it plays one even in a wait.
 pub fn Reel.skips(self, tick: Int) -> Bool {
