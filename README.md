@@ -1,217 +1,223 @@
 # Just Out of Shot
 
-A game in a web page. You hold the microphone boom on a love scene, and try to catch every line
-while keeping the pole and its shadow out of the picture. There are three scenes. All of the sound
-is synthesized as you play, so wear headphones.
+Just Out of Shot is a game in a web page. You hold the microphone boom on a love scene, and try to
+catch every line while keeping the pole and its shadow out of the picture. There are three scenes,
+and each has three stars to earn. All of the sound is synthesized as you play, so wear headphones.
 
-1. **Rehearse** to see the actors' marks and the camera's moves, and to try the boom.
-2. **Roll** a take. Stay close to whoever is speaking, point at their mouth, and don't hurry.
-3. **Watch the playback** through the camera, with the sound that you caught and every dip.
-4. **Shoot a pickup** from any line that went wrong, and **watch the edit** of your best passages.
+It's written in Stet, whose pages are experimental. Only Chromium has been tried, with phones and
+touches emulated, and nobody has judged the sound by ear.
+
+## Your first take
+
+You need Stet and Node 22.15 or later. Run this, and open http://127.0.0.1:8080.
+
+    stet run --watch
+
+1. Keep the pointer off the stage, and press R. A slate counts down from three, and then Anton and
+   Vera play The Terrace for 35 seconds. Each line gets its grade as it ends.
+2. After "Cut!", the take plays back through the camera, with the sound that you caught. The boom
+   never moved, so the verdict is "Clean, but unusable". The first line is "Muddy 45", the other
+   seven are lost, and on a first visit it says "Take 1 · sound 13 out of 100 · best 13".
+3. Press H to rehearse, which shows the actors' marks and the camera's moves, and try the boom.
+4. Roll again. Stay close to whoever is speaking, point at their mouth, keep out of the white frame,
+   and don't hurry. If one line goes wrong, roll from that line, and then watch "The edit".
 
 | To | Mouse | Touch | Keys |
 |-|-|-|-|
 | Swing the boom | Move | Drag | Arrows |
 | Flip the microphone to the other side | Click | A second finger | Space or F |
 | Twist it a notch | Scroll | Buttons | A and D |
-| Rehearse, roll, cut, mute | Buttons | Buttons | H, R, Esc, M |
-| Roll from a line | Its button in the script | The same | 1 to 9, and 0 for line 10 |
-| Rehearse from a line | Its button in the script | The same | Shift and its number |
+| Rehearse or roll from the first line | Buttons above the stage | The same | H and R |
+| Roll from any line | Its button in the script | The same | 1 to 9, and 0 for line 10 |
+| Rehearse from any line | Its button in the script | The same | Shift and its number |
+| Cut, or mute | Buttons | Buttons | Esc and M |
 | Seek in playback | Click or drag on the tape | Tap or drag | Left and Right, on the tape |
 | Skip the waits in playback | The switch by the tape | The same | S |
 
-It's written in Stet, whose pages are experimental. It has only been tried in Chromium. The sound
-needs https or localhost, and without that the page says so and plays in silence.
+## The rules that must always hold
 
-    stet run --watch                    # serves it at http://127.0.0.1:8080
-    stet prove && stet test --scripts   # the tests need Node 22.15 or later, and Chromium
-    stet build && slow/listen.mjs       # listens to the built page in real time, for a minute or so
-    stet release                        # writes the site to site/dist
+The rules use these words.
 
-## Takes, pickups and the edit
-
-- **Kept takes.** Each scene keeps all its takes until a reload, listed by number with their
-  verdicts. A new take plays back when it ends, and choosing one plays it back with its own grades
-  and dips. None can be chosen while shooting.
-- **Passages.** A line's passage runs from the end of the previous line to its own end. The first
-  starts with the scene, and the last ends with it. The player can rehearse or roll from any passage.
-- **Pickups.** A take that's rolled from after the first line is a pickup. Its countdown shows the
-  three seconds before its passage, which aren't recorded or judged. It gets the next number, runs
-  until it's cut or the scene ends, and plays back from where it began. Earlier lines are Lost 0,
-  "not in this take". A dip spoils it, and otherwise it's headed "Pickup". It has no stars or overall
-  score, and is never a best take.
-- **The countdown's guides.** All through a countdown, the ring, the meters, the script's highlight
-  and the microphone's cone are for the line that's rolled from.
-- **The edit.** Each scene that has a take has an edit. A take covers a passage if it recorded all of
-  it, with no dip in it, even if it was spoiled elsewhere or cut short. Each passage has the picture
-  and sound of the covering take with the highest score for its line, the earliest on a tie. One
-  that nothing covers is Lost 0, "no clean take", and plays as a silent "Scene missing" card.
-- **A finished edit** has every passage covered, and gets stars and a score as a clean take does.
-  Until then it says how many are, as in "6 of 8 lines". Each scene's best is saved apart from its
-  best take, and compared the same way. The stars on a scene's tab need one whole, clean take.
-- **Dips.** Each unbroken stay in the frame is listed once, as Boom if the pole was in at any moment,
-  and otherwise as Shadow.
-- **On a phone that's held sideways,** the whole stage and the meters fit the screen during a take.
-
-## Skipping the waits
-
-- **The switch** starts off, can be flipped at any time, and holds for all scenes until a reload. It
-  affects only playback, and never changes a take, a grade, a verdict, a best or the edit's takes.
-- **What's played.** With it on, a take, a pickup or the edit plays each line and 15 ticks on each
-  side, as far as it has them, and every dip. Only a line that the take has some of counts, and a
-  take with none plays whole. In the edit every line counts, even one that plays as the card. A
-  dip in a wait plays just its own ticks, with no lead-in, and the rest of that wait is skipped.
-- **The jumps.** The sound jumps with the picture, and the tape and the clock show the scene's own
-  time. When only a wait is left, playback jumps to the end and stops, and Play starts it again.
-- **Seeking.** While it's paused, any moment can be seen. Playing from inside a wait skips the rest
-  of that wait.
-
-## The controls, and what stays in view
-
-- **Taps.** A tap on a button, a tab or the switch acts once, whether or not another finger is on the
-  screen, and a finger that holds the boom keeps it. A swipe that starts on one presses nothing.
-- **If the sound fails to download,** the page says so. Rehearsing, rolling, playing, or choosing a
-  take, the edit or a dip tries again, for as long as it fails. The sound then joins in step with
-  the picture, unless it's turned off. That notice, and the one for a browser that can't make the
-  sound, take the title's place, so that the stage doesn't move.
-- **The picture** comes wholly into view for a dip's button, as for a take's or a line's. The Play
-  button scrolls nothing, so that it stays under the finger.
-- **The script** follows a rehearsal, a countdown and a take, where it's beside the stage. When one
-  starts, and whenever the highlight moves, that line and the one before it come wholly into view
-  with their grades. After the last line, that line stays in view. When a take ends, its verdict
-  comes into view, and playback scrolls the column no further. Below the stage, it doesn't follow.
-- **The tape.** A click or a drag goes to the tick under the pointer. With the focus on it, the arrow
-  keys move by one tick while playback is paused, and by ten while it plays. So every tick can be
-  reached and seen, but a dip that's narrower than a pixel needs the keys or its button.
-- **The stage** never moves under the pointer or a finger during a take, unless the player scrolls.
-
-All of this is only tested, in Chromium, with phones and touches emulated.
-
-## The rules that it keeps
-
-A tick is a sixtieth of a second, and a dip is a stay of the pole or its shadow in the frame.
+- A *tick* is a sixtieth of a second.
+- A *dip* is an unbroken stay of the pole or its shadow in the camera's frame. The microphone counts
+  as part of the pole.
+- A line's *passage* runs from the end of the previous line to its own end. The first starts with
+  the scene, and the last ends with it.
+- A take is *whole* if it runs from the scene's start to its end, and *clean* if it isn't spoiled.
+- A *pickup* is a take that's rolled from any passage after the first.
+- A take *covers* a passage if it recorded all of it with no dip, even if it was spoiled elsewhere
+  or cut short. The *edit* joins a scene's passages, and is *finished* once all are covered.
 
 The proofs cover the rules, given where the boom is at each tick. How the boom swings is only tested.
 So is the page: what it passes to the rules, and what it draws, plays and saves. No rule rests on a
 check at run time.
 
-**A take is spoiled only if the pole or its shadow enters the camera's frame.** The microphone
-counts as part of the pole.
-- Proved: a take is spoiled exactly when, at some tick, one of the two is measured as in the frame.
-  They're measured a little thinner than they're drawn, so a graze of up to 8 mm may not count, in a
-  take or in the edit. Bad sound or an early cut can't spoil a take, and nothing from a rehearsal or
-  the countdown gets into one.
-- Proved: the list of dips has every spoiled tick and no other, and an unbroken stay in the frame
-  is listed once. It's blamed on the pole if that was in at any moment, and otherwise on the shadow.
-- Only tested: the shape of the pole, where the frame, the lamp and the shadow are at each tick, and
-  the size of a graze. Page tests compare the alarm with the pole, the shadow and the frame as
-  they're drawn, live and in playback, and under a lamp that moves. They also check, in several
-  windows, that the stage doesn't move under the pointer, and that it fits a sideways phone along
-  with the meters.
+### A take is spoiled only if the pole or its shadow enters the frame
 
-**What is heard depends on the microphone's real distance and direction from each speaker.** The
-actors and the boom share one upright plane, so the distance in the picture is the real one.
-- Proved: a voice is at full level just when it's within reach, and beyond that it halves as the
-  distance doubles. It's bright when the microphone points at the face, and dull when it points a
-  right angle away. Coming closer, aiming better or rumbling less never makes it less clear.
-- Proved: the synthesizer's level and tone are worked out from where the microphone is at that tick,
-  and in playback from where it was. The rules ask for sound in a rehearsal, a countdown, a take and
-  a playback that isn't paused. They ask for silence on a "Scene missing" card and at any other time.
-- Only tested: measuring the distance and the angles, that hurrying makes a rumble, and the sound
-  itself. The tests measure each actor's loudness and spectrum, near and far, and that every line
-  sounds at the ticks that it's graded on. test/loudspeakers.mjs listens to the built page in
-  Chromium, on a stepped clock, for each scene's own voices, for playback, for the edit, for skipped
-  waits, for muting and after a failed download. slow/listen.mjs listens in real time, and the gate
-  doesn't run it. Nobody has judged the sound by ear yet. The rumble is 3 dB quieter for each
-  doubling of the device's sample rate.
+- It's proved that a take is spoiled exactly when one of the two is measured as in the frame at some
+  tick, even if an actor hides the shadow. Bad sound or an early cut can't spoil a take, and nothing
+  from a rehearsal or a countdown gets into one.
+- It's proved that the list of dips has every spoiled tick and no other, and has each dip once. A
+  dip is listed as Boom if the pole was in at any moment, and otherwise as Shadow.
+- The measuring is only tested: the pole's shape, and where the frame, the lamp and the shadow are.
+  The pole and its shadow are measured a little thinner than they're drawn, so they can graze 4 to
+  8 mm into the frame without making a dip, in a take or in the edit. Page tests compare the alarm
+  with the drawing, live, in playback and under a lamp that moves.
+- It's only tested that during a take the stage never moves under the pointer or a finger, unless
+  the player scrolls.
 
-**Every scripted line gets exactly one grade.**
-- Proved: a take's report has one grade for each line, in order, even if the take was spoiled or cut
-  short. A line's score is its own speaker's average clarity, where a tick that wasn't recorded
-  counts as silence. The score sets the grade, as under "Choices where the brief is silent". A grade
-  that's stamped during a take is the one that the report gives that line. A recorded line that isn't
-  crisp is given the fault that cost it the most.
-- Proved: a pickup and the edit also have one grade for each line. A line from before a pickup began
-  is Lost 0, "not in this take". In the edit, a line has its grade from the take that's used for it,
-  or else is Lost 0, "no clean take".
-- Proved: a whole, clean take or a finished edit gets just the stars that its worst line earns, and
-  nothing else gets any. Only such a take or edit becomes a scene's best, and just when it has more
-  stars than the best so far, or as many and a higher score. No other scene's best changes, and
-  shooting never takes a star away.
-- Only tested: the grades of single words, that a pickup shows no score, and that the page saves a
-  best under the right scene and keeps edits apart from takes. Two tabs keep each other's bests, and
-  an open tab saves its own again if the other's save drops them. A simple robot also plays each
-  scene, to show that three stars can be had.
+### What is heard depends on the microphone's real distance and direction from each speaker
 
-**Playback presents what was caught, including every dip.**
-- Proved: a take is kept as soon as it stops rolling, under the next number, and stays unchanged
-  until a reload. Any take can be chosen, except while shooting.
-- Proved: playback goes through a take from its start, tick by tick, just as it was recorded, apart
-  from any waits that are being skipped. A slow screen can't draw every tick, but playback always
-  stops for a frame at the start of each dip, with "Skip waits" on or off.
-- Only tested: that the page draws that frame, through the camera, that playback sounds as the take
-  did, even after a pause, and that a scene keeps its takes while another scene is chosen.
+The actors and the boom share one upright plane, so the distance in the picture is the real one.
 
-**Skipping the waits loses no part of a line or a dip, and changes no take.**
-- Proved: playback skips just the ticks that "What's played" leaves out, and none with the switch
-  off. No line is spoken at a skipped tick, and a take has neither the pole nor its shadow in the
-  frame there. The rest play in order, at their own speed, each with what was caught at that tick.
-- Proved: flipping the switch moves nothing but a playback that's running. It changes no take that's
-  been shot, and so no grade, verdict or edit. While shooting, it doesn't change what the next tick
-  records.
-- Only tested: that a whole take comes out the same with the switch on or off, that the bests stay as
-  they are, that the switch holds across scenes, and that the sound jumps with the picture. At a jump
-  the last line's echo is dropped, and the levels and the rumble take a few hundredths of a second to
-  glide to those that were caught.
+- It's proved that a voice is at full level just when it's within reach, which is 44 cm for a
+  whisper, 56 for a murmur and 80 for a call. Beyond that, it halves as the distance doubles. It's
+  bright when the microphone points at the face, and dull when it points a right angle away. Coming
+  closer, aiming better or rumbling less never makes it less clear.
+- It's proved that the synthesizer's level and tone are worked out from where the microphone is at
+  that tick, and in playback from where it was. The rules ask for sound in a rehearsal, a countdown,
+  a take and a playback that isn't paused. They ask for silence where the edit has a passage
+  missing, and at any other time.
+- Measuring the distance and the angles is only tested, as are the rumble of a hurried move and the
+  sound itself. The tests measure each actor's loudness and spectrum, and check that every line
+  sounds at the ticks that it's graded on.
 
-**The edit never shows a dip, and shooting more never makes it worse.**
-- Proved: each passage comes from the covering take with the highest score for its line, the
-  earliest on a tie, and is missing only if no take covers it. The edit is finished just when none
-  is missing.
-- Proved: at each tick the edit has just what that take caught at that tick, with neither the pole
-  nor its shadow in the frame, or else nothing if the passage is missing.
-- Proved: more takes never lower a line's score in the edit, or cost it a passage.
-- Only tested: that the page draws that tick or the card, and shows each line's take, words and
-  waveform. The synthesizer takes a few hundredths of a second to glide from one take's level to the
-  next, or into the card's silence, and its echo rings on across a join.
+### Every scripted line gets exactly one grade
 
-## Choices where the brief is silent
+- It's proved that every take, pickup and edit has one grade for each line, in order, even if it was
+  spoiled or cut short. A line's score is its own speaker's average clarity, where a tick that
+  wasn't recorded counts as silence. A line is crisp from a score of 85, clear from 68, muddy from
+  45, and otherwise lost. A recorded line that isn't crisp is given the fault that cost it the most.
+  One from before a pickup began is Lost 0, "not in this take".
+- It's proved that during a take the lines are stamped in the script's order, each once it and those
+  before it are over, and that the take's report gives each line the same grade.
+- It's proved that only a whole, clean take or a finished edit gets stars, which are those of its
+  worst line: three for crisp, two for clear, one for muddy and none for lost. Only such a take or
+  edit becomes a scene's best, and just when it has more stars than the best so far, or as many and
+  a higher score. No other scene's best changes, and shooting never takes a star away.
+- The grades of single words are only tested. So is the saving of a best under the right scene, with
+  edits kept apart from takes. A simple robot plays each scene, to show that three stars can be had.
 
-- A line is crisp from a score of 85, clear from 68, muddy from 45, and otherwise lost. Those earn
-  three stars, two, one and none.
-- A voice's reach is 56 cm for a murmur, 44 for a whisper and 80 for a call. Within it, closer is no
-  louder.
-- A shadow that's inside the frame spoils a take even if an actor hides it.
-- A graze doesn't count. The pole can reach 4 to 8 mm into the frame without spoiling the take or
-  being listed.
+### Playback presents what was caught, including every dip
+
+- It's proved that a take is kept as soon as it stops rolling, under the scene's next number, and
+  stays unchanged until a reload. Any take can be chosen, except while shooting.
+- It's proved that playback goes through a take from where it began, tick by tick, just as it was
+  recorded, apart from any waits that are skipped. A slow screen can't draw every tick, but playback
+  always stops for a frame at the start of each dip, with "Skip waits" on or off.
+- It's only tested that the page draws that frame through the camera, that playback sounds as the
+  take did, even after a pause, and that a scene keeps its takes while another scene is chosen.
+
+### Skipping the waits loses no part of a line or a dip, and changes no take
+
+- It's proved that with "Skip waits" on, playback plays each line and 15 ticks on each side, as far
+  as it has them. Only a line that the take has some of counts, and a take with none plays whole.
+  In the edit every line counts, even a missing one. The other ticks are the *waits*. A dip in a
+  wait plays just its own ticks, with no lead-in, and the rest is skipped. What's left plays in
+  order, at its own speed. With the switch off, nothing is skipped.
+- It's proved that flipping the switch moves nothing but a playback that's running. It changes no
+  take that's been shot, and so no grade, verdict or edit. While shooting, it doesn't change what
+  the next tick records.
+- It's only tested that a whole take comes out the same with the switch on or off, that the bests
+  stay as they are, and that the sound jumps with the picture.
+
+### The edit never shows a dip, and shooting more never makes it worse
+
+- It's proved that each passage comes from the covering take with the highest score for its line,
+  the earliest on a tie, and that the line has its grade from that take. A passage is missing only
+  if no take covers it, and its line is then Lost 0, "no clean take".
+- It's proved that at each tick the edit has just what that take caught at that tick, with no dip,
+  or else nothing if the passage is missing.
+- It's proved that more takes never lower a line's score in the edit, or cost it a passage.
+- It's only tested that the page draws that tick, or a "Scene missing" card, and shows each line's
+  take, words and waveform.
+
+## The remaining rules
+
+Some of these have claims too, but count them all as only tested.
+
+### Rehearsing and shooting
+
+- A rehearsal starts a second before its passage. A countdown shows the three seconds before its
+  passage, and a take that's cut during it isn't counted.
+- A take runs until it's cut or the scene ends, even if it's spoiled, and then plays back. It waits
+  while its tab is hidden.
+- A pickup is headed "Pickup" unless it's spoiled, and shows no overall score.
+- All through a countdown, the ring, the meters, the script's highlight and the microphone's cone
+  are for the line that's rolled from. The ring never appears until a second and a half before its
+  line, so the early part of a countdown, or all of it, has none.
+
+### Playing back
+
+- A scene that has a take has an edit. The list has the edit and then the takes, latest first, by
+  number and with their verdicts. An unfinished edit says how many passages are covered, as in "6 of
+  8 lines", and a finished one has a score as a clean take does.
+- Choosing a take plays it with its own grades and dips. Choosing one, or the edit, ends a
+  rehearsal. A rehearsal or a canceled countdown leads back to the one that was chosen.
+- "Skip waits" starts off, can be flipped at any time, and holds for all scenes until a reload. The
+  tape and the clock always show the scene's own time. When only a wait is left, playback jumps to
+  the end and stops, and Play starts it again.
+- A click or a drag on the tape goes to the tick under the pointer. With the focus on the tape, the
+  arrow keys move by one tick while playback is paused, and by ten while it plays. A dip that's
+  narrower than a pixel needs the keys or its button.
+- While playback is paused, every tick can be reached and seen. With "Skip waits" on, playing from a
+  wait or seeking into one while playing skips the rest of it at once. So a dip's button leaves out
+  as much of its run-up as is a wait.
+
+### What's saved
+
+- The browser keeps only the stars and the score of each scene's best take and best edit. The stars
+  on a scene's tab are those of its best take.
+- An edit is saved as soon as it's finished, even if it isn't watched. While a scene has no takes,
+  as after a reload, its best edit is shown in the list's place.
+- Two tabs keep each other's bests, and an open tab saves its own again if the other's save drops
+  them.
+
+### The sound
+
+- The sound needs https or localhost. Without that, the page says so and plays in silence.
+- If the sound fails to download, the page says so. Rehearsing, rolling, playing, or choosing a
+  take, the edit or a dip tries again, for as long as it fails. The sound then joins in step with
+  the picture, unless it's turned off.
+- Either notice takes the title's place, so that the stage doesn't move.
+- At a skipped wait or a join in the edit, the sound takes a few hundredths of a second to glide to
+  its new levels and rumble, or into silence. The echo is dropped at a skipped wait, and rings on
+  across a join.
+- The rumble is 3 dB quieter for each doubling of the device's sample rate.
+
+### Touch, and what stays in view
+
+- A tap on a button, a tab or the switch acts once, whether or not another finger is on the screen,
+  and a finger that holds the boom keeps it. A swipe that starts on one presses nothing.
 - A pen acts as a mouse, so each touch flips the microphone.
-- A spoiled take runs on until it's cut. One that's cut short earns no stars, and one that's cut
-  during the countdown isn't counted.
-- Lines are stamped during a take in the script's order, each once it and those before it are over.
-- The list has the edit and then the takes, latest first. Choosing one ends a rehearsal, and a
-  rehearsal or a canceled countdown leads back to the one that was chosen.
-- A rehearsal starts a second before its passage. The Rehearse and Roll buttons above the stage, and
-  H and R, always start from the first line.
-- The ring appears a second and a half before its line, in a countdown as at any other time. So the
-  early part of a countdown, or all of it, has no ring.
-- With "Skip waits" on, seeking into a wait during playback skips the rest of it at once. So a dip's
-  button leaves out as much of its run-up as is a wait.
-- An edit is saved as a best as soon as it's finished, even if it isn't watched. While a scene has no
-  takes, as after a reload, its best edit is shown in the list's place.
-- Takes last until a reload. Only the stars and score of each scene's best take and best edit are
-  kept in the browser.
-- A take waits while its tab is hidden.
+- On a phone that's held sideways, the whole stage and the meters fit the screen during a take.
+- The button of a take, a line or a dip brings the whole picture into view. The Play button scrolls
+  nothing, so that it stays under the finger.
+- The script follows a rehearsal, a countdown and a take, where it's beside the stage and not below
+  it. When one starts, and whenever the highlight moves, that line and the one before it come wholly
+  into view with their grades. After the last line, that line stays in view. When a take ends, its
+  verdict comes into view, and playback scrolls the column no further.
 
-## The code
+## Where things are in the code
 
-| In site/src | |
+| Where | What's there |
 |-|-|
-| rules/ | The boom, the frame, the hearing, the grades, the edit and the session, with their claims |
-| scenes/ | Each scene's script and moves |
-| sound/ | The voices and the mixer, which run on the audio thread |
-| picture/ | The SVG drawings of the studio, the sets and the people |
-| views/ | The rest of the page |
-| game, hands, taps, commands, headphones, progress | The state, the input, the sound's output and the saving |
+| site/src/rules/ | The boom, the frame, the hearing, the grades and the edit, with their claims |
+| site/src/rules/session.stet | The work on one scene, with its parts in session/. Its playback uses reel.stet for what's skipped, and playhead.stet for where it has got to |
+| site/src/scenes/ | Each scene's script and moves |
+| site/src/sound/ | The voices and the mixer, which run on the audio thread |
+| site/src/picture/ | The SVG drawings of the studio, the sets and the people |
+| site/src/views/ | The rest of the page |
+| site/src/game.stet | The page's state, and what each press does. Beside it, hands, taps and commands take the input, headphones plays the sound, and progress saves the bests |
+| test/ | Scripts that check the built page in Chromium: its sound on a stepped clock, its notices and a pen |
+| slow/listen.mjs | A script that listens in real time for a minute or so, which the gate doesn't run |
+
+The other tests are beside the code that they check. Those of the page share site/src/helpers.tests,
+and those of the rules and the sound share site/src/rules/fixtures.tests.
+
+    stet prove && stet test --scripts   # proves the claims and runs the tests, which need Chromium
+    stet build && slow/listen.mjs       # listens to the built page
+    stet release                        # writes the site to site/dist
 
 The page uses Stet's look, icons, tabs, dialog and shortcuts. It leaves out extra/data_table, because
 the script is a list that's read in order and the takes are a row of buttons, with nothing to sort or

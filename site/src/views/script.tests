@@ -37,6 +37,17 @@ test "a boom that's left where it starts spoils nothing, and loses the far lines
   expect tab.texts(css(".score")) == ["Take 1 · sound {average} out of 100 · best {average}"]
 }
 
+test "a first take goes as README.md says" {
+  set_time_limit(120s)
+  tab = open_game()
+  tab.press("r")
+  wait(40s)
+  expect tab.texts(css(".verdict h2, .score"))
+    == ["Clean, but unusable", "Take 1 · sound 13 out of 100 · best 13"]
+  expect tab.texts(css(".grade"))[0] == "Muddy 45" and tab.count(css(".grade.lost")) == 7
+  expect tab.is_visible("Pause")
+}
+
 test "a take that's cut early still has one grade for each line, and the next starts afresh" {
   tab = open_game()
   tab.click("Roll take 1")
